@@ -1,0 +1,127 @@
+// The things that lie in the pan's way, and where they go when they're kicked.
+import ./lap { Spot, Tick, beat_of, spot_after }
+
+// More than this would bury the rhythm.
+pub const most_loose_things = 16
+
+pub const ticks_in_flight = 6
+const ticks_to_fall = 2
+
+// How many milliliters a knock slops out.
+pub type Spill = Int where 15 <= it <= 35
+
+pub table Kind | label: Str | spill: Spill {
+  root         | "Root"     | 30
+  shell        | "Shell"    | 15
+  spoon        | "Spoon"    | 20
+  coconut      | "Coconut"  | 35
+  bottle       | "Bottle"   | 25
+  duck         | "Duck"     | 15
+}
+
+// Roots never move. Anything else can be dropped, kicked and picked up.
+pub type LooseKind = Kind where it != :root
+
+// The last trip that a thing made through the air. One that was dropped has no `from`.
+pub data Flight { from: Spot?, left_at: Int, lands_at: Int }
+
+pub data Thing { id: Int, kind: Kind, spot: Spot, flight: Flight? = none }
+
+pub fn Thing.is_loose(self) -> Bool { @kind != :root }
+
+pub fn Thing.lands_at(self, tick: Tick) -> Bool { @flight?.lands_at == tick }
+
+pub fn Thing.lies_at(self, spot: Spot, tick: Tick) -> Bool {
+  flight = @flight else return @spot == spot
+  @spot == spot and flight.lands_at < tick
+}
+
+pub type Clutter { pub readonly things: List<Thing>, next_id: Int }
+  claim @things.count(thing => thing.is_loose()) <= most_loose_things
+
+// The yard as the crab finds it, which is the rhythm of the first lap.
+pub fn Clutter.new() -> Clutter {
+  things: List<Thing> = [
+    Thing { id: 0, kind: :root, spot: 0 },
+    Thing { id: 1, kind: :shell, spot: 3 },
+    Thing { id: 2, kind: :shell, spot: 6 },
+    Thing { id: 3, kind: :root, spot: 11 },
+    Thing { id: 4, kind: :spoon, spot: 14 },
+    Thing { id: 5, kind: :root, spot: 16 },
+    Thing { id: 6, kind: :shell, spot: 19 },
+    Thing { id: 7, kind: :root, spot: 24 },
+    Thing { id: 8, kind: :coconut, spot: 27 },
+  ]
+  Clutter { next_id: things.size, things }
+}
+
+// Lets a thing fall toward a spot. Returns none if the yard is full.
+pub fn Clutter.drop(edit self, kind: LooseKind, spot: Spot, tick: Int) -> Thing? {
+  spec was_full = (old @things).count(thing => thing.is_loose()) == most_loose_things
+  claim (result is none) == was_full
+  claim if result is some(dropped) {
+    dropped.kind == kind and dropped.spot == spot and @things == old @things + [dropped]
+  } else {
+    @things == old @things
+  }
+
+  if @things.count(thing => thing.is_loose()) == most_loose_things { return none }
+  flight = Flight { from: none, left_at: tick, lands_at: tick + ticks_to_fall }
+  falling = Thing { id: @next_id, kind, spot, flight }
+  @next_id += 1
+  @things.push(falling)
+  falling
+}
+
+pub fn Clutter.pick_up(edit self, id: Int) {
+  claim @things == (old @things).filter(thing => thing.id != id or not thing.is_loose())
+
+  @things.retain(thing => thing.id != id or not thing.is_loose())
+}
+
+// Each loose thing that lay on the spot has gone to another beat of the bar, and nothing else has
+// moved.
+pub spec fn were_kicked(before: [Thing], after: [Thing], spot: Spot, tick: Tick) -> Bool {
+  after.size == before.size
+    and every i in 0..before.size { was_kicked(before[i], after[i], spot, tick) }
+}
+
+pub spec fn was_kicked(before: Thing, after: Thing, spot: Spot, tick: Tick) -> Bool {
+  if before.kind != :root and before.lies_at(spot, tick) {
+    after.id == before.id and after.kind == before.kind and beat_of(after.spot) != beat_of(spot)
+  } else {
+    after == before
+  }
+}
+
+// Runs into a spot, and returns what was lying there.
+pub fn Clutter.run_into(edit self, spot: Spot, tick: Tick, luck: u16) -> List<Thing> {
+  claim result == (old @things).filter(thing => thing.lies_at(spot, tick))
+  claim were_kicked(old @things, @things, spot, tick)
+
+  struck = @things.filter(thing => thing.lies_at(spot, tick))
+  for i in 0..@things.size {
+    if not @things[i].is_loose() or not @things[i].lies_at(spot, tick) { continue }
+    flight = Flight { from: spot, left_at: tick, lands_at: tick + ticks_in_flight }
+    @things[i] = Thing { ..@things[i], spot: landing_spot(@things, spot, luck), flight }
+  }
+
+  struck
+}
+
+// A kick never lands within one spot of a whole number of bars, which could be the same beat.
+type KickDistance = Int where 0 < it < lap.spots_per_lap and 2 <= it % lap.spots_per_bar <= 6
+
+const kick_distances: List<KickDistance> = [2, 3, 4, 5, 6, 11, 13]
+
+// Things are kicked backward, so that the pan has to come round again to meet them. They pile up
+// only if there's no free spot within reach.
+fn landing_spot(things: [Thing], from: Spot, luck: u16) -> Spot {
+  claim beat_of(result) != beat_of(from)
+
+  free = kick_distances.filter(
+    distance => things.all(thing => thing.spot != spot_after(from, -distance))
+  )
+  choices = if free.is_empty() { kick_distances } else { free }
+  spot_after(from, -choices[Int(luck) % choices.size])
+}
