@@ -18,6 +18,8 @@ pub table Phase | is_upright: Bool | is_covered: Bool | is_raining: Bool {
   refilling     | true             | false            | true
 }
 
+pub fn Phase.is_airborne(self) -> Bool { not @is_upright and not @is_covered }
+
 // The phase for this tick, when the last one has already lasted for `age` ticks.
 pub fn next_phase(phase: Phase, age: Int, tick: Tick, water: Water) -> Phase {
   match phase {

@@ -1,0 +1,164 @@
+// The whole getaway, a tick at a time. It knows nothing of seconds, speakers or pixels.
+import ./clutter { Clutter, LooseKind, Thing }
+import ./event { Event }
+import ./gait { Tempo }
+import ./lap { Spot, Tick }
+import ./pan { Water, pitch_at }
+import ./plot { Phase, spot_reached }
+import ./stains { Stain }
+
+pub type Getaway {
+  // This is the tick that's played next.
+  pub readonly tick: Tick = 0,
+  pub readonly tempo: Tempo = 104,
+  pub readonly phase: Phase = :hauling,
+  pub readonly phase_began: Tick = 0,
+  pub readonly water: Water = pan.capacity,
+  // How many more times the pan will bounce from the last knock.
+  pub readonly rebounds: Int = 0,
+  pub readonly clutter: Clutter = Clutter(),
+  pub readonly stains: List<Stain> = [],
+}
+  claim @phase.is_upright or @water == 0
+
+pub fn Getaway.new() -> Getaway { Getaway {} }
+
+pub fn Getaway.drop(edit self, kind: LooseKind, spot: Spot) -> Thing? {
+  @clutter.drop(kind, spot, @tick)
+}
+
+pub fn Getaway.pick_up(edit self, id: Int) { @clutter.pick_up(id) }
+
+// Plays one tick, and returns all that happens on it.
+pub fn Getaway.advance(edit self, luck: u16) -> List<Event> {
+  spec now = old @tick
+  claim @tick == now + 1
+
+  // There's always a pulse, and its tempo only drifts.
+  claim result.has(:stomp) == (now % 4 == 0)
+  claim (@tempo - old @tempo).abs() <= if now % 4 == 0 { 2 } else { 0 }
+
+  // What lies in the way is knocked, and nothing else is.
+  claim every thing: Thing {
+    result.has(:knock(thing))
+      == (old @clutter.things.has(thing)
+        and spot_reached(@phase, now) is some(spot)
+        and thing.lies_at(spot, now))
+  }
+
+  claim if spot_reached(@phase, now) is some(spot) {
+    clutter.were_kicked(old @clutter.things, @clutter.things, spot, now)
+  } else {
+    @clutter.things == old @clutter.things
+  }
+
+  // If there's any water, a knock raises the pitch, and what's lost becomes a stain.
+  claim every thing: Thing {
+    if result.has(:knock(thing)) and old @water > 0 { pitch_at(@water) > pitch_at(old @water) }
+  }
+
+  claim if @water < old @water {
+    @stains.last() is some(stain)
+      and stain.spilled_at == now
+      and stain.milliliters == old @water - @water
+  }
+
+  // Reaching a wet patch squelches, and nothing else does.
+  claim every stain: Stain {
+    result.has(:squelch(stain))
+      == (spot_reached(@phase, now) is some(spot)
+        and stains.wet_patch(old @stains, spot, now) == stain)
+  }
+
+  // Only rain can bring the tune down.
+  claim @phase.is_raining or pitch_at(@water) >= pitch_at(old @water)
+
+  turns = @follow_plot()
+  collisions = @collide(luck)
+  aftermath = if collisions.any(event => event is :knock(_)) { List<Event>() } else { @settle() }
+  events = walk(@tick, @phase) + turns + collisions + aftermath + @arrivals()
+  @stains.retain(stain => not stain.has_faded(@tick))
+  @tick += 1
+  events
+}
+
+fn walk(tick: Tick, phase: Phase) -> List<Event> {
+  var events = List<Event>()
+  if gait.stomps_at(tick) { events.push(:stomp) }
+  if gait.snaps_at(tick) { events.push(:snap) }
+  if gait.leg_landing_at(tick) is some(leg) { events.push(:step(leg)) }
+  if gait.thumps_at(tick) { events.push(:thump) }
+  if gait.scrapes_at(tick) and not phase.is_airborne() { events.push(:scrape) }
+  events
+}
+
+fn Getaway.follow_plot(edit self) -> List<Event> {
+  var events = List<Event>()
+  next = plot.next_phase(@phase, @tick - @phase_began, @tick, @water)
+  if next != @phase {
+    if next.is_airborne() { events.push(:toss) }
+    if @phase.is_airborne() { events.push(:crash) }
+    @phase = next
+    @phase_began = @tick
+    @rebounds = 0
+  }
+
+  if gait.stomps_at(@tick) {
+    @tempo = gait.ease(@tempo, plot.wanted_tempo(@phase, @water))
+  }
+
+  if @phase.is_raining { events.push(:drizzle) }
+  events
+}
+
+fn Getaway.collide(edit self, luck: u16) -> List<Event> {
+  spot = spot_reached(@phase, @tick) else return []
+  struck = @clutter.run_into(spot, @tick, luck)
+  var events = struck.map(thing => Event.knock(thing))
+  if stains.wet_patch(@stains, spot, @tick) is some(patch) { events.push(:squelch(patch)) }
+
+  // A pile is one knock, as hard as the thing at the bottom makes it.
+  if struck.first() is some(thing) { @jolt(spot, thing.kind.spill) }
+  events
+}
+
+fn Getaway.jolt(edit self, spot: Spot, spill: clutter.Spill) {
+  milliliters = min(spill, @water)
+  @water -= milliliters
+  if @phase.is_upright { @rebounds = rebounds_with(@water) }
+  if milliliters == 0 { return }
+
+  // The water slops out backward, so its squelch will lead into the beat of this knock.
+  note = pan.note_at(@water)
+  @stains.push(Stain { spot: lap.spot_after(spot, -1), note, milliliters, spilled_at: @tick })
+}
+
+table rebounds_with(water: Water) -> Int {
+  0..=150   => 3
+  151..=400 => 2
+  401..=750 => 1
+  else      => 0
+}
+
+// Between knocks, the pan bounces to rest and catches the rain.
+fn Getaway.settle(edit self) -> List<Event> {
+  var events = List<Event>()
+  if @rebounds > 0 {
+    @rebounds -= 1
+    events.push(:rebound)
+  }
+
+  if @phase == :refilling {
+    @water = min(@water + plot.rainfall(@tick - @phase_began), pan.capacity)
+  }
+
+  if @phase.is_raining and plot.big_drop_at(@tick) { events.push(:raindrop) }
+  events
+}
+
+// Whatever comes down out of the air on this tick.
+fn Getaway.arrivals(self) -> List<Event> {
+  things = @clutter.things.filter(thing => thing.lands_at(@tick))
+  spills = @stains.filter(stain => stain.lands_at(@tick))
+  things.map(thing => Event.landing(thing)) + spills.map(stain => Event.splash(stain))
+}
