@@ -23,7 +23,7 @@ pub table Kind | label: Str | spill: Spill {
 pub type LooseKind = Kind where it != :root
 
 // The last trip that a thing made through the air. One that was dropped has no `from`.
-pub data Flight { from: Spot?, left_at: Int, lands_at: Int }
+pub data Flight { from: Spot?, lands_at: Int }
 
 pub data Thing { id: Int, kind: Kind, spot: Spot, flight: Flight? = none }
 
@@ -66,7 +66,7 @@ pub fn Clutter.drop(edit self, kind: LooseKind, spot: Spot, tick: Int) -> Thing?
   }
 
   if @things.count(thing => thing.is_loose()) == most_loose_things { return none }
-  flight = Flight { from: none, left_at: tick, lands_at: tick + ticks_to_fall }
+  flight = Flight { from: none, lands_at: tick + ticks_to_fall }
   falling = Thing { id: @next_id, kind, spot, flight }
   @next_id += 1
   @things.push(falling)
@@ -102,7 +102,7 @@ pub fn Clutter.run_into(edit self, spot: Spot, tick: Tick, luck: u16) -> List<Th
   struck = @things.filter(thing => thing.lies_at(spot, tick))
   for i in 0..@things.size {
     if not @things[i].is_loose() or not @things[i].lies_at(spot, tick) { continue }
-    flight = Flight { from: spot, left_at: tick, lands_at: tick + ticks_in_flight }
+    flight = Flight { from: spot, lands_at: tick + ticks_in_flight }
     @things[i] = Thing { ..@things[i], spot: landing_spot(@things, spot, luck), flight }
   }
 

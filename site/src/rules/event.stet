@@ -19,3 +19,11 @@ pub type Event =
   | crash  // It comes down, on the crab or on the ground.
   | drizzle
   | raindrop  // A big drop hits the pan.
+
+// The piece of clutter that this happens to, if any.
+pub fn Event.thing(self) -> Thing? {
+  match self {
+    :knock(thing) | :landing(thing) => thing
+    else => none
+  }
+}
