@@ -57,10 +57,10 @@ fn Show.current_index(self) -> Int {
 // The cue that's furthest in the future.
 fn Show.newest(self) -> read Cue { @cues[@cues.size - 1] }
 
-// The present moment in ticks, with a fraction.
-pub fn Show.playhead(self) -> F64 {
+// How far it is from the current cue to the next, from 0 to 1.
+pub fn Show.progress(self) -> F64 {
   cue = @current()
-  F64(cue.tick) + (@now - cue.time) / (cue.next_time - cue.time)
+  (@now - cue.time) / (cue.next_time - cue.time)
 }
 
 // Lets time pass, and plans every cue that's due within `lookahead` seconds after that.

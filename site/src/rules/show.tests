@@ -10,7 +10,7 @@ test "a knock is planned early, but isn't shown until its time" {
   expect show.newest().getaway.water == 1170 and show.current().getaway.water == 1200
   show.advance(0.02, lookahead)
   expect show.current().getaway.water == 1170 and show.current().last_knock_time == 0.3
-  expect 0.0 < show.playhead() < 0.1
+  expect 0.0 < show.progress() < 0.1
 }
 
 test "dropping and picking up show at once" {
