@@ -27,3 +27,28 @@ main {
 
 h1 { margin: 0; font: italic bold clamp(1.5rem, 2.7vw, 3.2rem) / 1 var(--font-heading) }
 h1 small { display: block; font-size: 0.55em; color: var(--primary-text) }
+
+.start {
+  position: absolute;
+  top: 33%;
+  left: 50%;
+  translate: -50% -50%;
+  height: auto;
+  padding: 0.7em 1.3em;
+  border: 2px solid var(--ink);
+  border-radius: 2em;
+  box-shadow: 0 4px 0 var(--ink);
+  font: italic bold clamp(1.1rem, 2vw, 1.5rem) / 1.2 var(--font-heading);
+  white-space: nowrap;
+}
+
+.dock {
+  display: grid;
+  gap: 0.5rem;
+  padding: 0.6rem max(1rem, 50% - 42rem);
+  border-top: 2px solid var(--ink);
+  background: #fffaee;
+}
+
+.controls { display: flex; align-items: center; justify-content: space-between; gap: 0.5rem 1rem }
+.play { min-width: 6.2rem }

@@ -1,14 +1,83 @@
-import test_tabs { css, open_tab, wait }
+import test_tabs { BrowserTab, TestColor, css, open_tab, wait }
+import ./picture/space { Camera, Place, Point, on_path, up }
 
 with test_tabs
 
-test "the yard is painted again to fit the window" {
+// Five frames a second is the fewest at which the getaway keeps time.
+fn open_yard() -> BrowserTab {
   tab = open_tab("/")
-  tab.resize(1000, 1000)
-  wait(100ms)
+  tab.set_frame_rate(5)
+  wait(200ms)
+  tab
+}
 
-  // The pan's red lid lies in the middle.
-  box = tab.bounding_box(css("#backdrop"))
-  lid = tab.color_at(css("#backdrop"), box.width / 2.0 + 17.0, box.height / 2.0)
-  expect lid.r > 200 and lid.g < 130
+fn start_getaway() -> BrowserTab {
+  tab = open_yard()
+  tab.click("Start the getaway")
+  tab
+}
+
+fn pixel_of(tab: BrowserTab, place: Place) -> Point {
+  box = tab.bounding_box(css("#action"))
+  camera = Camera(box.width, box.height)
+  camera.center + camera.project(place) * camera.scale
+}
+
+fn color_of(tab: BrowserTab, place: Place, canvas: Str = "#action") -> TestColor {
+  pixel = pixel_of(tab, place)
+  tab.color_at(css(canvas), pixel.x, pixel.y)
+}
+
+fn is_water(color: TestColor) -> Bool { color.a == 255 and color.b > color.g > color.r }
+
+test "the yard is painted again to fit the window" {
+  tab = open_yard()
+  tab.resize(700, 1000)
+  wait(400ms)
+  lid = color_of(tab, Place { x: 17.0, z: 63.0 }, canvas: "#backdrop")
+  expect lid == TestColor { r: 0xec, g: 0x6d, b: 0x52, a: 255 }
+  expect is_water(color_of(tab, on_path(-1.9) + up * 45.0))
+}
+
+test "the pan waits for the start, goes round the yard, and stops for a pause" {
+  tab = open_yard()
+  wait(2s)
+  expect is_water(color_of(tab, on_path(-1.9) + up * 45.0))
+
+  // At 104 beats a minute, three seconds takes it about nine spots.
+  tab.click("Start the getaway")
+  wait(3s)
+  tab.click("Pause")
+  wait(2s)
+  expect is_water(color_of(tab, on_path(7.5) + up * 45.0))
+  expect not is_water(color_of(tab, on_path(-1.9) + up * 45.0))
+}
+
+test "the getaway waits while its tab is hidden" {
+  tab = start_getaway()
+  wait(3s)
+  tab.hide()
+  wait(4s)
+  tab.show()
+  wait(200ms)
+
+  // The hidden time counts as one frame, which makes 3.4 seconds in all.
+  expect is_water(color_of(tab, on_path(9.5) + up * 45.0))
+}
+
+test "a knock leaves a sea-green stain behind the first root" {
+  tab = start_getaway()
+  wait(2s)
+  stain = color_of(tab, on_path(-1.0))
+  expect 50 < stain.a < 255 and stain.g > stain.r + 100
+}
+
+test "the coconut lies on its spot until the pan kicks it away" {
+  tab = start_getaway()
+  coconut = on_path(27.0, outward: -13.0) + up * 25.0
+  husk = TestColor { r: 0x8a, g: 0x56, b: 0x36, a: 255 }
+  wait(5s)
+  expect color_of(tab, coconut) == husk
+  wait(5s)
+  expect color_of(tab, coconut) != husk
 }

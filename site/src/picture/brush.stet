@@ -21,6 +21,13 @@ pub fn Brush.fitted_to(canvas: HTMLCanvasElement, camera: Camera, density: F64) 
   Brush { pen, camera }
 }
 
+pub fn Brush.wipe(self) {
+  @pen.save()
+  @pen.reset_transform()
+  @pen.clear_rect(0, 0, @pen.canvas.width, @pen.canvas.height)
+  @pen.restore()
+}
+
 // These three finish whichever shape was traced last.
 pub fn Brush.fill(self, color: Str) {
   @pen.fill_style = color
@@ -36,6 +43,16 @@ pub fn Brush.stroke(self, color: Str, width: F64) {
 pub fn Brush.fill_and_ink(self, color: Str) {
   @fill(color)
   @stroke(ink, 2.0)
+}
+
+// Fills and inks a path that's written as in SVG.
+pub fn Brush.paint_path(self, path: Str, color: Str) {
+  shape = Path2D(path)
+  @pen.fill_style = color
+  @pen.fill(shape)
+  @pen.stroke_style = ink
+  @pen.line_width = 2
+  @pen.stroke(shape)
 }
 
 pub fn Brush.trace_line(self, places: [Place]) {
@@ -56,6 +73,11 @@ pub fn Brush.trace_ring(self, center: Place, radius: F64) {
   point = @camera.project(center)
   @pen.begin_path()
   @pen.ellipse(point.x, point.y, radius, radius * @camera.squash, 0, 0, tau)
+}
+
+pub fn Brush.cast_shadow(self, above: Place, radius: F64) {
+  @trace_ring(Place { ..above, z: 0.0 }, radius)
+  @fill("#4a34582a")
 }
 
 // An ellipsoid with three radii, or a disc with two. From any side its outline is an ellipse, whose

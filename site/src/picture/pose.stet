@@ -21,8 +21,8 @@ const ticks_on_ground = 3.2
 // Where each foot belongs: how many spots ahead of the body, and how far outside the path. They're
 // in the order that they land.
 const footholds: List<(F64, F64)> = [
-  (-0.75, 185.0), (0.35, -178.0), (1.5, 140.0),
-  (-1.5, -165.0), (0.35, 195.0), (2.2, -125.0),
+  (-0.75, 185.0), (0.35, -200.0), (1.5, 140.0),
+  (-1.7, -185.0), (0.35, 195.0), (2.4, -145.0),
 ]
 
 // A solid's position, and its own three directions.

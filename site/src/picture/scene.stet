@@ -1,0 +1,55 @@
+// Draws one frame of everything that moves, from the ground up.
+import ../rules/clutter { Kind }
+import ../rules/gait
+import ../rules/show { Show }
+import ../rules/slosh { slosh }
+import ./blooms { Swatches }
+import ./brush { Brush }
+import ./crab
+import ./pose { Pose }
+import ./props { Perch }
+import ./saucepan
+import ./space { Place }
+
+pub fn draw(brush: Brush, swatches: Swatches, show: Show) {
+  pose = Pose { cue: show.current(), progress: show.progress() }
+  stains = pose.cue.getaway.stains
+  brush.wipe()
+  for stain in stains { blooms.draw_stain(brush, swatches, stain, pose.playhead()) }
+  draw_shadows(brush, show, pose)
+  draw_figures(brush, show, pose)
+  for stain in stains { blooms.draw_spray(brush, stain, pose.playhead()) }
+}
+
+// Roots are left out, since they're part of the backdrop.
+fn loose_things(show: Show, pose: Pose) -> List<(Kind, Perch)> {
+  loose = show.things().filter(thing => thing.is_loose())
+  loose.map(thing => (thing.kind, props.perch_of(thing, pose.playhead())))
+}
+
+fn draw_shadows(brush: Brush, show: Show, pose: Pose) {
+  brush.cast_shadow(pose.body().origin, 88.0)
+  brush.cast_shadow(pose.tail(), 44.0)
+  brush.cast_shadow(pose.pan().origin, 78.0)
+  brush.cast_shadow(pose.fist(), 26.0)
+  for leg in 0..gait.leg_count { brush.cast_shadow(pose.foot(leg), 11.0) }
+  for (_, perch) in loose_things(show, pose) { brush.cast_shadow(perch.place, 25.0) }
+}
+
+type Figure = crab_part(crab.Part) | pan | thing(Kind, Perch)
+
+fn draw_figures(brush: Brush, show: Show, pose: Pose) {
+  var figures: List<(Place, Figure)> = [(pose.pan().origin, :pan)]
+  for part in crab.parts(pose, brush.camera) { figures.push((part.center, :crab_part(part))) }
+  for (kind, perch) in loose_things(show, pose) { figures.push((perch.place, :thing(kind, perch))) }
+  figures.sort_by(((place, _)) => brush.camera.nearness(place).to_int_clamped())
+
+  tilt = slosh(pose.cue.getaway.water, show.now - pose.cue.last_knock_time)
+  for (_, figure) in figures {
+    match figure {
+      :crab_part(part) => part.draw(brush)
+      :pan => saucepan.draw(brush, pose, tilt)
+      :thing(kind, perch) => props.draw(brush, kind, perch)
+    }
+  }
+}
