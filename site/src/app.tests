@@ -81,3 +81,15 @@ test "the coconut lies on its spot until the pan kicks it away" {
   wait(5s)
   expect color_of(tab, coconut) != husk
 }
+
+test "the first bong is marked on the frame in which it sounds, and not before" {
+  tab = open_tab("/")
+  tab.click("Start the getaway")
+
+  // One of the mark's rays is straight above the pan. The knock comes at 300 ms.
+  ray = on_path(-1.25) + up * 150.0
+  wait(280ms)
+  expect color_of(tab, ray).a == 0
+  wait(60ms)
+  expect color_of(tab, ray) == TestColor { r: 0xc8, g: 0x40, b: 0x2f, a: 255 }
+}

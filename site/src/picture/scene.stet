@@ -6,19 +6,27 @@ import ../rules/slosh { slosh }
 import ./blooms { Swatches }
 import ./brush { Brush }
 import ./crab
+import ./marks
 import ./pose { Pose }
 import ./props { Perch }
+import ./rain
 import ./saucepan
 import ./space { Place }
 
 pub fn draw(brush: Brush, swatches: Swatches, show: Show) {
   pose = Pose { cue: show.current(), progress: show.progress() }
   stains = pose.cue.getaway.stains
+  heard = marks.showing(show)
   brush.wipe()
   for stain in stains { blooms.draw_stain(brush, swatches, stain, pose.playhead()) }
+  rain.draw_gloom(brush, pose)
   draw_shadows(brush, show, pose)
+  for mark in heard { mark.draw_ripple(brush) }
   draw_figures(brush, show, pose)
   for stain in stains { blooms.draw_spray(brush, stain, pose.playhead()) }
+  rain.draw_drops(brush, show, pose)
+  for mark in heard { mark.draw_rays(brush) }
+  for mark in heard { mark.draw_word(brush) }
 }
 
 // Roots are left out, since they're part of the backdrop.

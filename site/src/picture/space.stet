@@ -48,6 +48,9 @@ pub fn Camera.new(width: F64, height: F64) -> Camera {
   Camera { width, height, center, scale, squash, rise: (1.0 - squash * squash).sqrt() }
 }
 
+// The size of the canvas, in the picture's units.
+pub fn Camera.view_size(self) -> Point { Point { x: @width, y: @height } / @scale }
+
 pub fn Camera.project(self, place: Place) -> Point {
   Point { x: place.x, y: place.y * @squash - place.z * @rise }
 }

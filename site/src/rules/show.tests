@@ -24,7 +24,7 @@ test "dropping and picking up show at once" {
 test "a shell that's picked up too late stays until it has been heard" {
   var show = Show(1)
 
-  // The shell on spot 3 is knocked at 1.17 seconds.
+  // The shell on spot 3 is knocked at 1.16 seconds.
   show.advance(1.0, lookahead)
   show.pick_up(1)
   expect kinds_at(show, 3) == [:shell]
