@@ -1,0 +1,126 @@
+import ../rules/clutter { Kind, Thing }
+import ../rules/event { Event }
+import ../rules/getaway { Getaway }
+import ../rules/show { Cue, Show }
+import ../rules/stains { Stain }
+import ./listening { loudness, sample_rate, semitones_above_a4 }
+import ./score { sounding_of }
+
+// Plays for a while, and returns both channels mixed together.
+fn listen(edit synth: Synth, seconds: F64) -> List<F64> {
+  var samples = List<F64>(), block = List.filled(240, F32(0.0))
+  while F64(samples.size) < seconds * sample_rate {
+    synth.fill(edit block)
+    for frame in block.chunks(2) { samples.push(F64(frame[0] + frame[1]) / 2.0) }
+  }
+
+  samples
+}
+
+fn excerpt(samples: [F64], from: F64, seconds: F64) -> [F64] {
+  samples[(from * sample_rate).to_int_clamped()..((from + seconds) * sample_rate).to_int_clamped()]
+}
+
+fn cue_of(event: Event, time: F64 = 0.0, tick: Int = 0) -> Cue {
+  Cue {
+    tick,
+    time,
+    next_time: time + 0.1,
+    events: [event],
+    getaway: Getaway(),
+    last_knock_time: time,
+  }
+}
+
+fn playing(soundings: [Sounding]) -> Synth {
+  var synth = Synth(sample_rate)
+  synth.schedule(soundings)
+  synth
+}
+
+const spoon = Thing { id: 0, kind: :spoon, spot: 1 }
+const patch = Stain { spot: 0, note: 8, milliliters: 20, spilled_at: 0 }
+
+test "every event is heard at its instant, with silence before and after" {
+  event: Event = each(
+    :stomp,
+    :snap,
+    :step(2),
+    :thump,
+    :scrape,
+    :knock(spoon),
+    :rebound,
+    :splash(patch),
+    :squelch(patch),
+    :landing(spoon),
+    :toss,
+    :crash,
+    :drizzle,
+    :raindrop,
+  )
+  var synth = playing([sounding_of(cue_of(event, time: 0.1))])
+  samples = listen(edit synth, 4.2)
+  expect loudness(excerpt(samples, 0.0, 0.099)) == 0.0
+  expect loudness(excerpt(samples, 0.1, 0.015)) > 0.002
+  expect loudness(excerpt(samples, 4.1, 0.1)) < 0.0001
+}
+
+test "a thing plays the note that it lies on" {
+  (kind, spot, semitones) = each((Kind.coconut, 1, 0), (Kind.bottle, 0, 5), (Kind.shell, 8, 14))
+  var synth = playing([sounding_of(cue_of(:landing(Thing { id: 0, kind, spot })))])
+  expect semitones_above_a4(listen(edit synth, 0.2)) == semitones
+}
+
+test "the tail plays D, B, G and A as it goes round" {
+  (tick, hertz) = each((0, 73.4), (16, 123.5), (32, 98.0), (48, 110.0), (64, 73.4))
+  expect sounding_of(cue_of(:thump, tick: tick)).sounds[0].hertz.round_to(1) == hertz
+}
+
+test "a patch squelches the note that spilled it" {
+  var synth = playing([sounding_of(cue_of(:squelch(patch)))])
+  expect semitones_above_a4(listen(edit synth, 0.2)) == -12
+}
+
+test "the pan muffles what's high, and leaves the pulse" {
+  (event, least, most) = each((Event.step(0), 0.0, 0.2), (Event.stomp, 0.9, 1.2))
+  open = sounding_of(cue_of(event, time: 0.2))
+  covered = Sounding { ..open, is_muffled: true }
+  var in_open = playing([open])
+  var under_pan = playing([Sounding { ..covered, time: 0.0, sounds: [] }, covered])
+  expect least < loudness(listen(edit under_pan, 0.3)) / loudness(listen(edit in_open, 0.3)) < most
+}
+
+test "a sound that has missed its moment, or was canceled, is never played" {
+  var synth = playing([sounding_of(cue_of(:crash, time: 0.1))])
+  if each(true, false) { synth.keep_time(0.2) } else { synth.cancel() }
+  expect loudness(listen(edit synth, 0.3)) == 0.0
+}
+
+test "the clock settles on the page's time, however unevenly it's told" {
+  var synth = Synth(sample_rate)
+  for frame in 0..200 {
+    synth.keep_time(0.04 + 0.02 * F64(frame) + if frame % 2 == 0 { 0.01 } else { -0.01 })
+    _ = listen(edit synth, 0.02)
+  }
+
+  expect synth.time.is_near(4.04, 0.001)
+}
+
+test "through a whole story, in a bare yard or a crammed one, every beat stands out" {
+  set_time_limit(120s)
+  var story = Show(3)
+  story.sweep()
+  for i in 0..each(0, 16) { _ = story.drop(Kind.all[1 + i % 5], 2 * i + 1) }
+  story.advance(0.0, 110.0)
+  var synth = playing(story.cues.map(cue => sounding_of(cue))), bass_filter = Filter {}
+  bass = listen(edit synth, 111.0).map(sample => {
+    bass_filter.feed(sample, 90.0 / sample_rate, 0.7)
+    bass_filter.low
+  })
+
+  // The weakest beat has more weight than the strongest tick between beats.
+  weights = story.cues[1..].map(cue => (cue.tick % 4 == 0, loudness(excerpt(bass, cue.time, 0.09))))
+  weakest_beat = weights.filter(it => it.0).map(it => it.1).min() else panic("no beats")
+  expect weights.all(((is_beat, weight)) => is_beat or weight < weakest_beat)
+  expect story.cues.any(cue => cue.getaway.phase == :refilling)
+}
