@@ -52,3 +52,5 @@ h1 small { display: block; font-size: 0.55em; color: var(--primary-text) }
 
 .controls { display: flex; align-items: center; justify-content: space-between; gap: 0.5rem 1rem }
 .play { min-width: 6.2rem }
+.volume { display: flex; align-items: center; gap: 0.4rem; width: 8rem }
+.volume input { min-width: 0 }

@@ -9,6 +9,11 @@ pub type Status = waiting | playing | paused
 pub var status = Status.waiting
 pub var show = Show(Random.below(1_000_000_000))
 
+var speaker_delay = 0.0
+
+// A slow speaker, such as a wireless one, needs its cues earlier.
+pub fn allow_for_delay(seconds: F64) { @speaker_delay = seconds }
+
 pub fn play_or_pause() {
   @status = if @status == :playing { :paused } else { :playing }
 }
@@ -21,7 +26,7 @@ task keep_time {
     frame = await Window.next_frame()
 
     // A hidden tab gets no frames, so the getaway waits until someone is watching.
-    @show.advance(min((frame - last_frame) / 1000.0, lookahead), lookahead)
+    @show.advance(min((frame - last_frame) / 1000.0, lookahead), lookahead + @speaker_delay)
     last_frame = frame
   }
 }

@@ -57,6 +57,10 @@ fn Show.current_index(self) -> Int {
 // The cue that's furthest in the future.
 fn Show.newest(self) -> read Cue { @cues[@cues.size - 1] }
 
+pub fn Show.cues_after(self, time: F64) -> [Cue] {
+  @cues[@cues.partition_point(cue => cue.time <= time)..]
+}
+
 // How far it is from the current cue to the next, from 0 to 1.
 pub fn Show.progress(self) -> F64 {
   cue = @current()

@@ -56,3 +56,9 @@ test "through a whole story, no beat is 2% longer or shorter than the one before
   expect beats.max()?.round_to(2) == 0.58 and beats.min()?.round_to(2) == 0.38
   for i in 1..beats.size { expect (beats[i] / beats[i - 1]).is_near(1.0, 0.02) }
 }
+
+test "the cues after a time leave out one that's exactly at it" {
+  var show = Show(1)
+  show.advance(0.0, 0.7)
+  expect show.cues_after(0.3).map(cue => cue.tick) == [1, 2]
+}
