@@ -54,3 +54,24 @@ h1 small { display: block; font-size: 0.55em; color: var(--primary-text) }
 .play { min-width: 6.2rem }
 .volume { display: flex; align-items: center; gap: 0.4rem; width: 8rem }
 .volume input { min-width: 0 }
+.hint { max-width: 15rem; margin: 0 0 0 auto; font-size: 0.9rem; font-style: italic; line-height: 1.2; text-align: right }
+#action { cursor: pointer; touch-action: manipulation; -webkit-tap-highlight-color: transparent }
+
+.controls button { height: 2.75rem; border: 2px solid transparent; color: var(--ink); background: #f5e9cb }
+.controls button:hover { background: #f0dcae }
+.tray { display: flex; gap: 0.3rem }
+.tray button { padding-inline: 0.5rem 0.7rem }
+.tray button[aria-pressed="true"] { border-color: var(--ink); background: white }
+.sweep { margin-right: auto }
+
+.drawing {
+  flex: none;
+  width: 1.9rem;
+  height: 1.9rem;
+  stroke: var(--ink);
+  stroke-width: 2.5;
+  stroke-linecap: round;
+  stroke-linejoin: round;
+}
+
+.toasts { --toasts-inset: 1rem 1rem auto auto }

@@ -1,56 +1,53 @@
 import icons { Icon }
+import widgets/shortcuts { Command, Listener }
+import widgets/toasts { ToastList }
+import widgets/tooltips { Tooltips }
+import ./controls { Controls }
+import ./hand
 import ./player
-import ./speaker
+import ./rules/clutter { LooseKind }
 import ./stage { Stage }
 
-fn play_or_pause() {
-  speaker.wake()
-  player.play_or_pause()
+type Shortcut = play_or_pause | sweep | toss(LooseKind)
+
+const commands: List<Command<Shortcut>> = [
+  Command { id: :play_or_pause, label: "Play or pause", keys: "p" },
+  Command { id: :sweep, label: "Sweep", keys: "s" },
+  Command { id: :toss(:duck), label: "Toss a duck", keys: "1" },
+  Command { id: :toss(:bottle), label: "Toss a bottle", keys: "2" },
+  Command { id: :toss(:coconut), label: "Toss a coconut", keys: "3" },
+  Command { id: :toss(:spoon), label: "Toss a spoon", keys: "4" },
+  Command { id: :toss(:shell), label: "Toss a shell", keys: "5" },
+]
+
+var listener = Listener()
+
+fn press_key(event: KeyEvent) {
+  shortcut = @listener.press(event, commands) else return
+  match shortcut {
+    :play_or_pause => hand.play_or_pause()
+    :sweep => player.sweep()
+    :toss(kind) => hand.toss(kind)
+  }
 }
 
 view Page() {
-  <main class="light">
+  <main class="light" on.keydown={press_key(event)}>
     <div class="stage">
       <Stage/>
       <header>
         <h1><small>"The Great "</small>"Saucepan Getaway"</h1>
       </header>
       if player.status == :waiting {
-        <button class="primary start" autofocus on.click={play_or_pause()}>
-          <Icon name={icons.play}/>"Start the getaway"
+        <button class="primary start" autofocus on.click={hand.play_or_pause()}>
+          <Icon name={icons.volume_2}/>"Start the getaway"
         </button>
       }
     </div>
     <footer class="dock">
-      <div class="controls"><PlayButton/><Volume/></div>
+      <Controls/>
     </footer>
+    <ToastList/>
+    <Tooltips/>
   </main>
-}
-
-view PlayButton() {
-  <button class="play" on.click={play_or_pause()}>
-    if player.status == :playing {
-      <Icon name={icons.pause}/><span>"Pause"</span>
-    } else {
-      <Icon name={icons.play}/><span>"Play"</span>
-    }
-  </button>
-}
-
-view Volume() {
-  <div class="volume">
-    if speaker.has_failed {
-      <Icon name={icons.volume_x}/><small role="alert">"The sound couldn't start."</small>
-    } else {
-      <Icon name={if speaker.volume == 0 { icons.volume_x } else { icons.volume_2 }}/>
-      <input
-        type="range"
-        aria-label="Volume"
-        min="0"
-        max="100"
-        value={speaker.volume}
-        on.input={speaker.set_volume(value)}
-      />
-    }
-  </div>
 }

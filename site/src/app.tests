@@ -93,3 +93,51 @@ test "the first bong is marked on the frame in which it sounds, and not before" 
   wait(60ms)
   expect color_of(tab, ray) == TestColor { r: 0xc8, g: 0x40, b: 0x2f, a: 255 }
 }
+
+const duck_yellow = TestColor { r: 0xff, g: 0xd2, b: 0x3f, a: 255 }
+
+fn point_at(tab: BrowserTab, place: Place) {
+  pixel = pixel_of(tab, place)
+  tab.point_at(css("#action"), pixel.x, pixel.y)
+}
+
+fn click_at(tab: BrowserTab, place: Place) {
+  point_at(tab, place)
+  tab.pointer_down()
+  tab.pointer_up()
+}
+
+test "a click near the path drops a duck on it, and a click on the duck takes it back" {
+  tab = open_yard()
+  click_at(tab, on_path(21.2, outward: 90.0))
+  expect tab.is_visible("Pause")
+  wait(1s)
+  duck = on_path(21.0, outward: 13.0) + up * 18.0
+  expect color_of(tab, duck) == duck_yellow
+
+  tab.click("Pause")
+  click_at(tab, duck)
+  tab.hover("Sweep")
+  expect color_of(tab, duck).a == 0
+}
+
+test "a ghost shows where a drop would land, until the pointer leaves" {
+  tab = open_yard()
+  ghost = on_path(21.0) + up * 18.0
+  point_at(tab, on_path(21.0, outward: 90.0))
+  expect 0 < color_of(tab, ghost).a < 255
+  tab.hover("Sweep")
+  expect color_of(tab, ghost).a == 0
+}
+
+test "a full yard says so once, and sweeping makes room" {
+  tab = open_yard()
+  for _ in 0..11 { tab.press("2") }
+  expect tab.count(css(".toast")) == 0
+  for _ in 0..2 { tab.press("2") }
+  expect tab.count(css(".toast"), showing: "The yard is full.") == 1
+  tab.press("s")
+  wait(5s)
+  tab.press("2")
+  expect tab.count(css(".toast")) == 0
+}

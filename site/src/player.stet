@@ -1,4 +1,6 @@
 // The page's state: the show, and whether it's running.
+import ./rules/clutter { LooseKind }
+import ./rules/lap { Spot }
 import ./rules/show { Show }
 
 // Cues are planned this far ahead. It's also the most that one frame can skip.
@@ -11,12 +13,21 @@ pub var show = Show(Random.below(1_000_000_000))
 
 var speaker_delay = 0.0
 
+pub live things = @show.things()
+
 // A slow speaker, such as a wireless one, needs its cues earlier.
 pub fn allow_for_delay(seconds: F64) { @speaker_delay = seconds }
 
 pub fn play_or_pause() {
   @status = if @status == :playing { :paused } else { :playing }
 }
+
+// Returns false if the yard is full.
+pub fn drop(kind: LooseKind, spot: Spot) -> Bool { @show.drop(kind, spot) }
+
+pub fn pick_up(id: Int) { @show.pick_up(id) }
+
+pub fn sweep() { @show.sweep() }
 
 task keep_time {
   run while @status == :playing

@@ -1,14 +1,19 @@
 // Two canvases: a backdrop that's painted once, and the action on top of it.
 import browser
+import ./hand
+import ./picture/aim { aim_at }
 import ./picture/blooms { Swatches }
 import ./picture/brush { Brush }
 import ./picture/scene
 import ./picture/scenery
-import ./picture/space { Camera }
+import ./picture/space { Camera, Point }
 import ./player
 
 var action_brush: Brush? = none
 var swatches = Swatches()
+
+// Where the mouse is, in pixels, while it's over the yard.
+var pointer: Point? = none
 
 fn brush_for(canvas: HTMLCanvasElement) -> Brush? {
   camera = Camera(F64(max(canvas.client_width, 1)), F64(max(canvas.client_height, 1)))
@@ -25,11 +30,20 @@ fn fit_action(canvas: HTMLCanvasElement) {
 }
 
 fn draw_action() {
-  if @action_brush is some(fitted) { scene.draw(fitted, @swatches, player.show) }
+  fitted = @action_brush else return
+  scene.draw(fitted, @swatches, player.show)
+  if @pointer is some(pixel) {
+    aim_at(pixel, fitted.camera, player.show).draw(fitted, hand.held, player.show.playhead())
+  }
+}
+
+fn click_yard(event: PointerEvent) {
+  fitted = @action_brush else return
+  hand.act(aim_at(Point { x: event.x, y: event.y }, fitted.camera, player.show))
 }
 
 task redraw {
-  restart on player.show.now
+  restart on player.show.now, player.things, hand.held, @pointer
 
   draw_action()
 }
@@ -45,5 +59,8 @@ pub view Stage() {
     role="img"
     aria-label="A coconut crab drags a saucepan round and round a sandy yard"
     on.mount={ResizeObserver(_ => fit_action(element)).observe(element)}
+    on.click={click_yard(event)}
+    on.pointermove={if not event.touch { @pointer = Point { x: event.x, y: event.y } }}
+    on.pointerleave={@pointer = none}
   ></canvas>
 }

@@ -5,6 +5,8 @@ import ../rules/clutter { Kind, Thing }
 import ./brush { Brush }
 import ./space { Place, arch, on_path, up }
 
+pub const height_of_middle = 20.0
+
 // A drawing fits in a square from -30 to 30.
 pub data Layer { path: Literal, fill: Literal = "transparent" }
 
@@ -73,7 +75,7 @@ pub fn perch_of(thing: Thing, playhead: F64) -> Perch {
 }
 
 pub fn draw(brush: Brush, kind: Kind, perch: Perch) {
-  brush.at(perch.place + up * 20.0, turn: perch.turn, () => {
+  brush.at(perch.place + up * height_of_middle, turn: perch.turn, () => {
     for layer in layers(kind) { brush.paint_path(layer.path, layer.fill) }
   })
 }

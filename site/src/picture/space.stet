@@ -1,6 +1,6 @@
 // The yard has three dimensions, and is seen from above and in front with no perspective.
 import math { tau }
-import ../rules/lap { spots_per_lap }
+import ../rules/lap { Spot, spots_per_lap }
 
 pub const path_radius = 340.0
 
@@ -57,6 +57,17 @@ pub fn Camera.project(self, place: Place) -> Point {
 
 // This is greater for a place that's nearer to the viewer.
 pub fn Camera.nearness(self, place: Place) -> F64 { place.y * @rise + place.z * @squash }
+
+pub fn Camera.spot_nearest(self, point: Point) -> Spot {
+  turns = ((point.y / @squash).atan2(point.x) - angle_of(0.0)) / tau
+  lap.spot_after(0, (turns * F64(spots_per_lap)).round().to_int_clamped())
+}
+
+test "a point inside or outside the path leads to the spot beside it" (spot: Spot) {
+  camera = Camera(1280.0, 650.0)
+  place = on_path(F64(spot) + each(-0.4, 0.4), outward: each(-200.0, 200.0))
+  expect camera.spot_nearest(camera.project(place)) == spot
+}
 
 test "the whole path is in view on any screen" {
   (width, height) = each((1280.0, 650.0), (390.0, 520.0), (844.0, 240.0), (3440.0, 1200.0))

@@ -67,6 +67,9 @@ pub fn Show.progress(self) -> F64 {
   (@now - cue.time) / (cue.next_time - cue.time)
 }
 
+// The present moment in ticks, with a fraction.
+pub fn Show.playhead(self) -> F64 { F64(@current().tick) + @progress() }
+
 // Lets time pass, and plans every cue that's due within `lookahead` seconds after that.
 pub fn Show.advance(edit self, seconds: F64, lookahead: F64) {
   @now += seconds
