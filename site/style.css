@@ -75,3 +75,27 @@ h1 small { display: block; font-size: 0.55em; color: var(--primary-text) }
 }
 
 .toasts { --toasts-inset: 1rem 1rem auto auto }
+
+.strip { display: grid; grid-template-columns: repeat(4, 1fr); gap: 0.3rem 0.5rem }
+
+.bar {
+  display: grid;
+  grid-template-columns: repeat(8, minmax(0, 1fr));
+  overflow: hidden;
+  border: 1px solid #c9b083;
+  border-radius: 8px;
+}
+
+.slot { position: relative; height: 2.3rem; min-height: 0; border-radius: 0; outline-offset: -2px }
+.slot:nth-child(odd) { background: #f5e9cb }
+.slot:hover { background: #f0dcae }
+.slot.playing { background: #ffd9a8; box-shadow: inset 0 -4px var(--primary) }
+.slot .drawing { position: absolute; inset: 10%; width: 80%; height: 80% }
+.slot .drawing + .drawing { translate: 10% -8%; rotate: 15deg }
+
+.patch {
+  position: absolute;
+  inset: 22% 8% 14%;
+  border-radius: 55% 45% 60% 40% / 60% 45% 55% 40%;
+  opacity: 0.6;
+}

@@ -7,6 +7,7 @@ import ./hand
 import ./player
 import ./rules/clutter { LooseKind }
 import ./stage { Stage }
+import ./strip { Strip }
 
 type Shortcut = play_or_pause | sweep | toss(LooseKind)
 
@@ -46,6 +47,7 @@ view Page() {
     </div>
     <footer class="dock">
       <Controls/>
+      <Strip/>
     </footer>
     <ToastList/>
     <Tooltips/>

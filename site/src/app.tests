@@ -1,4 +1,4 @@
-import test_tabs { BrowserTab, TestColor, css, open_tab, wait }
+import test_tabs { BrowserTab, TestColor, css, open_tab, role, wait }
 import ./picture/space { Camera, Place, Point, on_path, up }
 
 with test_tabs
@@ -140,4 +140,71 @@ test "a full yard says so once, and sweeping makes room" {
   wait(5s)
   tab.press("2")
   expect tab.count(css(".toast")) == 0
+}
+
+// What the strip says of each spot that has something on it.
+fn read_strip(tab: BrowserTab) -> List<Text> {
+  labels = List.filled_by(32, i => {
+    tab.name_of(css(".bar:nth-child({i / 8 + 1}) .slot:nth-child({i % 8 + 1})"))
+  })
+
+  labels.filter(label => not label.ends_with("clear"))
+}
+
+const bare_yard: List<Text> = [
+  "Bar 1, beat 1: root",
+  "Bar 2, beat 2½: root",
+  "Bar 3, beat 1: root",
+  "Bar 4, beat 1: root",
+]
+
+test "the strip shows the first lap, and sweeping leaves only the roots" {
+  tab = open_yard()
+  expect read_strip(tab).filter(label => not bare_yard.has(label)) == [
+    "Bar 1, beat 2½: shell",
+    "Bar 1, beat 4: shell",
+    "Bar 2, beat 4: spoon",
+    "Bar 3, beat 2½: shell",
+    "Bar 4, beat 2½: coconut",
+  ]
+  expect tab.count(css(".slot .drawing")) == 9
+  tab.click("Sweep")
+  expect read_strip(tab) == bare_yard and tab.count(css(".slot .drawing")) == 4
+}
+
+test "the strip follows the pan, and shows what it spilled and kicked" {
+  tab = start_getaway()
+
+  // This is between the first shell, at 1.16 seconds, and the second, at 2 seconds.
+  wait(1600ms)
+  expect tab.name_of(css(".slot.playing")) == "Bar 1, beat 3: clear"
+  labels = read_strip(tab)
+  wet = labels.filter(label => label.ends_with("wet")).map(label => "{label.cut(':').0}")
+  expect wet == ["Bar 1, beat 2", "Bar 4, beat 4½"] and tab.count(css(".patch")) == 2
+  expect not labels.has("Bar 1, beat 2½: shell")
+  expect labels.count(label => label.contains("shell")) == 3
+}
+
+test "a slot drops what's held and takes it back, by keyboard and while paused" {
+  tab = start_getaway()
+  tab.press("p")
+  tab.press("s")
+  tab.click("Spoon")
+  expect tab.texts(css(".tray [aria-pressed=true]")) == ["Spoon"]
+  tab.press_in("Bar 3, beat 1: root", "enter")
+  expect tab.is_focused(role(:button, "Bar 3, beat 1: root, spoon")) and tab.is_visible("Play")
+  tab.press("enter")
+  expect read_strip(tab) == bare_yard
+}
+
+test "each number tosses the thing that its button names, ahead of the crab" {
+  tab = start_getaway()
+  tab.click("Sweep")
+  for (label, slot) in [
+    ("Duck", "2, beat 1½"), ("Bottle", "2, beat 2"), ("Coconut", "2, beat 3"),
+    ("Spoon", "2, beat 3½"), ("Shell", "2, beat 4"),
+  ] {
+    tab.press(tab.attribute(label, "data-tip-keys") else "")
+    expect tab.is_visible("Bar {slot}: {label.lower_ascii()}")
+  }
 }

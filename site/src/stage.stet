@@ -51,13 +51,14 @@ task redraw {
 pub view Stage() {
   <canvas
     id="backdrop"
-    aria-hidden="true"
-    on.mount={ResizeObserver(_ => paint_backdrop(element)).observe(element)}
-  ></canvas>
-  <canvas
-    id="action"
     role="img"
     aria-label="A coconut crab drags a saucepan round and round a sandy yard"
+    on.mount={ResizeObserver(_ => paint_backdrop(element)).observe(element)}
+  ></canvas>
+  // The strip offers the same drops to a keyboard or a screen reader.
+  <canvas
+    id="action"
+    role="presentation"
     on.mount={ResizeObserver(_ => fit_action(element)).observe(element)}
     on.click={click_yard(event)}
     on.pointermove={if not event.touch { @pointer = Point { x: event.x, y: event.y } }}

@@ -1,0 +1,35 @@
+// The lap as a row of buttons, one for each spot, which works like a step sequencer.
+import ./controls { Drawing }
+import ./hand
+import ./picture/blooms { pigments }
+import ./player
+import ./rules/lap { spots_per_bar }
+import ./rules/phrase { Slot }
+import ./rules/plot
+
+live tick = max(player.show.current().tick, 0)
+live slots = phrase.slots(player.things, player.show.current().getaway.stains, @tick)
+live playing = plot.spot_reached(player.show.current().getaway.phase, @tick - @tick % lap.ticks_per_spot)
+
+pub view Strip() {
+  <div class="strip" role="group" aria-label="The lap, as music">
+    for first in 0..lap.spots_per_lap by spots_per_bar {
+      <div class="bar">
+        for slot in @slots[first..first + spots_per_bar] { <SlotButton slot={slot}/> }
+      </div>
+    }
+  </div>
+}
+
+view SlotButton(slot: Slot) {
+  <button
+    class="plain slot"
+    class.playing={@playing == slot.spot}
+    aria-label={slot.description()}
+    data-tip={slot.description()}
+    on.click={hand.act(if slot.loose_thing() is some(thing) { :pick_up(thing) } else { :drop(slot.spot) })}
+  >
+    if slot.wet_with is some(note) { <span class="patch" style.background-color={pigments[note]}></span> }
+    for thing in slot.things key thing.id { <Drawing kind={thing.kind}/> }
+  </button>
+}
