@@ -28,6 +28,30 @@ main {
 h1 { margin: 0; font: italic bold clamp(1.5rem, 2.7vw, 3.2rem) / 1 var(--font-heading) }
 h1 small { display: block; font-size: 0.55em; color: var(--primary-text) }
 
+.caption { max-width: 15em; margin: 0.5rem 0 0; font: italic clamp(0.95rem, 1.3vw, 1.5rem) / 1.3 var(--font-heading) }
+h1, .caption { -webkit-text-stroke: 4px #fbf3dfcc; paint-order: stroke }
+
+.gauges {
+  position: absolute;
+  bottom: 0.9rem;
+  left: 1rem;
+  display: grid;
+  grid-template-columns: 4rem 3.2rem 4.3rem;
+  gap: 0.3rem 0.3rem;
+  margin: 0;
+  padding: 0.5rem 0.75rem;
+  border: 2px solid var(--ink);
+  border-radius: var(--radius);
+  background: #fffaeef0;
+  line-height: 1.15;
+  white-space: nowrap;
+  pointer-events: none;
+}
+
+.gauges div { display: block }
+.gauges dt { font-size: 0.8rem; font-style: italic; color: #6b5a55 }
+.gauges dd { margin: 0; font-size: 0.95rem; font-weight: bold }
+
 .start {
   position: absolute;
   top: 33%;
@@ -98,4 +122,33 @@ h1 small { display: block; font-size: 0.55em; color: var(--primary-text) }
   inset: 22% 8% 14%;
   border-radius: 55% 45% 60% 40% / 60% 45% 55% 40%;
   opacity: 0.6;
+}
+
+@media (max-width: 1150px) {
+  .tray button { gap: 0; padding-inline: 0.5rem; font-size: 0 }
+  .controls { column-gap: 0.5rem }
+  .hint { font-size: 0.8rem }
+}
+
+@media (max-width: 800px) {
+  .controls { display: grid; grid-template-columns: auto auto minmax(0, 1fr); gap: 0.4rem }
+  .hint, .tray { grid-column: 1 / -1; order: -1 }
+  .hint { max-width: none; margin: 0; text-align: center }
+  .tray button { flex: 1 }
+  .volume { width: auto }
+  .strip { grid-template-columns: 1fr 1fr }
+  .stage header { top: 0.7rem; left: 1rem }
+
+  .gauges {
+    inset: auto 0.5rem 0.4rem;
+    grid-template-columns: 8fr 5fr 8fr 4fr 6fr 6fr;
+    padding: 0.25rem 0.6rem;
+  }
+
+  .gauges dd { font-size: 0.85rem }
+}
+
+/* A phone on its side needs all of its height for the yard. */
+@media (max-height: 480px) {
+  main { grid-template-rows: calc(100dvh - 4rem) auto }
 }

@@ -3,9 +3,11 @@ import widgets/shortcuts { Command, Listener }
 import widgets/toasts { ToastList }
 import widgets/tooltips { Tooltips }
 import ./controls { Controls }
+import ./gauges { Gauges }
 import ./hand
 import ./player
 import ./rules/clutter { LooseKind }
+import ./rules/narrator
 import ./stage { Stage }
 import ./strip { Strip }
 
@@ -38,7 +40,15 @@ view Page() {
       <Stage/>
       <header>
         <h1><small>"The Great "</small>"Saucepan Getaway"</h1>
+        <p class="caption">
+          if player.status == :waiting {
+            "A coconut crab has stolen a pan of water, and believes that it's escaping."
+          } else {
+            {narrator.caption(player.phase, player.water)}
+          }
+        </p>
       </header>
+      <Gauges/>
       if player.status == :waiting {
         <button class="primary start" autofocus on.click={hand.play_or_pause()}>
           <Icon name={icons.volume_2}/>"Start the getaway"

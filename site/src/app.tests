@@ -1,4 +1,4 @@
-import test_tabs { BrowserTab, TestColor, css, open_tab, role, wait }
+import test_tabs { BrowserTab, TestColor, becomes_true, css, open_tab, role, wait }
 import ./picture/space { Camera, Place, Point, on_path, up }
 
 with test_tabs
@@ -207,4 +207,50 @@ test "each number tosses the thing that its button names, ahead of the crab" {
     tab.press(tab.attribute(label, "data-tip-keys") else "")
     expect tab.is_visible("Bar {slot}: {label.lower_ascii()}")
   }
+}
+
+fn read_gauges(tab: BrowserTab) -> List<Text> { tab.texts(css(".gauges dd")) }
+
+test "the gauges follow the first lap" {
+  tab = start_getaway()
+  expect tab.texts(css(".gauges dt")) == ["Water", "Pitch", "Pulse", "Lap", "Fled", "Escaped"]
+  expect read_gauges(tab) == ["1200 ml", "D3", "104 bpm", "1", "0 m", "0 m"]
+
+  // By now it has hit three roots, two shells and the spoon. The tempo was set just before the
+  // last of those, with 1090 ml.
+  wait(5200ms)
+  expect read_gauges(tab) == ["1060 ml", "E3", "109 bpm", "1", "4 m", "0 m"]
+}
+
+test "the pan empties, lands on the thief, and is filled by the rain" {
+  set_time_limit(180s)
+  tab = start_getaway()
+  tab.resize(390, 700)
+  expect becomes_true(60s, () => tab.has_text(css(".caption"), "Night has fallen"))
+  expect read_gauges(tab)[..2] == ["0 ml", "D6"]
+  expect tab.color_at(css("#action"), 1.0, 1.0).a == 0
+  expect becomes_true(20s, () => tab.has_text(css(".caption"), "Free water"))
+  expect tab.color_at(css("#action"), 1.0, 1.0).a > 0
+  expect becomes_true(20s, () => tab.has_text(css(".caption"), "The perfect crime"))
+  expect read_gauges(tab)[1] == "D3"
+}
+
+test "on a phone, everything fits, a tap drops, and an interrupted touch doesn't" {
+  tab = open_yard()
+  tab.resize(360, 700)
+  wait(400ms)
+  expect not tab.overflows_horizontally(css("html, .gauges, .controls"))
+  tab.tap("Sweep")
+  pixel = pixel_of(tab, on_path(28.0))
+  tab.finger_down(css("#action"), pixel.x, pixel.y)
+  tab.cancel_touch()
+  expect tab.count(css(".slot .drawing")) == 4
+  tab.finger_down(css("#action"), pixel.x, pixel.y)
+  tab.finger_up()
+  expect tab.is_visible(role(:button, "Bar 4, beat 3: duck"))
+}
+
+test "nothing that's done at random breaks the page" {
+  set_time_limit(180s)
+  start_getaway().run_random_steps(25)
 }

@@ -13,7 +13,13 @@ pub var show = Show(Random.below(1_000_000_000))
 
 var speaker_delay = 0.0
 
+// These describe the moment that's being seen and heard.
 pub live things = @show.things()
+pub live tick = max(@show.current().tick, 0)
+pub live phase = @show.current().getaway.phase
+pub live water = @show.current().getaway.water
+pub live tempo = @show.current().getaway.tempo
+pub live stains = @show.current().getaway.stains
 
 // A slow speaker, such as a wireless one, needs its cues earlier.
 pub fn allow_for_delay(seconds: F64) { @speaker_delay = seconds }

@@ -55,6 +55,7 @@ pub view Stage() {
     aria-label="A coconut crab drags a saucepan round and round a sandy yard"
     on.mount={ResizeObserver(_ => paint_backdrop(element)).observe(element)}
   ></canvas>
+
   // The strip offers the same drops to a keyboard or a screen reader.
   <canvas
     id="action"

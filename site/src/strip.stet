@@ -7,9 +7,8 @@ import ./rules/lap { spots_per_bar }
 import ./rules/phrase { Slot }
 import ./rules/plot
 
-live tick = max(player.show.current().tick, 0)
-live slots = phrase.slots(player.things, player.show.current().getaway.stains, @tick)
-live playing = plot.spot_reached(player.show.current().getaway.phase, @tick - @tick % lap.ticks_per_spot)
+live slots = phrase.slots(player.things, player.stains, player.tick)
+live playing = plot.spot_reached(player.phase, player.tick - player.tick % lap.ticks_per_spot)
 
 pub view Strip() {
   <div class="strip" role="group" aria-label="The lap, as music">
@@ -27,9 +26,13 @@ view SlotButton(slot: Slot) {
     class.playing={@playing == slot.spot}
     aria-label={slot.description()}
     data-tip={slot.description()}
-    on.click={hand.act(if slot.loose_thing() is some(thing) { :pick_up(thing) } else { :drop(slot.spot) })}
+    on.click={hand.act(
+      if slot.loose_thing() is some(thing) { :pick_up(thing) } else { :drop(slot.spot) }
+    )}
   >
-    if slot.wet_with is some(note) { <span class="patch" style.background-color={pigments[note]}></span> }
+    if slot.wet_with is some(note) {
+      <span class="patch" style.background-color={pigments[note]}></span>
+    }
     for thing in slot.things key thing.id { <Drawing kind={thing.kind}/> }
   </button>
 }
