@@ -146,3 +146,16 @@ test "a knock is marked from the instant it sounds, where the thing lay" {
   expect worded.map(mark => mark.word) == ["bong", "clink"]
   expect (worded[1].place - space.on_path(3.0)).length() < 0.001
 }
+
+test "through a whole story, no sound's cause is off the edge of any screen" {
+  (width, height) = each((1280.0, 690.0), (360.0, 480.0), (844.0, 320.0), (3440.0, 1200.0))
+  camera = space.Camera(width, height)
+  var story = Show(each(0..8))
+  story.advance(0.0, 90.0)
+  for cue in story.cues {
+    for mark in cue.events.flat_map(event => marks_for(event, Pose { cue, progress: 0.0 })) {
+      pixel = camera.center + camera.project(mark.place) * camera.scale
+      expect 0.0 < pixel.x < width and 0.0 < pixel.y < height
+    }
+  }
+}

@@ -93,7 +93,7 @@ pub fn Pose.gape(self) -> F64 {
 // The end of the handle, in the other claw.
 pub fn Pose.grip(self) -> Place {
   sag = arch((@share_of_beat() + 0.5).floor_mod(1.0))
-  on_path(@spots_traveled() + grip_lead) + up * (32.0 * sag * sag + 110.0 * arch(@overturn()))
+  on_path(@spots_traveled() + grip_lead) + up * (32.0 * sag * sag + 45.0 * arch(@overturn()))
 }
 
 // The underside of the tail.
@@ -122,7 +122,7 @@ pub fn Pose.pan(self) -> Frame {
   was_knocked = @cue.events.any(event => event is :knock(_))
   jolt = if was_knocked { arch(@progress) } else { 0.0 }
   hop = 10.0 * jolt + 11.0 * F64(@cue.getaway.rebounds) * arch(@progress)
-  flight = (@body().origin.z + 20.0) * overturn + 230.0 * arch(overturn)
+  flight = (@body().origin.z + 20.0) * overturn + 150.0 * arch(overturn)
   lead = pan_lead + (body_lead - 0.2 - pan_lead) * overturn
   frame = Frame.along_path(@spots_traveled() + lead, pan_depth / 2.0 + hop + flight)
   frame.tipped_forward(pi * overturn - 0.22 * jolt)

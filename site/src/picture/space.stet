@@ -40,11 +40,12 @@ pub fn arch(share: F64) -> F64 { 4.0 * share * (1.0 - share) }
 // the ground is foreshortened, and `rise` is the same for heights.
 pub data Camera { width: F64, height: F64, center: Point, scale: F64, squash: F64, rise: F64 }
 
-// Fits the yard to a canvas. On a tall one, the camera looks down more steeply.
+// Fits the crab's widest step and the pan's highest flip into a canvas. On a tall one, the camera
+// looks down more steeply.
 pub fn Camera.new(width: F64, height: F64) -> Camera {
   squash = (0.7 * height / width + 0.15).clamp(0.52, 0.8)
-  scale = min(width / 1000.0, height / (1080.0 * squash + 120.0))
-  center = Point { x: width / 2.0, y: height / 2.0 + 42.0 * scale }
+  scale = min(width / 1090.0, height / (1080.0 * squash + 160.0))
+  center = Point { x: width / 2.0, y: height / 2.0 + 68.0 * scale }
   Camera { width, height, center, scale, squash, rise: (1.0 - squash * squash).sqrt() }
 }
 
