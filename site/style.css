@@ -54,7 +54,7 @@ h1, .caption { -webkit-text-stroke: 4px #fbf3dfcc; paint-order: stroke }
 
 .start {
   position: absolute;
-  top: 33%;
+  top: 17%;
   left: 50%;
   translate: -50% -50%;
   height: auto;
@@ -138,6 +138,7 @@ h1, .caption { -webkit-text-stroke: 4px #fbf3dfcc; paint-order: stroke }
   .volume { width: auto }
   .strip { grid-template-columns: 1fr 1fr }
   .stage header { top: 0.7rem; left: 1rem }
+  .start { top: 33% }
 
   .gauges {
     inset: auto 0.5rem 0.4rem;

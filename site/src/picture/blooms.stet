@@ -1,10 +1,10 @@
-// Spilled water, in the air and on the ground. Its color is the note that the pan rang.
+// Spilled water, in the air and on the ground. A stain's color is the note that the pan rang.
 import browser
 import math { tau }
 import random { Rng }
 import ../rules/pan { Note }
 import ../rules/stains { Stain }
-import ./brush { Brush }
+import ./brush { Brush, water_blue }
 import ./space { Place, Point, arch, on_ground, on_path, on_picture, up }
 import ./watercolor { blob, wash }
 
@@ -104,7 +104,7 @@ pub fn draw_spray(brush: Brush, stain: Stain, playhead: F64) {
       drop + up * (30.0 * (flown - 0.45)),
       2.0,
     )
-    brush.fill(pigments[stain.note])
+    brush.fill(water_blue)
     brush.stroke("white", 1.2)
   }
 }

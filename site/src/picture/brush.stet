@@ -5,6 +5,7 @@ import ./space { Camera, Place, Point }
 
 pub const ink = "#2c2447"
 pub const paper = "#fbf3df"
+pub const water_blue = "#45b4dc"
 
 pub data Brush { pen: CanvasRenderingContext2D, camera: Camera }
 

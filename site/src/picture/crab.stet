@@ -69,7 +69,7 @@ pub fn parts(pose: Pose, camera: Camera) -> List<Part> {
   var all: List<Part> = [back(body), tail(pose)]
   for leg in 0..gait.leg_count { all.push(walking_leg(pose, leg)) }
   all.push(claw(body, 1.0, pose.fist(), pose.gape(), 1.25))
-  all.push(claw(body, -1.0, pose.grip().toward(pose.pan().origin, 0.16), 0.25, 0.95))
+  all.push(claw(body, -1.0, pose.grip().toward(pose.pan().origin, 0.09), 0.25, 0.95))
   for side in [-1.0, 1.0] { all.push(eye(pose, side, camera)) }
   all
 }

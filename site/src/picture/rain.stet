@@ -1,7 +1,7 @@
 // The shower, which is drawn over the whole yard.
 import browser
 import ../rules/show { Show }
-import ./brush { Brush }
+import ./brush { Brush, water_blue }
 import ./pose { Pose, pan_depth }
 import ./space { Place, up }
 
@@ -19,7 +19,7 @@ pub fn draw_drops(brush: Brush, show: Show, pose: Pose) {
     height = pan_depth / 2.0 + fall_speed * (cue.time - show.now)
     drop = Pose { cue, progress: 0.0 }.pan().origin + up * height
     brush.trace_stick(drop, 8.0, drop + up * 28.0, 1.0)
-    brush.fill_and_ink("#6cc8ea")
+    brush.fill_and_ink(water_blue)
   }
 }
 

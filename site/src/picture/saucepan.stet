@@ -2,7 +2,7 @@
 import browser
 import math { tau }
 import ../rules/pan { Water }
-import ./brush { Brush, ink }
+import ./brush { Brush, ink, water_blue }
 import ./pose { Frame, Pose, pan_depth, pan_radius }
 import ./space { Place, up }
 
@@ -85,7 +85,7 @@ fn draw_water(brush: Brush, frame: Frame, water: Water, slosh: F64) {
   }
 
   trace_disc(brush, surface, 0.0, pan_radius)
-  brush.fill("#45b4dc")
+  brush.fill(water_blue)
   for (radius, drift) in [(47.0, 9.0), (27.0, 17.0), (9.0, 24.0)] {
     trace_disc(brush, Frame { ..surface, origin: surface.at(drift * slosh, 0.0, 0.0) }, 0.0, radius)
     brush.fill("#ffffff22")

@@ -15,9 +15,9 @@ pub fn paint(brush: Brush) {
   // A fixed seed keeps the yard the same when it's painted again.
   var rng = random.new(11)
   ground.paint(brush, edit rng)
-  paint_fence(brush, seaward - 0.1, -14, edit rng)
+  paint_fence(brush, seaward - 0.1, -18, edit rng)
   paint_fence(brush, seaward + 0.1, 17, edit rng)
-  paint_fence(brush, 3.42, -11, edit rng)
+  paint_fence(brush, 2.85, 14, edit rng)
   paint_signpost(brush, on_ground(seaward - 0.17, fence_radius - 25.0))
   for thing in Clutter().things {
     if not thing.is_loose() { paint_root(brush, F64(thing.spot), edit rng) }
@@ -33,17 +33,21 @@ pub fn paint(brush: Brush) {
   }
 }
 
-// The fence runs clockwise from an angle, or the other way for a negative number of stakes.
-fn paint_fence(brush: Brush, from: F64, stakes: Int, edit rng: Rng) {
-  gap = 0.052 * F64(stakes).sign()
-  feet = List.filled_by(stakes.abs(), i => on_ground(from + gap * F64(i), fence_radius))
-  for height in [18.0, 42.0] {
-    brush.trace_line(feet.map(foot => foot + up * height))
+// The fence runs clockwise from an angle, or the other way for a negative count of stakes. Its far
+// end sinks into the sand.
+fn paint_fence(brush: Brush, from: F64, count: Int, edit rng: Rng) {
+  stakes = List.filled_by(count.abs(), i => {
+    foot = on_ground(from + 0.052 * F64(i * count.sign()), fence_radius)
+    height = min(56.0, 10.0 * F64(count.abs() - i)) + 16.0 * rng.float()
+    (foot, foot + Place { x: 3.0 * rng.normal(), z: height })
+  })
+
+  for rail in [0.3, 0.65] {
+    brush.trace_line(stakes.map(((foot, top)) => foot.toward(top, rail)))
     brush.stroke("#9b7650", 3.0)
   }
 
-  for foot in feet.sorted_by(foot => foot.y.to_int_clamped()) {
-    top = foot + Place { x: 3.0 * rng.normal(), z: 56.0 + 16.0 * rng.float() }
+  for (foot, top) in stakes.sorted_by(stake => stake.0.y.to_int_clamped()) {
     brush.trace_stick(foot, 5.5, top, 4.5)
     brush.fill(if rng.chance(0.5) { "#e6c987" } else { "#d8b36d" })
     brush.stroke(dark_bark, 1.3)
