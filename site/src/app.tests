@@ -70,6 +70,12 @@ test "a knock leaves a sea-green stain behind the first root" {
   wait(2s)
   stain = color_of(tab, on_path(-1.0))
   expect 50 < stain.a < 255 and stain.g > stain.r + 100
+
+  // By the third bar it has settled, and moved to the canvas below.
+  expect color_of(tab, on_path(-1.0), canvas: "#stains").a == 0
+  wait(3s)
+  settled = color_of(tab, on_path(-1.0), canvas: "#stains")
+  expect 50 < settled.a < 255 and settled.g > settled.r + 100
 }
 
 test "the coconut lies on its spot until the pan kicks it away" {

@@ -1,4 +1,5 @@
-// Two canvases: a backdrop that's painted once, and the action on top of it.
+// Three canvases lie on top of each other. The backdrop is painted once, the stains once a bar, and
+// the action on every frame.
 import browser
 import ./hand
 import ./picture/aim { aim_at }
@@ -8,20 +9,38 @@ import ./picture/scene
 import ./picture/scenery
 import ./picture/space { Camera, Point }
 import ./player
+import ./rules/lap
 
+var stain_brush: Brush? = none
 var action_brush: Brush? = none
 var swatches = Swatches()
 
 // Where the mouse is, in pixels, while it's over the yard.
 var pointer: Point? = none
 
-fn brush_for(canvas: HTMLCanvasElement) -> Brush? {
+fn brush_for(canvas: HTMLCanvasElement, most_density: F64 = 2.0) -> Brush? {
   camera = Camera(F64(max(canvas.client_width, 1)), F64(max(canvas.client_height, 1)))
-  Brush.fitted_to(canvas, camera, min(window.device_pixel_ratio, 2.0))
+  Brush.fitted_to(canvas, camera, min(window.device_pixel_ratio, most_density))
 }
 
 fn paint_backdrop(canvas: HTMLCanvasElement) {
   if brush_for(canvas) is some(fitted) { scenery.paint(fitted) }
+}
+
+fn fit_stains(canvas: HTMLCanvasElement) {
+  // Watercolor is soft, so it needs no more pixels on a sharp screen.
+  @stain_brush = brush_for(canvas, most_density: 1.0)
+  draw_stains()
+}
+
+fn draw_stains() {
+  if @stain_brush is some(fitted) { blooms.draw_settled(fitted, @swatches, player.show) }
+}
+
+task redraw_stains {
+  restart on player.tick / lap.ticks_per_bar
+
+  draw_stains()
 }
 
 fn fit_action(canvas: HTMLCanvasElement) {
@@ -42,7 +61,7 @@ fn click_yard(event: PointerEvent) {
   hand.act(aim_at(Point { x: event.x, y: event.y }, fitted.camera, player.show))
 }
 
-task redraw {
+task redraw_action {
   restart on player.show.now, player.things, hand.held, @pointer
 
   draw_action()
@@ -54,6 +73,11 @@ pub view Stage() {
     role="img"
     aria-label="A coconut crab drags a saucepan round and round a sandy yard"
     on.mount={ResizeObserver(_ => paint_backdrop(element)).observe(element)}
+  ></canvas>
+  <canvas
+    id="stains"
+    role="presentation"
+    on.mount={ResizeObserver(_ => fit_stains(element)).observe(element)}
   ></canvas>
 
   // The strip offers the same drops to a keyboard or a screen reader.

@@ -2,13 +2,16 @@
 import browser
 import math { tau }
 import random { Rng }
+import ../rules/lap
 import ../rules/pan { Note }
+import ../rules/show { Show }
 import ../rules/stains { Stain }
 import ./brush { Brush, water_blue }
 import ./space { Place, Point, arch, on_ground, on_path, on_picture, up }
 import ./watercolor { blob, wash }
 
 const swatch_size = 256.0
+const ticks_to_spread = 18
 
 // There's one for each note. They climb from sea green through blue, violet and rose to gold.
 pub const pigments: List<Literal> = [
@@ -58,34 +61,53 @@ fn quirk(stain: Stain, salt: Int) -> F64 { (F64(stain.spilled_at * 7 + salt) * 1
 
 pub fn place_of(stain: Stain) -> Place { on_path(F64(stain.spot), outward: 48.0 * quirk(stain, 0)) }
 
-pub fn draw_stain(brush: Brush, swatches: Swatches, stain: Stain, playhead: F64) {
-  age = playhead - F64(stain.spilled_at)
-  soaked = age - F64(stains.ticks_in_flight)
-  if soaked < 0.0 { return }
+// Stains are too many to stamp on every frame. Those that had finished spreading when this bar
+// began go on a canvas of their own, which is painted once a bar.
+fn has_settled(stain: Stain, tick: Int) -> Bool {
+  bar_began = tick - tick % lap.ticks_per_bar
+  bar_began - stain.spilled_at >= stains.ticks_in_flight + ticks_to_spread
+}
 
-  spread = 1.0 - 0.5 * (-soaked / 1.5).exp() - 0.3 * (-soaked / 18.0).exp()
-  radius = (76.0 + 1.8 * F64(stain.milliliters)) * spread
-  wetness = ((F64(stains.ticks_wet) - age) / 3.0).clamp(0.0, 1.0)
-  brush.at(place_of(stain), () => {
+pub fn draw_settled(brush: Brush, swatches: Swatches, show: Show) {
+  brush.wipe()
+  for stain in show.current().getaway.stains {
+    if has_settled(stain, show.current().tick) { stamp(brush, swatches, stain, show.playhead()) }
+  }
+}
+
+pub fn draw_fresh(brush: Brush, swatches: Swatches, show: Show) {
+  tick = show.current().tick
+  for stain in show.current().getaway.stains {
+    if not stain.is_wet(tick) { continue }
+    if not has_settled(stain, tick) { stamp(brush, swatches, stain, show.playhead()) }
+    draw_glint(brush, stain, show.playhead())
+  }
+}
+
+// A stain bursts open, and then creeps outward.
+fn radius_of(stain: Stain, playhead: F64) -> F64 {
+  soaked = playhead - F64(stain.spilled_at + stains.ticks_in_flight)
+  still_to_creep = max(1.0 - soaked / F64(ticks_to_spread), 0.0).powi(2)
+  (76.0 + 1.8 * F64(stain.milliliters)) * (1.0 - 0.5 * (-soaked / 1.5).exp() - 0.3 * still_to_creep)
+}
+
+// A stain pales quickly as it dries, and slowly after that.
+fn stamp(brush: Brush, swatches: Swatches, stain: Stain, playhead: F64) {
+  age = playhead - F64(stain.spilled_at)
+  wetness = max(1.0 - (age / F64(stains.ticks_wet)).powi(2), 0.0)
+  brush.at(place_of(stain), size: radius_of(stain, playhead), () => {
     brush.pen.global_alpha = 0.55 * (1.0 - age / F64(stains.ticks_to_fade)) + 0.45 * wetness
     brush.pen.scale(1.0, brush.camera.squash)
     brush.pen.rotate(tau * quirk(stain, 1))
-    brush.pen.draw_image(
-      swatches.canvases[stain.note],
-      -radius,
-      -radius,
-      2.0 * radius,
-      2.0 * radius,
-    )
+    brush.pen.draw_image(swatches.canvases[stain.note], -1, -1, 2, 2)
   })
+}
 
-  // A glint shows that it's still wet enough to squelch.
-  if wetness > 0.0 {
-    brush.trace_line(
-      List.filled_by(6, i => place_of(stain) + on_ground(3.6 + 0.2 * F64(i), 0.36 * radius))
-    )
-    brush.stroke("rgb(255 255 255 / {0.85 * wetness})", 3.5)
-  }
+// This shows that a patch is still wet enough to squelch.
+fn draw_glint(brush: Brush, stain: Stain, playhead: F64) {
+  radius = 0.36 * radius_of(stain, playhead)
+  brush.trace_line(List.filled_by(6, i => place_of(stain) + on_ground(3.6 + 0.2 * F64(i), radius)))
+  brush.stroke("#ffffffd8", 3.5)
 }
 
 // The drops on their way from the pan's rim to the ground.

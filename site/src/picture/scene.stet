@@ -15,15 +15,14 @@ import ./space { Place }
 
 pub fn draw(brush: Brush, swatches: Swatches, show: Show) {
   pose = Pose { cue: show.current(), progress: show.progress() }
-  stains = pose.cue.getaway.stains
   heard = marks.showing(show)
   brush.wipe()
-  for stain in stains { blooms.draw_stain(brush, swatches, stain, pose.playhead()) }
+  blooms.draw_fresh(brush, swatches, show)
   rain.draw_gloom(brush, pose)
   draw_shadows(brush, show, pose)
   for mark in heard { mark.draw_ripple(brush) }
   draw_figures(brush, show, pose)
-  for stain in stains { blooms.draw_spray(brush, stain, pose.playhead()) }
+  for stain in pose.cue.getaway.stains { blooms.draw_spray(brush, stain, pose.playhead()) }
   rain.draw_drops(brush, show, pose)
   for mark in heard { mark.draw_rays(brush) }
   for mark in heard { mark.draw_word(brush) }
