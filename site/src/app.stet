@@ -26,6 +26,7 @@ const commands: List<Command<Shortcut>> = [
 var listener = Listener()
 
 fn press_key(event: KeyEvent) {
+  if event.repeat { return }
   shortcut = @listener.press(event, commands) else return
   match shortcut {
     :play_or_pause => hand.play_or_pause()

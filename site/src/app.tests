@@ -215,6 +215,14 @@ test "each number tosses the thing that its button names, ahead of the crab" {
   }
 }
 
+test "a key that's held down acts only once" {
+  tab = open_yard()
+  tab.key_down("p")
+  tab.key_repeat("p")
+  tab.key_up("p")
+  expect tab.is_visible("Pause")
+}
+
 fn read_gauges(tab: BrowserTab) -> List<Text> { tab.texts(css(".gauges dd")) }
 
 test "the gauges follow the first lap" {
