@@ -24,7 +24,7 @@ pub data Sounding {
 }
 
 pub fn sounding_of(cue: Cue) -> Sounding {
-  // Nothing is heard without an event, or at any other time.
+  // Nothing is heard without an event, or at any other time, or with any other water level.
   claim result.time == cue.time or cue.time.is_nan()
   claim if cue.events.is_empty() { result.sounds.is_empty() and result.force == 0.0 }
   claim result.water == cue.getaway.water

@@ -70,6 +70,13 @@ pub fn Getaway.advance(edit self, luck: u16) -> List<Event> {
         and stains.wet_patch(old @stains, spot, now) == stain)
   }
 
+  // A stain is still there on the next lap.
+  claim every stain in old @stains { now - stain.spilled_at > 64 or @stains.has(stain) }
+
+  // The pan flips only when it's empty, and the thief wears it until it rains.
+  claim if @phase == :flipping { old @water == 0 }
+  claim if old @phase.is_covered and not @phase.is_covered { @phase.is_raining }
+
   // Only rain can bring the tune down.
   claim @phase.is_raining or pitch_at(@water) >= pitch_at(old @water)
 

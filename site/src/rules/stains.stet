@@ -11,7 +11,12 @@ pub data Stain { spot: Spot, note: Note, milliliters: Int, spilled_at: Tick }
 
 pub fn Stain.lands_at(self, tick: Tick) -> Bool { tick - @spilled_at == ticks_in_flight }
 
-pub fn Stain.is_wet(self, tick: Tick) -> Bool { ticks_in_flight <= tick - @spilled_at < ticks_wet }
+pub fn Stain.is_wet(self, tick: Tick) -> Bool {
+  // It's wet next time around, whichever end of the crab gets there first.
+  claim if ticks_per_lap / 2 <= tick - @spilled_at <= ticks_per_lap { result }
+
+  ticks_in_flight <= tick - @spilled_at < ticks_wet
+}
 
 pub fn Stain.has_faded(self, tick: Tick) -> Bool { tick - @spilled_at >= ticks_to_fade }
 
