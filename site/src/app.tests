@@ -240,7 +240,13 @@ test "the pan empties, lands on the thief, and is filled by the rain" {
   set_time_limit(180s)
   tab = start_getaway()
   tab.resize(390, 700)
-  expect becomes_true(60s, () => tab.has_text(css(".caption"), "Night has fallen"))
+  expect becomes_true(60s, () => tab.has_text(css(".caption"), "Oh."))
+  expect tab.count(css(".slot.playing")) == 0
+  expect becomes_true(2s, () => tab.has_text(css(".caption"), "Night has fallen"))
+
+  // The high notes have left warm colors behind the roots.
+  stains = [31.0, 10.0, 15.0, 23.0].map(spot => color_of(tab, on_path(spot), canvas: "#stains"))
+  expect stains.any(stain => stain.r > stain.b)
   expect read_gauges(tab)[..2] == ["0 ml", "D6"]
   expect tab.color_at(css("#action"), 1.0, 1.0).a == 0
   expect becomes_true(20s, () => tab.has_text(css(".caption"), "Free water"))

@@ -3,7 +3,7 @@ import ../rules/event { Event }
 import ../rules/getaway { Getaway }
 import ../rules/show { Cue, Show }
 import ../rules/stains { Stain }
-import ./listening { loudness, sample_rate, semitones_above_a4 }
+import ./listening { loudness, sample_rate, semitones_above_a4, strongest_cents }
 import ./score { sounding_of }
 
 // Plays for a while, and returns both channels mixed together.
@@ -63,6 +63,30 @@ test "every event is heard at its instant, with silence before and after" {
   expect loudness(excerpt(samples, 0.0, 0.099)) == 0.0
   expect loudness(excerpt(samples, 0.1, 0.015)) > 0.002
   expect loudness(excerpt(samples, 4.1, 0.1)) < 0.0001
+}
+
+test "each strike rings at the pitch of the water that's left" {
+  strike = sounding_of(cue_of(:rebound))
+  var synth =
+    playing([Sounding { ..strike, water: 920 }, Sounding { ..strike, time: 0.5, water: 520 }])
+  expect semitones_above_a4(listen(edit synth, 0.5)) == -12
+  expect semitones_above_a4(listen(edit synth, 0.5)) == 0
+}
+
+test "after a knock, the ring goes flat and then sharp with the slosh" {
+  var synth =
+    playing([Sounding { ..sounding_of(cue_of(:rebound, time: 0.1)), water: 520, sounds: [] }])
+  samples = listen(edit synth, 0.4)
+  cents =
+    [0.14, 0.26].map(from => strongest_cents(excerpt(samples, from, 0.04), 440.0, [-40, 0, 40]))
+  expect cents == [-40, 40]
+}
+
+test "the music is muffled from the crash until the pan is thrown off" {
+  var story = Show(1)
+  story.advance(0.0, 60.0)
+  muffled = story.cues.filter(cue => sounding_of(cue).is_muffled)
+  expect muffled[0].events.has(:crash) and muffled.size == 88
 }
 
 test "a thing plays the note that it lies on" {

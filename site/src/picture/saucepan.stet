@@ -76,14 +76,14 @@ fn draw_inside(brush: Brush, frame: Frame, water: Water, slosh: F64) {
   brush.stroke(cream, 4.0)
 }
 
-fn draw_water(brush: Brush, frame: Frame, water: Water, slosh: F64) {
+fn surface_of(frame: Frame, water: Water, slosh: F64) -> Frame {
   depth = (pan_depth - 9.0) * F64(water) / F64(pan.capacity)
-  surface = Frame {
-    ..frame,
-    origin: frame.at(0.0, 0.0, depth - rim_height),
-    forward: frame.forward + up * (0.24 * slosh),
-  }
+  forward = frame.forward + up * (0.24 * slosh)
+  Frame { ..frame, origin: frame.at(0.0, 0.0, depth - rim_height), forward }
+}
 
+fn draw_water(brush: Brush, frame: Frame, water: Water, slosh: F64) {
+  surface = surface_of(frame, water, slosh)
   trace_disc(brush, surface, 0.0, pan_radius)
   brush.fill(water_blue)
   for (radius, drift) in [(47.0, 9.0), (27.0, 17.0), (9.0, 24.0)] {
@@ -102,4 +102,16 @@ fn draw_base(brush: Brush, frame: Frame) {
     trace_disc(brush, frame, -rim_height - 3.0, radius)
     brush.stroke("#9aa1b4", 1.5)
   }
+}
+
+test "the water is drawn at its level, and heaps up at the front as it sloshes" {
+  level = Frame {
+    origin: up * rim_height,
+    forward: Place { x: 1.0 },
+    side: Place { y: 1.0 },
+    top: up,
+  }
+
+  expect [1200, 400].map(water => surface_of(level, water, 0.0).origin.z) == [45.0, 15.0]
+  expect surface_of(level, 400, 1.0).at(pan_radius, 0.0, 0.0).z.round() == 31.0
 }
