@@ -23,11 +23,20 @@ pub data Sounding {
   is_muffled: Bool,
 }
 
+spec fn hits_pan(event: Event) -> Bool { event is :knock(_) | :rebound | :crash | :raindrop }
+
 pub fn sounding_of(cue: Cue) -> Sounding {
-  // Nothing is heard without an event, or at any other time, or with any other water level.
-  claim result.time == cue.time or cue.time.is_nan()
-  claim if cue.events.is_empty() { result.sounds.is_empty() and result.force == 0.0 }
+  // The sounds are those of the cue's events, at its time, and there are no others.
+  claim identical(result.time, cue.time)
+  claim identical(result.sounds, cue.events.flat_map(event => sounds_for(event, cue.tick)))
+
+  // The pan rings exactly when something hits it.
+  claim if cue.events.any(hits_pan) { 0.0 < result.force <= 1.0 } else { result.force == 0.0 }
+
+  // It's heard as it's seen: with that water, sloshing from that knock, and that way up.
   claim result.water == cue.getaway.water
+  claim identical(result.last_knock_time, cue.last_knock_time)
+  claim result.is_muffled == (cue.getaway.phase is :muffled | :sheltering)
 
   Sounding {
     time: cue.time,
@@ -53,6 +62,8 @@ fn balance_at(spot: Int) -> F64 { 0.5 * space.on_path(F64(spot)).x / space.path_
 fn hertz_of(note: Note) -> F64 { pan.hertz(pan.pitch_of_note(note)) }
 
 fn sounds_for(event: Event, tick: Int) -> List<Sound> {
+  claim not result.is_empty()
+
   balance = balance_at(tick / lap.ticks_per_spot + 2)
 
   // This is the instant of contact with the pan. It has no pitch, which is for the water to decide.
