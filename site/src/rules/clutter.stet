@@ -32,12 +32,20 @@ pub fn Thing.is_loose(self) -> Bool { @kind != :root }
 pub fn Thing.lands_at(self, tick: Tick) -> Bool { @flight?.lands_at == tick }
 
 pub fn Thing.lies_at(self, spot: Spot, tick: Tick) -> Bool {
+  // Nothing can be hit from another spot, or while it's in the air.
+  claim result == (@spot == spot and not (@flight is some(trip) and tick <= trip.lands_at))
+
   flight = @flight else return @spot == spot
   @spot == spot and flight.lands_at < tick
 }
 
 pub type Clutter { pub readonly things: List<Thing>, next_id: Int }
   claim @things.count(thing => thing.is_loose()) <= most_loose_things
+  // The picture draws one thing for each id, so a twin would be heard and not seen.
+  claim every later in 0..@things.size {
+    every earlier in 0..later { @things[earlier].id != @things[later].id }
+  }
+  claim every thing in @things { thing.id < @next_id }
 
 // The yard as the crab finds it, which is the rhythm of the first lap.
 pub fn Clutter.new() -> Clutter {
@@ -65,6 +73,10 @@ pub fn Clutter.drop(edit self, kind: LooseKind, spot: Spot, tick: Int) -> Thing?
     @things == old @things
   }
 
+  claim if result is some(dropped) {
+    dropped.flight is some(fall) and fall.from is none and fall.lands_at > tick
+  }
+
   if @things.count(thing => thing.is_loose()) == most_loose_things { return none }
   flight = Flight { from: none, lands_at: tick + ticks_to_fall }
   falling = Thing { id: @next_id, kind, spot, flight }
@@ -79,8 +91,8 @@ pub fn Clutter.pick_up(edit self, id: Int) {
   @things.retain(thing => thing.id != id or not thing.is_loose())
 }
 
-// Each loose thing that lay on the spot has gone to another beat of the bar, and nothing else has
-// moved.
+// Each loose thing that lay on the spot is flying from there to another beat of the bar, and
+// nothing else has moved.
 pub spec fn were_kicked(before: [Thing], after: [Thing], spot: Spot, tick: Tick) -> Bool {
   after.size == before.size
     and every i in 0..before.size { was_kicked(before[i], after[i], spot, tick) }
@@ -88,7 +100,12 @@ pub spec fn were_kicked(before: [Thing], after: [Thing], spot: Spot, tick: Tick)
 
 pub spec fn was_kicked(before: Thing, after: Thing, spot: Spot, tick: Tick) -> Bool {
   if before.kind != :root and before.lies_at(spot, tick) {
-    after.id == before.id and after.kind == before.kind and beat_of(after.spot) != beat_of(spot)
+    after.id == before.id
+      and after.kind == before.kind
+      and beat_of(after.spot) != beat_of(spot)
+      and after.flight is some(flight)
+      and flight.from == spot
+      and flight.lands_at == tick + ticks_in_flight
   } else {
     after == before
   }

@@ -1,7 +1,7 @@
 // The whole getaway, a tick at a time. It knows nothing of seconds, speakers or pixels.
 import ./clutter { Clutter, LooseKind, Thing }
 import ./event { Event }
-import ./gait { Tempo }
+import ./gait { Leg, Tempo }
 import ./lap { Spot, Tick }
 import ./pan { Water, pitch_at }
 import ./plot { Phase, spot_reached }
@@ -19,7 +19,9 @@ pub type Getaway {
   pub readonly clutter: Clutter = Clutter(),
   pub readonly stains: List<Stain> = [],
 }
-  claim @phase.is_upright or @water == 0
+  // A pan that's in the air or on the crab neither holds water nor bounces.
+  claim @phase.is_upright or (@water == 0 and @rebounds == 0)
+  claim 0 <= @rebounds <= 3
 
 pub fn Getaway.new() -> Getaway { Getaway {} }
 
@@ -29,6 +31,8 @@ pub fn Getaway.drop(edit self, kind: LooseKind, spot: Spot) -> Thing? {
 
 pub fn Getaway.pick_up(edit self, id: Int) { @clutter.pick_up(id) }
 
+pub spec fn has_knock(events: [Event]) -> Bool { events.any(event => event is :knock(_)) }
+
 // Plays one tick, and returns all that happens on it.
 pub fn Getaway.advance(edit self, luck: u16) -> List<Event> {
   spec now = old @tick
@@ -37,6 +41,38 @@ pub fn Getaway.advance(edit self, luck: u16) -> List<Event> {
   // There's always a pulse, and its tempo only drifts.
   claim result.has(:stomp) == (now % 4 == 0)
   claim (@tempo - old @tempo).abs() <= if now % 4 == 0 { 2 } else { 0 }
+
+  // The rest of the crab is heard on the ticks that the picture brings it down on.
+  claim result.has(:snap) == gait.snaps_at(now)
+  claim result.has(:thump) == gait.thumps_at(now)
+  claim result.has(:scrape) == (now % 4 == 2 and not @phase.is_airborne())
+  claim every leg: Leg { result.has(:step(leg)) == (now % 8 == gait.footfall_of(leg)) }
+
+  // The pan whooshes as it takes off, and crashes as it comes down.
+  claim result.has(:toss) == (@phase.is_airborne() and not old @phase.is_airborne())
+  claim result.has(:crash) == (old @phase.is_airborne() and not @phase.is_airborne())
+  claim @phase_began == if @phase == old @phase { old @phase_began } else { now }
+
+  // It rattles only while it's bouncing, and only a knock sets it bouncing.
+  claim result.has(:rebound)
+    == (old @rebounds > 0 and @phase == old @phase and not has_knock(result))
+  claim has_knock(result) or @rebounds == if result.has(:rebound) { old @rebounds - 1 } else { 0 }
+
+  // Rain is heard for as long as it falls. A big drop rings the pan only then.
+  claim result.has(:drizzle) == @phase.is_raining
+  claim result.has(:raindrop)
+    == (@phase.is_raining and plot.big_drop_at(now) and not has_knock(result))
+
+  // A thing or a spill is heard to land when its flight ends, and at no other time.
+  claim every thing: Thing {
+    result.has(:landing(thing))
+      == (old @clutter.things.has(thing) and thing.flight?.lands_at == now)
+  }
+
+  claim every stain: Stain {
+    result.has(:splash(stain))
+      == (old @stains.has(stain) and now - stain.spilled_at == stains.ticks_in_flight)
+  }
 
   // What lies in the way is knocked, and nothing else is.
   claim every thing: Thing {

@@ -20,6 +20,14 @@ pub table Phase | is_upright: Bool | is_covered: Bool | is_raining: Bool {
 
 pub fn Phase.is_airborne(self) -> Bool { not @is_upright and not @is_covered }
 
+// Other claims are worded with the table's columns, so a slip in it would change what they mean.
+pub proof fn phases_are_as_named(phase: Phase) {
+  claim phase.is_upright == (phase is :hauling | :refilling)
+  claim phase.is_airborne() == (phase is :flipping | :righting)
+  claim phase.is_covered == (phase is :muffled | :sheltering)
+  claim phase.is_raining == (phase is :sheltering | :righting | :refilling)
+}
+
 // The phase for this tick, when the last one has already lasted for `age` ticks.
 pub fn next_phase(phase: Phase, age: Int, tick: Tick, water: Water) -> Phase {
   match phase {
