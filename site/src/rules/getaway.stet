@@ -22,16 +22,37 @@ pub type Getaway {
   // A pan that's in the air or on the crab neither holds water nor bounces.
   claim @phase.is_upright or (@water == 0 and @rebounds == 0)
   claim 0 <= @rebounds <= 3
+  // Each stain lies one spot behind where the pan was as it spilled, and the newest comes last.
+  claim every stain in @stains {
+    stain.spilled_at < @tick
+      and stain.spilled_at % 2 == 0
+      and (stain.spot + 1) % 32 == stain.spilled_at / 2 % 32
+  }
+  claim every later in 0..@stains.size {
+    every earlier in 0..later { @stains[earlier].spilled_at < @stains[later].spilled_at }
+  }
 
 pub fn Getaway.new() -> Getaway { Getaway {} }
 
 pub fn Getaway.drop(edit self, kind: LooseKind, spot: Spot) -> Thing? {
+  claim identical(self, Getaway { ..old self, clutter: @clutter })
+
   @clutter.drop(kind, spot, @tick)
 }
 
-pub fn Getaway.pick_up(edit self, id: Int) { @clutter.pick_up(id) }
+pub fn Getaway.pick_up(edit self, id: Int) {
+  claim identical(self, Getaway { ..old self, clutter: @clutter })
+
+  @clutter.pick_up(id)
+}
 
 pub spec fn has_knock(events: [Event]) -> Bool { events.any(event => event is :knock(_)) }
+
+// Whether a spill is run over this many ticks after its knock. The pan gets there a spot short of a
+// lap, and the tail sooner. A pan that's in the air runs over nothing.
+pub spec fn comes_round(phase: Phase, ticks: Int) -> Bool {
+  (phase.is_upright and ticks == 62) or (phase.is_covered and ticks == 50)
+}
 
 // Plays one tick, and returns all that happens on it.
 pub fn Getaway.advance(edit self, luck: u16) -> List<Event> {
@@ -94,9 +115,16 @@ pub fn Getaway.advance(edit self, luck: u16) -> List<Event> {
   }
 
   claim if @water < old @water {
-    @stains.last() is some(stain)
+    has_knock(result)
+      and @stains.last() is some(stain)
       and stain.spilled_at == now
       and stain.milliliters == old @water - @water
+      and stain.note == pan.note_at(@water)
+  }
+
+  // No stain comes from anywhere else.
+  claim every stain in @stains {
+    old @stains.has(stain) or (@water < old @water and @stains.last() == stain)
   }
 
   // Reaching a wet patch squelches, and nothing else does.
@@ -106,8 +134,11 @@ pub fn Getaway.advance(edit self, luck: u16) -> List<Event> {
         and stains.wet_patch(old @stains, spot, now) == stain)
   }
 
-  // A stain is still there on the next lap.
+  // A stain is still there on the next lap, and that very stain squelches.
   claim every stain in old @stains { now - stain.spilled_at > 64 or @stains.has(stain) }
+  claim every stain in old @stains {
+    if comes_round(@phase, now - stain.spilled_at) { result.has(:squelch(stain)) }
+  }
 
   // The pan flips only when it's empty, and the thief wears it until it rains.
   claim if @phase == :flipping { old @water == 0 }
@@ -116,11 +147,13 @@ pub fn Getaway.advance(edit self, luck: u16) -> List<Event> {
   // Only rain can bring the tune down.
   claim @phase.is_raining or pitch_at(@water) >= pitch_at(old @water)
 
+  water_before = @water
   turns = @follow_plot()
   collisions = @collide(luck)
   aftermath = if collisions.any(event => event is :knock(_)) { List<Event>() } else { @settle() }
   events = walk(@tick, @phase) + turns + collisions + aftermath + @arrivals()
   @stains.retain(stain => not stain.has_faded(@tick))
+  if @water < water_before { @stains.push(@stain_of(water_before - @water)) }
   @tick += 1
   events
 }
@@ -161,19 +194,19 @@ fn Getaway.collide(edit self, luck: u16) -> List<Event> {
   if stains.wet_patch(@stains, spot, @tick) is some(patch) { events.push(:squelch(patch)) }
 
   // A pile is one knock, as hard as the thing at the bottom makes it.
-  if struck.first() is some(thing) { @jolt(spot, thing.kind.spill) }
+  if struck.first() is some(thing) { @jolt(thing.kind.spill) }
   events
 }
 
-fn Getaway.jolt(edit self, spot: Spot, spill: clutter.Spill) {
-  milliliters = min(spill, @water)
-  @water -= milliliters
+fn Getaway.jolt(edit self, spill: clutter.Spill) {
+  @water -= min(spill, @water)
   if @phase.is_upright { @rebounds = rebounds_with(@water) }
-  if milliliters == 0 { return }
+}
 
-  // The water slops out backward, so its squelch will lead into the beat of this knock.
-  note = pan.note_at(@water)
-  @stains.push(Stain { spot: lap.spot_after(spot, -1), note, milliliters, spilled_at: @tick })
+// The water slops out backward, so its squelch will lead into the beat of this knock.
+fn Getaway.stain_of(self, milliliters: Int) -> Stain {
+  spot = lap.spot_after(lap.spot_at(@tick), -1)
+  Stain { spot, note: pan.note_at(@water), milliliters, spilled_at: @tick }
 }
 
 table rebounds_with(water: Water) -> Int {

@@ -44,6 +44,11 @@ pub fn next_phase(phase: Phase, age: Int, tick: Tick, water: Water) -> Phase {
 
 // The spot that's run into on this tick, if any. Nothing is while the pan is in the air.
 pub fn spot_reached(phase: Phase, tick: Tick) -> Spot? {
+  claim (result is none) == (tick % 2 == 1 or phase.is_airborne())
+  claim if result is some(spot) {
+    spot == (tick / 2 + if phase.is_covered { 6 } else { 0 }) % 32
+  }
+
   if tick % lap.ticks_per_spot != 0 { return none }
   if phase.is_upright { return lap.spot_at(tick) }
   if phase.is_covered { return lap.spot_after(lap.spot_at(tick), spots_to_tail) }

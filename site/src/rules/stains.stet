@@ -15,6 +15,9 @@ pub fn Stain.is_wet(self, tick: Tick) -> Bool {
   // It's wet next time around, whichever end of the crab gets there first.
   claim if ticks_per_lap / 2 <= tick - @spilled_at <= ticks_per_lap { result }
 
+  // It isn't wet before it has landed, or after two laps.
+  claim if result { ticks_in_flight <= tick - @spilled_at < 128 }
+
   ticks_in_flight <= tick - @spilled_at < ticks_wet
 }
 

@@ -1,0 +1,51 @@
+// What the claims on a single tick add up to over many. Each function here plays a stretch of any
+// getaway, with any meddling, and is proved to return true. The page never calls them.
+import ./clutter { LooseKind }
+import ./event { Event }
+import ./getaway { Getaway }
+import ./lap { Spot }
+import ./pan
+import ./stains { Stain }
+
+// All that can be done to a getaway.
+pub type Move = advance(luck: u16) | drop(LooseKind, Spot) | pick_up(id: Int)
+
+fn make(edit getaway: Getaway, move: Move) {
+  match move {
+    :advance(luck) => _ = getaway.advance(luck)
+    :drop(kind, spot) => _ = getaway.drop(kind, spot)
+    :pick_up(id) => getaway.pick_up(id)
+  }
+}
+
+// "Every knock slops out some water. Next time around, that wet patch squelches."
+pub fn a_spill_squelches_next_time_around(
+  take getaway: Getaway,
+  first_luck: u16,
+  moves: [Move],
+  last_luck: u16,
+) -> Bool {
+  claim result
+
+  (spilled_at, water) = (getaway.tick, getaway.water)
+  was_knocked = getaway.advance(first_luck).any(event => event is :knock(_))
+  if not was_knocked or water == 0 { return true }
+  patch = Stain {
+    spot: lap.spot_after(lap.spot_at(spilled_at), -1),
+    note: pan.note_at(getaway.water),
+    milliliters: water - getaway.water,
+    spilled_at,
+  }
+
+  for move in moves {
+    invariant getaway.tick - spilled_at > 64 or getaway.stains.has(patch)
+
+    make(edit getaway, move)
+  }
+
+  ticks = getaway.tick - spilled_at
+  events = getaway.advance(last_luck)
+  has_come_round =
+    (getaway.phase.is_upright and ticks == 62) or (getaway.phase.is_covered and ticks == 50)
+  not has_come_round or events.has(:squelch(patch))
+}
