@@ -63,6 +63,12 @@ pub fn Getaway.advance(edit self, luck: u16) -> List<Event> {
   claim result.has(:stomp) == (now % 4 == 0)
   claim (@tempo - old @tempo).abs() <= if now % 4 == 0 { 2 } else { 0 }
 
+  // The lighter the pan, the faster it's hauled: 104 when it's full, and 156 when it's empty.
+  spec pace = 156 - 52 * old @water / 1200
+  claim if @phase == :hauling and now % 4 == 0 {
+    @tempo == max(old @tempo - 2, min(pace, old @tempo + 2))
+  }
+
   // The rest of the crab is heard on the ticks that the picture brings it down on.
   claim result.has(:snap) == gait.snaps_at(now)
   claim result.has(:thump) == gait.thumps_at(now)
@@ -140,11 +146,17 @@ pub fn Getaway.advance(edit self, luck: u16) -> List<Event> {
     if comes_round(@phase, now - stain.spilled_at) { result.has(:squelch(stain)) }
   }
 
-  // The pan flips only when it's empty, and the thief wears it until it rains.
+  // The pan flips within a bar of emptying and never before, and the thief wears it until it rains.
   claim if @phase == :flipping { old @water == 0 }
+  claim if old @phase == :hauling and old @water == 0 and now % 16 == 8 { @phase == :flipping }
   claim if old @phase.is_covered and not @phase.is_covered { @phase.is_raining }
 
-  // Only rain can bring the tune down.
+  // The story is told in order, and starts again only when the pan is full.
+  claim @phase == old @phase or Int(@phase) == (Int(old @phase) + 1) % 6
+  claim if old @phase == :refilling { (@phase == :hauling) == (old @water == 1200) }
+
+  // Rain fills the pan between knocks, and nothing else can bring the tune down.
+  claim (@water > old @water) == (@phase == :refilling and not has_knock(result))
   claim @phase.is_raining or pitch_at(@water) >= pitch_at(old @water)
 
   water_before = @water

@@ -46,6 +46,18 @@ test "the empty pan lands on the crab on a first beat, and only rain takes it of
   expect getaway.phase == :refilling and getaway.water == 12
 }
 
+test "left alone, every lap is faster and higher than the last, until the pan flips" (luck: u16) {
+  var getaway = Getaway(), tempo = 104, note = 0
+  while getaway.phase == :hauling {
+    _ = getaway.advance(luck)
+    if getaway.tick % lap.ticks_per_lap != 0 { continue }
+    expect getaway.tempo > tempo and pan.note_at(getaway.water) > note
+    (tempo, note) = (getaway.tempo, pan.note_at(getaway.water))
+  }
+
+  expect getaway.tempo >= 154
+}
+
 type Meddling = leave_alone | sweep | drop_ahead(LooseKind) | drop_at(LooseKind, Spot)
 
 fn meddle(edit getaway: Getaway, meddling: Meddling) {

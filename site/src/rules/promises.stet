@@ -49,3 +49,22 @@ pub fn a_spill_squelches_next_time_around(
     (getaway.phase.is_upright and ticks == 62) or (getaway.phase.is_covered and ticks == 50)
   not has_come_round or events.has(:squelch(patch))
 }
+
+// "The tune climbs and grows more frantic until the empty pan flips." The pitch never falls, and the
+// tempo gains 2 on every beat until it's at least that of the water that was left at the start.
+pub fn the_tune_climbs_and_quickens(take getaway: Getaway, moves: [Move]) -> Bool {
+  claim result
+
+  (water, tempo) = (getaway.water, getaway.tempo)
+  pace = 104 + 52 * (pan.capacity - water) / pan.capacity
+  var beats = 0
+  for move in moves {
+    invariant getaway.water <= water and getaway.tempo >= min(tempo + 2 * beats, pace)
+
+    if move is :advance(_) and getaway.tick % 4 == 0 { beats += 1 }
+    make(edit getaway, move)
+    if getaway.phase != :hauling { return true }
+  }
+
+  pan.pitch_at(getaway.water) >= pan.pitch_at(water) and getaway.tempo >= min(tempo + 2 * beats, pace)
+}
