@@ -140,8 +140,8 @@ pub fn Getaway.advance(edit self, luck: u16) -> List<Event> {
         and stains.wet_patch(old @stains, spot, now) == stain)
   }
 
-  // A stain is still there on the next lap, and that very stain squelches.
-  claim every stain in old @stains { now - stain.spilled_at > 64 or @stains.has(stain) }
+  // A stain stays for as long as it's wet, and on the next lap that very stain squelches.
+  claim every stain in old @stains { now - stain.spilled_at > 128 or @stains.has(stain) }
   claim every stain in old @stains {
     if comes_round(@phase, now - stain.spilled_at) { result.has(:squelch(stain)) }
   }

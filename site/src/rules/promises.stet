@@ -50,8 +50,8 @@ pub fn a_spill_squelches_next_time_around(
   not has_come_round or events.has(:squelch(patch))
 }
 
-// "The tune climbs and grows more frantic until the empty pan flips." The pitch never falls, and the
-// tempo gains 2 on every beat until it's at least that of the water that was left at the start.
+// "The tune climbs and grows more frantic until the empty pan flips." The pitch never falls, and
+// the tempo gains 2 on every beat until it's at least that of the water that was left at the start.
 pub fn the_tune_climbs_and_quickens(take getaway: Getaway, moves: [Move]) -> Bool {
   claim result
 
@@ -66,5 +66,6 @@ pub fn the_tune_climbs_and_quickens(take getaway: Getaway, moves: [Move]) -> Boo
     if getaway.phase != :hauling { return true }
   }
 
-  pan.pitch_at(getaway.water) >= pan.pitch_at(water) and getaway.tempo >= min(tempo + 2 * beats, pace)
+  pan.pitch_at(getaway.water) >= pan.pitch_at(water)
+    and getaway.tempo >= min(tempo + 2 * beats, pace)
 }

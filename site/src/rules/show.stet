@@ -5,7 +5,7 @@ import random
 import ./clutter { LooseKind, Thing }
 import ./event { Event }
 import ./gait
-import ./getaway { Getaway }
+import ./getaway { Getaway, has_knock }
 import ./lap { Spot }
 
 // The crab takes a breath before its first step.
@@ -33,6 +33,42 @@ pub type Show {
   luck: random.Rng,
 }
   claim not @cues.is_empty()
+  claim every cue in @cues { keeps_the_pulse(cue) and shows_its_causes(cue) }
+  claim every i in 1..@cues.size { follows(@cues[i - 1], @cues[i]) }
+  claim @future.tick == @cues[@cues.size - 1].tick + 1
+
+spec fn keeps_the_pulse(cue: Cue) -> Bool {
+  cue.tick < 0
+    or (cue.events.has(:stomp) == (cue.tick % 4 == 0)
+      and identical(cue.next_time, cue.time + gait.seconds_after(cue.tick, cue.getaway.tempo)))
+}
+
+// The picture is drawn from a cue's getaway, so whatever is heard has to be in it.
+spec fn shows_its_causes(cue: Cue) -> Bool {
+  every event in cue.events { has_cause_in(cue.getaway, event) }
+}
+
+spec fn has_cause_in(yard: Getaway, event: Event) -> Bool {
+  match event {
+    :stomp | :snap | :step(_) | :thump => true
+    :scrape | :crash => not yard.phase.is_airborne()
+    :toss => yard.phase.is_airborne()
+    :rebound => yard.phase.is_upright
+    :knock(thing) | :landing(thing) => has_id(yard.clutter.things, thing.id)
+    :splash(stain) | :squelch(stain) => yard.stains.has(stain)
+    :drizzle | :raindrop => yard.phase.is_raining
+  }
+}
+
+// No tick is skipped or repeated, there's no gap in time, and only a knock restarts the slosh.
+spec fn follows(last: Cue, cue: Cue) -> Bool {
+  cue.tick == last.tick + 1
+    and identical(cue.time, last.next_time)
+    and identical(
+      cue.last_knock_time,
+      if has_knock(cue.events) { cue.time } else { last.last_knock_time },
+    )
+}
 
 pub fn Show.new(seed: Int) -> Show {
   opening = Cue {
@@ -79,21 +115,35 @@ pub fn Show.advance(edit self, seconds: F64, lookahead: F64) {
 
 fn Show.plan_cue(edit self) {
   tick = @future.tick
+  (time, earlier_knock_time) = (@newest().next_time, @newest().last_knock_time)
   events = @future.advance(u16.wrap(@luck.next()))
-  time = @newest().next_time
+  prove every thing: Thing {
+    if events.has(:knock(thing)) or events.has(:landing(thing)) {
+      has_id(@future.clutter.things, thing.id)
+    }
+  }
+
+  prove every event in events { has_cause_in(@future, event) } by { cases event }
+
   next_time = time + gait.seconds_after(tick, @future.tempo)
   was_knocked = events.any(event => event is :knock(_))
-  last_knock_time = if was_knocked { time } else { @newest().last_knock_time }
+  last_knock_time = if was_knocked { time } else { earlier_knock_time }
   @cues.push(Cue { tick, time, next_time, events, getaway: @future, last_knock_time })
 }
 
 // A thing starts to fall at once, and lands on a tick that's still to be planned. Returns false if
 // the yard is full.
 pub fn Show.drop(edit self, kind: LooseKind, spot: Spot) -> Bool {
+  claim identical(@cues, old @cues)
+
   @future.drop(kind, spot) is not none
 }
 
-pub fn Show.pick_up(edit self, id: Int) { @future.pick_up(id) }
+pub fn Show.pick_up(edit self, id: Int) {
+  claim identical(@cues, old @cues)
+
+  @future.pick_up(id)
+}
 
 pub fn Show.sweep(edit self) {
   for id in @future.clutter.things.map(thing => thing.id) { @pick_up(id) }
@@ -102,14 +152,34 @@ pub fn Show.sweep(edit self) {
 // The things to be seen now. Dropping and picking up only change the future, but they show at
 // once, unless that would take away a thing whose sound is already on its way to the speaker.
 pub fn Show.things(self) -> List<Thing> {
+  // Whatever is being heard is in sight.
+  claim every event in @current().events {
+    if event is :knock(thing) | :landing(thing) { result.any(seen => seen.id == thing.id) }
+  }
+
   planned = @future.clutter.things
   cued = @cues[@current_index()..].flat_map(cue => cue.getaway.clutter.things)
-  var seen = List<Thing>()
-  for thing in cued + planned {
-    if not has_id(seen, thing.id) { seen.push(thing) }
+  prove @cues[@current_index()..][0].events == @current().events
+  prove every thing in @cues[@current_index()..][0].getaway.clutter.things { cued.has(thing) }
+  seen = first_of_each(cued + planned)
+  prove every event in @current().events {
+    if event is :knock(thing) | :landing(thing) {
+      has_id(seen, thing.id) and @is_about_to_sound(thing.id)
+    }
   }
 
   seen.filter(thing => has_id(planned, thing.id) or @is_about_to_sound(thing.id))
+}
+
+fn first_of_each(things: [Thing]) -> List<Thing> {
+  claim every thing in things { has_id(result, thing.id) }
+
+  var firsts = List<Thing>()
+  for thing in things {
+    if not has_id(firsts, thing.id) { firsts.push(thing) }
+  }
+
+  firsts
 }
 
 fn has_id(things: [Thing], id: Int) -> Bool { things.any(thing => thing.id == id) }
