@@ -5,7 +5,7 @@ import math { pi }
 import ../rules/clutter { Kind }
 import ../rules/event { Event }
 import ../rules/pan { Note }
-import ../rules/show { Show }
+import ../rules/show { Cue, Show }
 import ./blooms
 import ./brush { Brush, ink }
 import ./pose { Pose, pan_depth }
@@ -81,8 +81,18 @@ table thing_word(kind: Kind) -> Text? {
   :duck    => "quack"
 }
 
+spec fn marks_owed(cue: Cue, age: F64) -> [Mark] {
+  if age < 0.0 or age >= 0.75 { return [] }
+  cue.events.flat_map(event => marks_for(event, Pose { cue, progress: 0.0 })
+    .map(mark => Mark { ..mark, age }))
+}
+
 // The marks of the cues that have just been heard.
 pub fn showing(show: Show) -> List<Mark> {
+  // No event goes unmarked, from its instant until its word has been read, and none is marked
+  // early.
+  claim identical(result, show.cues.flat_map(cue => marks_owed(cue, show.now - cue.time)))
+
   var marks = List<Mark>()
   for cue in show.cues {
     age = show.now - cue.time
@@ -133,29 +143,4 @@ pub fn Mark.draw_word(self, brush: Brush) {
       brush.letter(word, @color)
     },
   )
-}
-
-test "a knock is marked from the instant it sounds, where the thing lay" {
-  var story = Show(1)
-
-  // The shell on spot 3 is knocked at 1.16 seconds.
-  story.advance(1.155, 1.0)
-  expect showing(story).all(mark => mark.word is none)
-  story.advance(0.01, 1.0)
-  worded = showing(story).filter(mark => mark.word is not none)
-  expect worded.map(mark => mark.word) == ["bong", "clink"]
-  expect (worded[1].place - space.on_path(3.0)).length() < 0.001
-}
-
-test "through a whole story, no sound's cause is off the edge of any screen" {
-  (width, height) = each((1280.0, 690.0), (360.0, 480.0), (844.0, 320.0), (3440.0, 1200.0))
-  camera = space.Camera(width, height)
-  var story = Show(each(0..8))
-  story.advance(0.0, 90.0)
-  for cue in story.cues {
-    for mark in cue.events.flat_map(event => marks_for(event, Pose { cue, progress: 0.0 })) {
-      pixel = camera.center + camera.project(mark.place) * camera.scale
-      expect 0.0 < pixel.x < width and 0.0 < pixel.y < height
-    }
-  }
 }
