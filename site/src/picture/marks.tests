@@ -1,3 +1,16 @@
+import ./watching { Viewer, looks_like }
+
+// Whether the page's canvas has each of an event's marks. Another mark may cover some of the rays.
+pub fn is_on_canvas(viewer: Viewer, event: Event, cue: Cue) -> Bool {
+  marks_for(event, Pose { cue, progress: 0.0 }).all(mark => {
+    reach = Mark { ..mark, age: viewer.show.now - cue.time }.reach()
+    [90.0, 60.0, 120.0, 30.0, 150.0].any(degrees => {
+      ray = on_picture(-pi * degrees / 180.0, 0.9 * reach)
+      looks_like(viewer.color_of(mark.place, offset: ray), mark.color)
+    })
+  })
+}
+
 test "a knock is marked from the instant it sounds, where the thing lay" {
   var story = Show(1)
 
@@ -10,17 +23,28 @@ test "a knock is marked from the instant it sounds, where the thing lay" {
   expect (worded[1].place - space.on_path(3.0)).length() < 0.001
 }
 
+fn whole_story(seed: Int, ducks: Int = 0) -> List<Cue> {
+  var story = Show(seed)
+  for _ in 0..ducks { _ = story.drop(:duck, 9) }
+  story.advance(0.0, 90.0)
+  story.cues
+}
+
 test "through a whole story, no sound's cause is off the edge of any screen" {
   (width, height) = each((1280.0, 690.0), (360.0, 480.0), (844.0, 320.0), (3440.0, 1200.0))
   camera = space.Camera(width, height)
-  var story = Show(each(0..8))
-  story.advance(0.0, 90.0)
-  for cue in story.cues {
+  stories = List.filled_by(24, i => (i % 8, i / 8))
+  var flips = Set<Int>()
+  for cue in stories.flat_map(((seed, ducks)) => whole_story(seed, ducks: ducks)) {
+    if cue.events.has(:toss) and cue.getaway.phase == :flipping { flips.add(cue.tick % 64) }
     for mark in cue.events.flat_map(event => marks_for(event, Pose { cue, progress: 0.0 })) {
       pixel = camera.center + camera.project(mark.place) * camera.scale
       expect 0.0 < pixel.x < width and 0.0 < pixel.y < height
     }
   }
+
+  // The pan flies highest as it flips, and these are all the places where it can.
+  expect flips == Set.of([8, 24, 40, 56])
 }
 
 // Where to look for an event's cause, and how far from there its mark may be.
@@ -38,9 +62,7 @@ fn cause_of(event: Event, pose: Pose) -> (Place, F64) {
 }
 
 test "through a whole story, each mark is on its cause, and outlasts the longest frame" {
-  var story = Show(1)
-  story.advance(0.0, 90.0)
-  for cue in story.cues {
+  for cue in whole_story(1) {
     pose = Pose { cue, progress: 0.0 }
     for event in cue.events {
       (cause, leeway) = cause_of(event, pose)

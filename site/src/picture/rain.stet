@@ -3,7 +3,7 @@ import browser
 import ../rules/show { Show }
 import ./brush { Brush, water_blue }
 import ./pose { Pose, pan_depth }
-import ./space { Place, up }
+import ./space { Camera, Place, up }
 
 const streaks = 200
 const fall_speed = 1500.0
@@ -45,17 +45,22 @@ pub fn draw_gloom(brush: Brush, pose: Pose) {
 // A number from -0.5 to 0.5 that looks random.
 fn scatter(seed: F64) -> F64 { (43758.5453 * seed.sin()).floor_mod(1.0) - 0.5 }
 
-// Each streak falls, leaves a ripple, and starts again somewhere else.
-fn draw_streak(brush: Brush, streak: Int, now: F64) {
+// Where a streak lands, and how far through its life it is, from 0 to 1.
+fn course_of(streak: Int, now: F64, camera: Camera) -> (Place, F64) {
   falls = 1.6 * now + F64(streak) / F64(streaks)
   seed = F64(streak) + 0.37 * falls.floor()
-  size = brush.camera.view_size()
+  size = camera.view_size()
   target = Place {
     x: size.x * scatter(seed),
-    y: 1.2 * size.y * scatter(1.7 * seed) / brush.camera.squash,
+    y: 1.2 * size.y * scatter(1.7 * seed) / camera.squash,
   }
 
-  share = falls.floor_mod(1.0)
+  (target, falls.floor_mod(1.0))
+}
+
+// Each streak falls, leaves a ripple, and starts again somewhere else.
+fn draw_streak(brush: Brush, streak: Int, now: F64) {
+  (target, share) = course_of(streak, now, brush.camera)
   if share < 0.5 {
     slant = Place { x: 0.15, z: 1.0 }
     tip = target + slant * (900.0 * (0.5 - share))
