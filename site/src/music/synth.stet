@@ -46,6 +46,10 @@ pub fn Synth.keep_time(edit self, time: F64) {
 
 // Fills a block with left and right samples in turn.
 pub fn Synth.fill(edit self, edit block: [F32]) {
+  // A sounding that's due is the only way to start a sound.
+  claim never uses Ringing.strike except [Synth.begin]
+  claim never uses Voice.new except [Synth.begin]
+
   @tune_pan()
   for i in 0..block.size / 2 {
     while not @waiting.is_empty() and @waiting[0].time <= @time { @begin(@waiting.remove(0)) }
@@ -61,6 +65,16 @@ pub fn Synth.fill(edit self, edit block: [F32]) {
 fn Synth.tune_pan(edit self) { @ringing.tune(@water, max(@time - @last_knock_time, 0.0)) }
 
 fn Synth.begin(edit self, sounding: Sounding) {
+  // Nothing is played early, or more than 60 ms late. In between, all of it is, and no more.
+  proved require sounding.time <= @time
+  spec is_late = old @time - sounding.time > 0.06
+  claim @voices.size == old @voices.size + if is_late { 0 } else { sounding.sounds.size }
+  claim Ringing.strike.calls.size == if sounding.force > 0.0 and not is_late { 1 } else { 0 }
+
+  // The pan is retuned even if the sound is skipped.
+  claim @water == sounding.water and identical(@last_knock_time, sounding.last_knock_time)
+  claim Ringing.tune(water: sounding.water) called
+
   @water = sounding.water
   @last_knock_time = sounding.last_knock_time
   @is_muffled = sounding.is_muffled

@@ -14,6 +14,16 @@ import ./saucepan
 import ./space { Place }
 
 pub fn draw(brush: Brush, swatches: Swatches, show: Show) {
+  // The pan is drawn with the water that's being heard, and the slosh that's bending its pitch.
+  claim before saucepan.draw_water(_, _, water, tilt) {
+    water == show.current().getaway.water
+      and identical(tilt, slosh(water, show.now - show.current().last_knock_time))
+  }
+
+  // Nothing that's solid is painted over a mark's rays.
+  claim before draw_figures(_, _, _) { marks.Mark.draw_rays never called }
+  claim marks.Mark.draw_rays.calls.size == marks.showing(show).size
+
   pose = Pose { cue: show.current(), progress: show.progress() }
   heard = marks.showing(show)
   brush.wipe()

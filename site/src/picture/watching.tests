@@ -46,14 +46,23 @@ pub fn Viewer.skip_until(edit self, has_arrived: fn(Getaway) -> Bool) {
 pub fn Viewer.pose(self) -> Pose { Pose { cue: @show.current(), progress: @show.progress() } }
 
 // The color that's drawn at a place in the yard, or a little way from it on the picture.
-pub fn Viewer.color_of(self, place: Place, offset: Point = Point {}, canvas: Str = "#action") -> TestColor {
+pub fn Viewer.color_of(
+  self,
+  place: Place,
+  offset: Point = Point {},
+  canvas: Str = "#action",
+) -> TestColor {
   pixel = @camera.center + (@camera.project(place) + offset) * @camera.scale
-  if not (0.0 <= pixel.x < @camera.width and 0.0 <= pixel.y < @camera.height) { return TestColor {} }
+  if not (0.0 <= pixel.x < @camera.width and 0.0 <= pixel.y < @camera.height) {
+    return TestColor {}
+  }
+
   @tab.color_at(css(canvas), pixel.x, pixel.y)
 }
 
 // A thin line is blended a little with what's behind it.
 pub fn looks_like(color: TestColor, hex: Str) -> Bool {
   wanted = [1, 3, 5].map(at => hex[at..at + 2].parse_digits(16) else panic("not a color"))
-  color.a > 100 and (color.r - wanted[0]).abs() + (color.g - wanted[1]).abs() + (color.b - wanted[2]).abs() < 30
+  color.a > 100
+    and (color.r - wanted[0]).abs() + (color.g - wanted[1]).abs() + (color.b - wanted[2]).abs() < 30
 }
