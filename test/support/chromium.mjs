@@ -4,14 +4,16 @@ import { once } from "node:events";
 import { mkdtemp, readFile, rm } from "node:fs/promises";
 import { createServer } from "node:http";
 import { tmpdir } from "node:os";
-import { extname, join } from "node:path";
+import { dirname, extname, join } from "node:path";
 
 const contentTypes = { ".html": "text/html", ".js": "text/javascript", ".svg": "image/svg+xml" };
 
 async function serve(folder) {
   const server = createServer(async (request, response) => {
     const { pathname } = new URL(request.url, "http://127.0.0.1");
-    const file = join(folder, pathname === "/" ? "index.html" : pathname);
+    // The page's content policy allows only its own site's scripts, so that has the tests' too.
+    const root = pathname.startsWith("/support/") ? dirname(import.meta.dirname) : folder;
+    const file = join(root, pathname === "/" ? "index.html" : pathname);
     const body = await readFile(file).catch(() => null);
     response.writeHead(body ? 200 : 404, { "content-type": contentTypes[extname(file)] ?? "" });
     response.end(body);
