@@ -81,7 +81,7 @@ async function checkTiming(speaker, inPage) {
 }
 
 // Each speaker has the seconds by which it's slower than the browser's own.
-for (const [speaker, extraDelay] of [["a wired speaker", 0]]) {
+for (const [speaker, extraDelay] of [["a wired speaker", 0], ["a wireless speaker", 0.22]]) {
   const prepare = `() => (${installSenses})(${extraDelay})`;
   await withPage(process.env.SITE, prepare, (inPage) => checkTiming(speaker, inPage));
 }

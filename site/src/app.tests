@@ -44,12 +44,12 @@ test "the pan waits for the start, goes round the yard, and stops for a pause" {
   wait(2s)
   expect is_water(color_of(tab, on_path(-1.9) + up * 45.0))
 
-  // At 104 beats a minute, three seconds takes it about nine spots.
+  // At 104 beats a minute, three seconds and the moment that it takes to stop make ten spots.
   tab.click("Start the getaway")
   wait(3s)
   tab.click("Pause")
   wait(2s)
-  expect is_water(color_of(tab, on_path(7.5) + up * 45.0))
+  expect is_water(color_of(tab, on_path(8.3) + up * 45.0))
   expect not is_water(color_of(tab, on_path(-1.9) + up * 45.0))
 }
 

@@ -6,12 +6,19 @@ import ./rules/show { Show }
 // Cues are planned this far ahead. It's also the most that one frame can skip.
 const lookahead = 0.2
 
+// The synthesizer may play on for this long before it learns of a pause.
+const seconds_to_stop = 0.04
+
 pub type Status = waiting | playing | paused
 
 pub var status = Status.waiting
 pub var show = Show(Random.below(1_000_000_000))
 
 var speaker_delay = 0.0
+
+// A pause can't call back sound that's already on its way out of the speaker, so the picture runs
+// on to this time, to show its causes.
+var stops_at = 0.0
 
 // These describe the moment that's being seen and heard.
 pub live things = @show.things()
@@ -26,6 +33,7 @@ pub fn allow_for_delay(seconds: F64) { @speaker_delay = seconds }
 
 pub fn play_or_pause() {
   @status = if @status == :playing { :paused } else { :playing }
+  @stops_at = @show.now + @speaker_delay + seconds_to_stop
 }
 
 // Returns false if the yard is full.
@@ -36,14 +44,16 @@ pub fn pick_up(id: Int) { @show.pick_up(id) }
 pub fn sweep() { @show.sweep() }
 
 task keep_time {
-  run while @status == :playing
+  run while @status == :playing or @show.now < @stops_at
 
   var last_frame = await Window.next_frame()
   loop {
     frame = await Window.next_frame()
 
     // A hidden tab gets no frames, so the getaway waits until someone is watching.
-    @show.advance(min((frame - last_frame) / 1000.0, lookahead), lookahead + @speaker_delay)
+    var seconds = min((frame - last_frame) / 1000.0, lookahead)
+    if @status == :paused { seconds = min(seconds, @stops_at - @show.now) }
+    @show.advance(seconds, lookahead + @speaker_delay)
     last_frame = frame
   }
 }
