@@ -20,7 +20,7 @@ pub fn draw(brush: Brush, swatches: Swatches, show: Show) {
       and identical(tilt, slosh(water, show.now - show.current().last_knock_time))
   }
 
-  // Nothing that's solid is painted over a mark's rays.
+  // There's a set of rays for each mark, and the crab, the pan and the things never cover them.
   claim before draw_figures(_, _, _) { marks.Mark.draw_rays never called }
   claim marks.Mark.draw_rays.calls.size == marks.showing(show).size
 

@@ -71,3 +71,16 @@ test "all through the story, each kind of sound is drawn in the frame that it's 
   for (_, kind) in seen { kinds.add(kind) }
   expect kinds.size == 16
 }
+
+test "a knock's water is seen to leap out of the pan" {
+  var viewer = Viewer(), drops_seen = List<Bool>()
+
+  // The first knock comes between the first two frames. This row is well above the pan's rim.
+  row = List.filled_by(16, i => space.on_path(-1.0 + F64(i - 8) / 12.0) + up * 125.0)
+  for _ in 0..4 {
+    viewer.next_frame()
+    drops_seen.push(row.any(place => looks_like(viewer.color_of(place), brush.water_blue)))
+  }
+
+  expect drops_seen == [false, true, false, false]
+}
