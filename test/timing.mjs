@@ -41,15 +41,15 @@ const lagOf = (time, { after, by }) => time - Math.min(Math.max(time, after), by
 function assertInStep({ seen, heard }, when) {
   const bySize = (a, b) => Math.abs(a) - Math.abs(b);
   const lags = heard.map((time) => seen.map((sight) => lagOf(time, sight)).sort(bySize)[0]);
-  const report = `${when}, ${seen.length} stomps were seen, with lags of [${lags.map(Math.round)}] ms`;
-  assert(lags.every((lag) => Math.abs(lag) <= mostAdrift), `One had no picture. ${report}`);
+  const report = `${when}, ${seen.length} were seen, with lags of [${lags.map(Math.round)}] ms`;
+  assert(lags.every((lag) => Math.abs(lag) <= mostAdrift), `A stomp had no picture. ${report}`);
 
   // The first one after a pause may come too soon for the speaker, and is then skipped.
   const isHeard = (sight) => heard.some((time) => Math.abs(lagOf(time, sight)) <= mostAdrift);
-  assert(seen.slice(1, beats).every(isHeard), `One had no sound. ${report}`);
+  assert(seen.slice(1, beats).every(isHeard), `A stomp had no sound. ${report}`);
 
   const median = lags.sort(bySize)[Math.floor(lags.length / 2)];
-  assert(Math.abs(median) <= usuallyAdrift, `Most were out of step. ${report}`);
+  assert(Math.abs(median) <= usuallyAdrift, `Most stomps were out of step. ${report}`);
 }
 
 async function checkTiming(speaker, inPage) {

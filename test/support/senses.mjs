@@ -13,7 +13,10 @@ export function installSenses(extraDelay) {
       return original.apply(this, values);
     };
   };
-  spy("clearRect", () => ([lastFrame, frame] = [frame, { at: performance.now(), rings: new Set() }]));
+  spy("clearRect", () => {
+    lastFrame = frame;
+    frame = { at: performance.now(), rings: new Set() };
+  });
   spy("beginPath", () => (ring = null));
   spy("fill", () => (ring = null));
   spy("ellipse", (_, x, y, radius) => (ring = { center: `${x} ${y}`, radius }));

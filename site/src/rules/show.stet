@@ -123,7 +123,7 @@ fn Show.plan_cue(edit self) {
     }
   }
 
-  prove every event in events { has_cause_in(@future, event) } by { cases event }
+  prove every event in events { has_cause_in(@future, event) }
 
   next_time = time + gait.seconds_after(tick, @future.tempo)
   was_knocked = events.any(event => event is :knock(_))
@@ -159,6 +159,8 @@ pub fn Show.things(self) -> List<Thing> {
 
   planned = @future.clutter.things
   cued = @cues[@current_index()..].flat_map(cue => cue.getaway.clutter.things)
+
+  // The current cue is the first of those, so its things are seen, and they pass the filter.
   prove @cues[@current_index()..][0].events == @current().events
   prove every thing in @cues[@current_index()..][0].getaway.clutter.things { cued.has(thing) }
   seen = first_of_each(cued + planned)
