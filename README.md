@@ -16,24 +16,39 @@ It's written in Stet, whose pages are experimental. It has only been tried in Ch
 
 ## The rules that it keeps
 
-**Every sound has a visible cause at that instant.** Each sixteenth note has one list of events, from which both the sound and the picture are made.
-- Proved: the synthesizer is asked for no sound without an event, and only at that event's time. Every event has a mark to draw. A thing is knocked exactly when it's lying on the spot that's reached.
-- Only tested: which spot that is, and that the pan or the tail is touching it. Each foot, the claw, the tail and the handle meet the ground as they're heard. Marks are drawn on time and inside the canvas. The synthesizer plays on time, and skips a sound that's over 60 ms late.
-- Only measured by hand: the real page's first beat was within 20 ms of its picture, by Chromium's own clocks.
+**Every sound has a visible cause at that instant.** Each sixteenth note, or tick, has one list of events, from which both the sound and the picture are made.
+- Proved of the events: each happens exactly when its cause does.
+  - A thing is knocked when it's lying on the spot that's reached. It lands, and a spill splashes, when its flight ends.
+  - The pan whooshes as it takes off, crashes as it comes down, and rattles only while it's bouncing from a knock.
+  - Drizzle is heard while it's raining, and big drops only then.
+  - The legs, the claw, the tail and the handle sound on their own ticks.
+- Proved of the sound: a tick's sounds are those of its events, at its time, and no others. The pan is struck exactly when there's a knock, a rebound, a crash or a big drop. By its own clock, the synthesizer never starts a sound early, or over 60 ms late.
+- Proved of the picture: every event of the ticks that the show still holds has a mark, from its instant and not before. A frame draws as many sets of rays as there are marks, after the crab, the pan and the things. A thing, a stain or a shower that's heard is in the state that's drawn, even if the thing has just been picked up.
+- Those proofs stop short of samples, pixels and real time. Only tested:
+  - The show holds each tick for long enough, and shows the one whose time it is.
+  - Every kind of event is audible, at its instant.
+  - Each part of the crab meets the ground as it's heard, and the pan or the tail is touching what's knocked. Each mark is on its cause, and inside the canvas.
+  - Through one whole story, the canvas has the mark and the cause of each kind of event, in the frame that it sounds in. That includes the falling rain.
+  - In real time, each stomp of the built page is heard within 90 ms of its picture, and most within 50 ms, apart from the wait for a frame. That's from the start, across a pause and after a freeze, by Chromium's own clocks, and again with a simulated wireless speaker.
+- Not kept: if the tab is hidden or the page freezes, the 0.2 seconds of sound that are already planned still play, with whatever is on its way out of the speaker.
 
 **The pan's pitch always follows its water level, wobbling as it sloshes.**
-- Proved: less water always means a higher pitch, which is within 12 cents of the note that it's named for. Every knock of a pan that has water raises it, and only rain lowers it.
+- Proved: less water always means a higher pitch, which is within 12 cents of the note that it's named for. Every knock of a pan that has water raises it, nothing else does, and only rain lowers it. The synthesizer takes its water and its last knock from each tick that it plays, and any water that's drawn takes its level and its slosh from the tick that's shown.
 - Only tested: the samples really have that pitch, even in a note that's already ringing, and the slosh both bends it and tilts the water.
 
 **There's always a pulse you could dance to.**
-- Proved: the claw stomps on every beat and at no other time, whatever else is going on. The tempo stays from 104 to 156 beats a minute, and moves by at most 2 a beat.
+- Proved: the claw stomps on every beat and at no other time, whatever else is going on. No tick is skipped or planned twice, and each starts when the last one ends. The tempo stays from 104 to 156 beats a minute, and moves by at most 2 a beat.
 - Only tested: the beats are evenly spaced in seconds, and each has more bass than anything between them, in a bare yard and in a crammed one.
 
 **Each lap rewrites the next.**
-- Proved: all the water that a knock loses becomes a stain, which is still wet a lap later. Reaching a wet patch squelches, and nothing else does. Whatever is kicked goes to a different beat of the bar, and the crab moves nothing else. The pan flips only when it's empty, and stays on the crab until it rains.
-- Only tested: where a stain lands, and that the pan does flip and fill again, however you meddle.
+- Proved: all the water that a knock loses becomes a stain, one spot behind that knock, and there are no other stains. However you meddle, that very stain squelches next time around: 62 ticks later if the pan is being dragged then, and 50 if the crab is wearing it. Reaching a wet patch squelches, and nothing else does. Whatever is kicked goes to a different beat of the bar, and the crab moves nothing else.
+- Not kept: a flip skips ten spots, whose things and patches have to wait for another lap.
 
-The controls, the gauges and the strip are only tested. The sound has been checked by measuring its samples, and nobody has judged it by ear.
+**The tune climbs and grows more frantic, until the empty pan flips.**
+- Proved: while the pan is hauled, the pitch never falls, and the tempo moves by 2 a beat until it's at the pace for the water that's left. That pace rises evenly from 104 for a full pan to 156 for an empty one. The pan flips within a bar of emptying and never before, and stays on the crab until it rains. The hauling starts again only when the pan is full.
+- Only tested: the pan does empty, the rain does come and fill it, however you meddle, and the samples are muffled in between.
+
+The controls, the gauges and the strip are only tested. Indexes and sums that the compiler couldn't prove safe are checked at run time, and so is that the show has a tick for the present moment. The proofs are about calls that return. The sound has been checked by measuring its samples, and nobody has judged it by ear.
 
 ## What the brief left open
 
@@ -43,10 +58,11 @@ The controls, the gauges and the strip are only tested. The sound has been check
 - The crab hauls backward, so under the pan it meets things tail first.
 - Roots never move. The yard holds 16 loose things, and several on one spot spill as one knock.
 - A thing that's picked up too late to cancel its sound stays until it has been heard.
+- A pause can't call back sound that's on its way out of the speaker, so the picture runs on for that long, and 40 ms more. When play resumes, it's silent for as long as the speaker takes.
 - The getaway waits while its tab is hidden, since nobody could see the causes.
 
 ## The code
 
-In site/src, `rules/` is the getaway itself, with no sound or pixels. Start at `getaway.stet`, and then `show.stet`. `music/` turns events into samples, and `picture/` turns them into drawings. The files beside those folders are the page's state and views. test/listen.mjs listens to the built page in real time.
+In site/src, `rules/` is the getaway itself, with no sound or pixels. Start at `getaway.stet`, and then `show.stet`. `promises.stet` proves what the ticks add up to over a lap. `music/` turns events into samples, and `picture/` turns them into drawings. The files beside those folders are the page's state and views. test/listen.mjs listens to the built page in real time, and test/timing.mjs times its sound against its picture.
 
 The page uses Stet's look, icons, shortcuts, toasts and tooltips. It leaves extra/sortable, since the strip's slots are fixed places in time, and not a list to put in order.
