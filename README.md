@@ -22,8 +22,8 @@ It's written in Stet, whose pages are experimental. It has only been tried in Ch
   - The pan whooshes as it takes off, crashes as it comes down, and rattles only while it's bouncing from a knock.
   - Drizzle is heard while it's raining, and big drops only then.
   - The legs, the claw, the tail and the handle sound on their own ticks.
-- Proved of the sound: a tick's sounds are those of its events, at its time, and no others. The pan is struck exactly when there's a knock, a rebound, a crash or a big drop. By its own clock, the synthesizer never starts a sound early, or over 60 ms late.
-- Proved of the picture: every event of the ticks that the show still holds has a mark, from its instant and not before. A frame draws as many sets of rays as there are marks, after the crab, the pan and the things. A thing, a stain or a shower that's heard is in the state that's drawn, even if the thing has just been picked up.
+- Proved of the sound: a tick's sounds are those of its events, at its time, and no others. It asks for the pan to be struck exactly when there's a knock, a rebound, a crash or a big drop. By its own clock, the synthesizer never starts a sound early, or over 60 ms late.
+- Proved of the picture: every event of the ticks that the show still holds has a mark, for 0.75 seconds from its instant and not before. A frame draws as many sets of rays as there are marks, after the crab, the pan and the things. A thing, a stain or a shower that's heard is in the state that's drawn, even if the thing has just been picked up.
 - Those proofs stop short of samples, pixels and real time. Only tested:
   - The show holds each tick for long enough, and shows the one whose time it is.
   - Every kind of event is audible, at its instant.
