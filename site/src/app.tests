@@ -270,6 +270,13 @@ test "on a phone, everything fits, a tap drops, and an interrupted touch doesn't
   expect tab.is_visible(role(:button, "Bar 4, beat 3: duck"))
 }
 
+test "on a phone, the claw stomps above the gauges" {
+  tab = open_yard()
+  tab.resize(375, 553)
+  wait(400ms)
+  expect pixel_of(tab, on_path(0.0, outward: 112.0)).y < tab.bounding_box(css(".gauges")).y
+}
+
 test "nothing that's done at random breaks the page" {
   set_time_limit(180s)
   start_getaway().run_random_steps(25)
