@@ -1,3 +1,4 @@
+import test_tabs { BoundingBox, css, open_tab, wait }
 import ./watching { Viewer, looks_like }
 
 // Whether the page's canvas has each of an event's marks. Another mark may cover some of the rays.
@@ -45,6 +46,36 @@ test "through a whole story, no sound's cause is off the edge of any screen" {
 
   // The pan flies highest as it flips, and these are all the places where it can.
   expect flips == Set.of([8, 24, 40, 56])
+}
+
+test "in a window of any shape, no panel or notice covers a sound's cause" with test_tabs {
+  set_time_limit(120s)
+  places = whole_story(1).flat_map(cue => {
+    cue.events.flat_map(event => marks_for(event, Pose { cue, progress: 0.0 })).map(it => it.place)
+  })
+
+  // The last of these is refused with a notice.
+  tab = open_tab("/")
+  for _ in 0..12 { tab.press("1") }
+  for width in [320, 375, 667, 800, 844, 1024, 1279, 1280, 1366, 1920] {
+    for height in [320, 390, 481, 553, 650, 800, 1080] {
+      tab.resize(width, height)
+      yard = tab.bounding_box(css("#action"))
+      camera = space.Camera(yard.width, yard.height)
+      covers = [".gauges", ".dock", ".toast"].map(selector => tab.bounding_box(css(selector)))
+      hidden = covers.map(cover => places.count(place => {
+        pixel = camera.center + camera.project(place) * camera.scale
+        cover.overlaps(BoundingBox {
+          x: yard.x + pixel.x,
+          y: yard.y + pixel.y,
+          width: 1.0,
+          height: 1.0,
+        })
+      }))
+
+      expect (width, height, hidden) == (width, height, [0, 0, 0])
+    }
+  }
 }
 
 // Where to look for an event's cause, and how far from there its mark may be.
