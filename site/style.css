@@ -15,15 +15,18 @@ body { background: var(--paper) }
 
 main {
   display: grid;
-  grid-template: minmax(15rem, 1fr) auto / minmax(0, 1fr);
+  grid-template: minmax(15rem, 1fr) auto auto / minmax(0, 1fr);
   height: 100dvh;
   color: var(--ink);
   background: var(--paper);
 }
 
-.stage { position: relative; overflow: hidden }
+.stage { grid-area: 1 / 1; position: relative; isolation: isolate; overflow: hidden }
 .stage canvas { position: absolute; inset: 0; width: 100%; height: 100% }
 .stage header { position: absolute; top: 1.1rem; left: 1.5rem; pointer-events: none }
+
+/* In a small yard the crab walks over the title, so that the words can't hide its feet. */
+#action, .start { z-index: 1 }
 
 h1 { margin: 0; font: italic bold clamp(1.5rem, 2.7vw, 3.2rem) / 1 var(--font-heading) }
 h1 small { display: block; font-size: 0.55em; color: var(--primary-text) }
@@ -32,16 +35,12 @@ h1 small { display: block; font-size: 0.55em; color: var(--primary-text) }
 h1, .caption { -webkit-text-stroke: 4px #fbf3dfcc; paint-order: stroke }
 
 .gauges {
-  position: absolute;
-  bottom: 0.9rem;
-  left: 1rem;
   display: grid;
-  grid-template-columns: 4rem 3.2rem 4.3rem;
+  grid-template-columns: 8fr 5fr 8fr 4fr 6fr 6fr;
   gap: 0.3rem 0.3rem;
   margin: 0;
-  padding: 0.5rem 0.75rem;
-  border: 2px solid var(--ink);
-  border-radius: var(--radius);
+  padding: 0.15rem max(1rem, 50% - 18rem);
+  border-top: 2px solid var(--ink);
   background: #fffaeef0;
   line-height: 1.15;
   white-space: nowrap;
@@ -98,7 +97,7 @@ h1, .caption { -webkit-text-stroke: 4px #fbf3dfcc; paint-order: stroke }
   stroke-linejoin: round;
 }
 
-.toasts { --toasts-inset: 1rem 1rem auto auto }
+.toasts { --toasts-inset: auto 0.5rem 0.25rem auto }
 
 .strip { display: grid; grid-template-columns: repeat(4, 1fr); gap: 0.3rem 0.5rem }
 
@@ -124,6 +123,22 @@ h1, .caption { -webkit-text-stroke: 4px #fbf3dfcc; paint-order: stroke }
   opacity: 0.6;
 }
 
+/* Only a wide yard has corners that the crab never reaches. */
+@media (min-width: 1280px) and (min-aspect-ratio: 8 / 5) {
+  .toasts { --toasts-inset: 1rem 1rem auto auto }
+
+  .gauges {
+    grid-area: 1 / 1;
+    place-self: end start;
+    position: relative;
+    grid-template-columns: 4rem 3.2rem 4.3rem;
+    margin: 0.9rem 1rem;
+    padding: 0.5rem 0.75rem;
+    border: 2px solid var(--ink);
+    border-radius: var(--radius);
+  }
+}
+
 @media (max-width: 1150px) {
   .tray button { gap: 0; padding-inline: 0.5rem; font-size: 0 }
   .controls { column-gap: 0.5rem }
@@ -139,17 +154,10 @@ h1, .caption { -webkit-text-stroke: 4px #fbf3dfcc; paint-order: stroke }
   .strip { grid-template-columns: 1fr 1fr }
   .stage header { top: 0.7rem; left: 1rem }
   .start { top: 33% }
-
-  .gauges {
-    inset: auto 0.5rem 0.4rem;
-    grid-template-columns: 8fr 5fr 8fr 4fr 6fr 6fr;
-    padding: 0.25rem 0.6rem;
-  }
-
   .gauges dd { font-size: 0.85rem }
 }
 
 /* A phone on its side needs all of its height for the yard. */
 @media (max-height: 480px) {
-  main { grid-template-rows: calc(100dvh - 4rem) auto }
+  main { grid-template-rows: calc(100dvh - 6rem) auto auto }
 }

@@ -49,13 +49,13 @@ view Page() {
           }
         </p>
       </header>
-      <Gauges/>
       if player.status == :waiting {
         <button class="primary start" autofocus on.click={hand.play_or_pause()}>
           <Icon name={icons.volume_2}/>"Start the getaway"
         </button>
       }
     </div>
+    <Gauges/>
     <footer class="dock">
       <Controls/>
       <Strip/>

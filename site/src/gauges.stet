@@ -1,4 +1,4 @@
-// The figures in the corner of the yard.
+// The figures under the yard, or in its corner.
 import ./player
 import ./rules/lap
 import ./rules/narrator
