@@ -1,5 +1,6 @@
 import test_tabs { BrowserTab, TestColor, becomes_true, css, open_tab, role, wait }
 import ./picture/space { Camera, Place, Point, on_path, up }
+import ./picture/watching { is_root_at }
 
 with test_tabs
 
@@ -76,6 +77,14 @@ test "a knock leaves a sea-green stain behind the first root" {
   wait(3s)
   settled = color_of(tab, on_path(-1.0), canvas: "#stains")
   expect 50 < settled.a < 255 and settled.g > settled.r + 100
+}
+
+test "the roots can still be seen after two laps of heavy spills" {
+  tab = start_getaway()
+  for _ in 0..11 { tab.press("3") }
+  wait(19s)
+  roots = [0.0, 11.0, 16.0, 24.0].map(spot => pixel_of(tab, on_path(spot) + up * 13.0))
+  expect roots.count(pixel => is_root_at(tab, pixel)) == 4
 }
 
 test "the coconut lies on its spot until the pan kicks it away" {

@@ -60,6 +60,29 @@ pub fn Viewer.color_of(
   @tab.color_at(css(canvas), pixel.x, pixel.y)
 }
 
+// The color of the ground at a pixel, once all the canvases under the action are laid on each
+// other.
+fn ground_color(tab: BrowserTab, pixel: Point) -> TestColor {
+  var color = TestColor { a: 255 }
+  for layer in 1..tab.count(css(".stage canvas")) {
+    over = tab.color_at(css(".stage canvas:nth-of-type({layer})"), pixel.x, pixel.y)
+    color.r += (over.r - color.r) * over.a / 255
+    color.g += (over.g - color.g) * over.a / 255
+    color.b += (over.b - color.b) * over.a / 255
+  }
+
+  color
+}
+
+// Bark is #a06a45, its highlight is #c48f60, and they blend where they meet.
+pub fn is_root_at(tab: BrowserTab, pixel: Point) -> Bool {
+  color = ground_color(tab, pixel)
+  shine = color.r - 0xa0
+  0 <= shine <= 36
+    and (color.g - 0x6a - shine).abs() < 4
+    and (color.b - 0x45 - shine * 3 / 4).abs() < 4
+}
+
 // A thin line is blended a little with what's behind it.
 pub fn looks_like(color: TestColor, hex: Str) -> Bool {
   wanted = [1, 3, 5].map(at => hex[at..at + 2].parse_digits(16) else panic("not a color"))
