@@ -1,8 +1,9 @@
 import test_tabs
+import ../rules/clutter { Thing }
 import ../rules/event { Event }
 import ../rules/plot { Phase }
 import ./space { up }
-import ./watching { Viewer, looks_like }
+import ./watching { Viewer, is_root_at, looks_like }
 
 with test_tabs
 
@@ -23,6 +24,19 @@ fn is_cause_drawn(viewer: Viewer, event: Event) -> Bool {
   }
 }
 
+// A root is part of the ground. Anything else is already flying from its kick.
+fn is_obstacle_drawn(viewer: Viewer, struck: Thing) -> Bool {
+  if struck.kind == :root {
+    return is_root_at(viewer.tab, viewer.pixel_of(space.on_path(F64(struck.spot)) + up * 13.0))
+  }
+
+  kicked = viewer.show.things().first_where(thing => thing.id == struck.id) else return false
+  is_solid(
+    viewer,
+    props.perch_of(kicked, viewer.show.playhead()).place + up * props.height_of_middle,
+  )
+}
+
 fn is_solid(viewer: Viewer, place: Place) -> Bool { viewer.color_of(place).a == 255 }
 
 // A big drop falls at 1500 units a second, and has to reach the pan's rim as it's heard. One that's
@@ -40,6 +54,8 @@ fn check_frame(viewer: Viewer, edit seen: Set<(Phase, Text)>) {
   cue = viewer.show.current()
   phase = cue.getaway.phase
   for event in cue.events {
+    // Stains build up, so this is asked again each time.
+    if event is :knock(thing) { expect is_obstacle_drawn(viewer, thing) }
     if not seen.add((phase, "{event}".cut('(').0)) { continue }
     expect marks.is_on_canvas(viewer, event, cue)
     expect is_cause_drawn(viewer, event)

@@ -45,6 +45,10 @@ pub fn Viewer.skip_until(edit self, has_arrived: fn(Getaway) -> Bool) {
 
 pub fn Viewer.pose(self) -> Pose { Pose { cue: @show.current(), progress: @show.progress() } }
 
+pub fn Viewer.pixel_of(self, place: Place) -> Point {
+  @camera.center + @camera.project(place) * @camera.scale
+}
+
 // The color that's drawn at a place in the yard, or a little way from it on the picture.
 pub fn Viewer.color_of(
   self,
@@ -52,7 +56,7 @@ pub fn Viewer.color_of(
   offset: Point = Point {},
   canvas: Str = "#action",
 ) -> TestColor {
-  pixel = @camera.center + (@camera.project(place) + offset) * @camera.scale
+  pixel = @pixel_of(place) + offset * @camera.scale
   if not (0.0 <= pixel.x < @camera.width and 0.0 <= pixel.y < @camera.height) {
     return TestColor {}
   }
