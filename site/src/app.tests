@@ -35,8 +35,10 @@ test "the yard is painted again to fit the window" {
   tab = open_yard()
   tab.resize(700, 1000)
   wait(400ms)
-  lid = color_of(tab, Place { x: 17.0, z: 63.0 }, canvas: "#backdrop")
+  lid = color_of(tab, Place { x: 17.0, z: 63.0 }, canvas: "#roots")
   expect lid == TestColor { r: 0xec, g: 0x6d, b: 0x52, a: 255 }
+  signpost = color_of(tab, space.on_ground(-0.89, 615.0) + up * 30.0, canvas: "#backdrop")
+  expect signpost == TestColor { r: 0xa0, g: 0x6a, b: 0x45, a: 255 }
   expect is_water(color_of(tab, on_path(-1.9) + up * 45.0))
 }
 

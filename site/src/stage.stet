@@ -1,5 +1,5 @@
-// Three canvases lie on top of each other. The backdrop is painted once, the stains once a bar, and
-// the action on every frame.
+// Four canvases lie on top of each other. The backdrop and the roots are painted once, the stains
+// once a bar, and the action on every frame.
 import browser
 import ./hand
 import ./picture/aim { aim_at }
@@ -24,7 +24,11 @@ fn brush_for(canvas: HTMLCanvasElement, most_density: F64 = 2.0) -> Brush? {
 }
 
 fn paint_backdrop(canvas: HTMLCanvasElement) {
-  if brush_for(canvas) is some(fitted) { scenery.paint(fitted) }
+  if brush_for(canvas) is some(fitted) { scenery.paint_backdrop(fitted) }
+}
+
+fn paint_roots(canvas: HTMLCanvasElement) {
+  if brush_for(canvas) is some(fitted) { scenery.paint_roots(fitted) }
 }
 
 fn fit_stains(canvas: HTMLCanvasElement) {
@@ -78,6 +82,13 @@ pub view Stage() {
     id="stains"
     role="presentation"
     on.mount={ResizeObserver(_ => fit_stains(element)).observe(element)}
+  ></canvas>
+
+  // The pan rings on the roots, so the stains can't be allowed to bury them.
+  <canvas
+    id="roots"
+    role="presentation"
+    on.mount={ResizeObserver(_ => paint_roots(element)).observe(element)}
   ></canvas>
 
   // The strip offers the same drops to a keyboard or a screen reader.

@@ -1,4 +1,4 @@
-// The backdrop, which is painted only when the canvas changes size.
+// The parts of the yard that never move, which are painted only when it changes size.
 import browser
 import math { tau }
 import random { Rng }
@@ -11,7 +11,7 @@ const fence_radius = 640.0
 const bark = "#a06a45"
 const dark_bark = "#6b4230"
 
-pub fn paint(brush: Brush) {
+pub fn paint_backdrop(brush: Brush) {
   // A fixed seed keeps the yard the same when it's painted again.
   var rng = random.new(11)
   ground.paint(brush, edit rng)
@@ -19,11 +19,6 @@ pub fn paint(brush: Brush) {
   paint_fence(brush, seaward + 0.1, 17, edit rng)
   paint_fence(brush, 2.85, 14, edit rng)
   paint_signpost(brush, on_ground(seaward - 0.17, fence_radius - 25.0))
-  for thing in Clutter().things {
-    if not thing.is_loose() { paint_root(brush, F64(thing.spot), edit rng) }
-  }
-
-  paint_stump(brush)
   for _ in 0..46 {
     paint_tuft(brush, on_ground(3.9 * rng.float() - 0.4, 560.0 + 260.0 * rng.float()), edit rng)
   }
@@ -31,6 +26,15 @@ pub fn paint(brush: Brush) {
   for angle in [0.42, 0.74, 1.15, 2.0, 2.42, 2.74] {
     paint_young_palm(brush, on_ground(angle, 800.0 + 60.0 * rng.float()), edit rng)
   }
+}
+
+pub fn paint_roots(brush: Brush) {
+  var rng = random.new(11)
+  for thing in Clutter().things {
+    if not thing.is_loose() { paint_root(brush, F64(thing.spot), edit rng) }
+  }
+
+  paint_stump(brush)
 }
 
 // The fence runs clockwise from an angle, or the other way for a negative count of stakes. Its far
