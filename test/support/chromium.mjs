@@ -39,7 +39,7 @@ function connect(browser) {
 }
 
 // `prepare` runs in the page before it loads. `steps` is given a function that runs code there, as
-// if a person had just pressed something.
+// if a person had just pressed something, and one that changes the window's size or state.
 export async function withPage(folder, prepare, steps) {
   const server = await serve(folder);
   const profile = await mkdtemp(join(tmpdir(), "saucepan-"));
@@ -55,13 +55,16 @@ export async function withPage(folder, prepare, steps) {
     await call("Page.enable", {}, sessionId);
     await call("Page.addScriptToEvaluateOnNewDocument", { source: `(${prepare})()` }, sessionId);
     await call("Page.navigate", { url: `http://127.0.0.1:${server.address().port}/` }, sessionId);
-    await steps(async (code, ...values) => {
+    const { windowId } = await call("Browser.getWindowForTarget", { targetId });
+    const setWindow = (bounds) => call("Browser.setWindowBounds", { windowId, bounds });
+    const inPage = async (code, ...values) => {
       const expression = `(${code})(...${JSON.stringify(values)})`;
       const options = { expression, awaitPromise: true, returnByValue: true, userGesture: true };
       const { result, exceptionDetails } = await call("Runtime.evaluate", options, sessionId);
       if (exceptionDetails) throw new Error(result.description);
       return result.value;
-    });
+    };
+    await steps(inPage, setWindow);
   } finally {
     call("Browser.close");
     await once(browser, "exit");

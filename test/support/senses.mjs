@@ -38,6 +38,7 @@ export function installSenses(extraDelay) {
       senses.heard.push(performanceTime + 1000 * (time - contextTime + extraDelay));
     };
     connect.call(source, ear);
+    senses.speakerDelay = () => 1000 * (context.baseLatency + context.outputLatency);
     senses.isListening = true;
   }
   AudioNode.prototype.connect = function (target, ...rest) {
