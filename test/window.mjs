@@ -2,7 +2,14 @@
 // Listens to the built page in real time, while its window is hidden.
 import assert from "node:assert/strict";
 import { setTimeout as sleep } from "node:timers/promises";
-import { mostAdrift, takeNotes, withEachSpeaker } from "./support/stomps.mjs";
+import {
+  assertInStep,
+  beats,
+  mostAdrift,
+  takeNotes,
+  watchAndPause,
+  withEachSpeaker,
+} from "./support/stomps.mjs";
 
 // This runs in the page, until the synthesizer has been told of a beat that it hasn't yet played.
 async function waitForPlannedBeat() {
@@ -22,4 +29,7 @@ await withEachSpeaker(async (speaker, inPage, setWindow) => {
   const silentFrom = await inPage(() => senses.hiddenAt + senses.speakerDelay());
   const overrun = Math.round((await takeNotes(inPage)).heard.at(-1) - silentFrom);
   assert(overrun <= mostAdrift, `With ${speaker}, a stomp began ${overrun} ms into a hidden tab`);
+
+  await setWindow({ windowState: "normal" });
+  assertInStep(await watchAndPause(inPage, beats), `With ${speaker}, after being hidden`);
 });

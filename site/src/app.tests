@@ -68,6 +68,19 @@ test "the getaway waits while its tab is hidden" {
   expect is_water(color_of(tab, on_path(9.5) + up * 45.0))
 }
 
+test "no part of the getaway goes unseen, however often and however long it's hidden" {
+  tab = start_getaway()
+  for i in 0..8 {
+    tab.hide()
+    wait(400ms * i)
+    tab.show()
+    wait(200ms)
+  }
+
+  // That's 1.6 seconds of watching.
+  expect tab.name_of(css(".slot.playing")) == "Bar 1, beat 3: clear"
+}
+
 test "a knock leaves a sea-green stain behind the first root" {
   tab = start_getaway()
   wait(2s)
