@@ -64,8 +64,8 @@ test "the getaway waits while its tab is hidden" {
   tab.show()
   wait(200ms)
 
-  // The hidden time counts as one frame, which makes 3.4 seconds in all.
-  expect is_water(color_of(tab, on_path(9.5) + up * 45.0))
+  // It has been watched for 3.2 seconds in all.
+  expect is_water(color_of(tab, on_path(8.8) + up * 45.0))
 }
 
 test "no part of the getaway goes unseen, however often and however long it's hidden" {

@@ -16,6 +16,10 @@ pub var show = Show(Random.below(1_000_000_000))
 
 var speaker_delay = 0.0
 
+// The getaway waits while its tab is hidden, since nobody could see the causes.
+var is_visible = true
+pub live is_running = @status == :playing and @is_visible
+
 // A pause can't call back sound that's already on its way out of the speaker, so the picture runs
 // on to this time, to show its causes.
 var stops_at = 0.0
@@ -43,14 +47,19 @@ pub fn pick_up(id: Int) { @show.pick_up(id) }
 
 pub fn sweep() { @show.sweep() }
 
+task watch_visibility {
+  loop {
+    @is_visible = Window.is_visible()
+    await Window.wait_for(["visibilitychange"])
+  }
+}
+
 task keep_time {
-  run while @status == :playing or @show.now < @stops_at
+  run while @is_visible and (@status == :playing or @show.now < @stops_at)
 
   var last_frame = await Window.next_frame()
   loop {
     frame = await Window.next_frame()
-
-    // A hidden tab gets no frames, so the getaway waits until someone is watching.
     var seconds = min((frame - last_frame) / 1000.0, lookahead)
     if @status == :paused { seconds = min(seconds, @stops_at - @show.now) }
     @show.advance(seconds, lookahead + @speaker_delay)

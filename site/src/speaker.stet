@@ -52,16 +52,16 @@ fn play_through(destination: Output) {
     await sound.keep(context, () => Synth(rate), Synth.fill, channels: 2) else return
   node.connect(fader)
   loop {
-    await until player.status == :playing
+    await until player.is_running
     await feed(edit synth, context)
     await synth.run((edit it) => it.cancel())
   }
 }
 
-// Sends each cue once, with the time, until the show is paused.
+// Sends each cue once, with the time, until the show is paused or hidden.
 fn feed(edit synth: Kept<Synth>, context: AudioContext) {
   var sent_until = player.show.now
-  while player.status == :playing {
+  while player.is_running {
     delay = delay_of(context)
     player.allow_for_delay(delay)
     now = player.show.now
@@ -72,7 +72,7 @@ fn feed(edit synth: Kept<Synth>, context: AudioContext) {
       it.schedule(soundings)
     })
 
-    await until player.show.now != now or player.status != :playing
+    await until player.show.now != now or not player.is_running
   }
 }
 
