@@ -1,11 +1,12 @@
 #!/usr/bin/env node
-// Listens to the built page in real time, while its window is hidden.
+// Listens to the built page in real time, while its window is hidden and while it's resized.
 import assert from "node:assert/strict";
 import { setTimeout as sleep } from "node:timers/promises";
 import {
   assertInStep,
   beats,
   mostAdrift,
+  press,
   takeNotes,
   watchAndPause,
   withEachSpeaker,
@@ -20,6 +21,16 @@ async function waitForPlannedBeat() {
   addEventListener("visibilitychange", () => (senses.hiddenAt ??= performance.now()));
 }
 
+// This runs in the page, and changes its width on every frame, as dragging the window's edge does.
+async function resizeAndPause(milliseconds) {
+  const { style } = document.querySelector("main");
+  for (let frame = 1, end = performance.now() + milliseconds; performance.now() < end; frame++) {
+    style.marginRight = `${frame % 100}px`;
+    await new Promise(requestAnimationFrame);
+  }
+  document.querySelector(".play").click();
+}
+
 await withEachSpeaker(async (speaker, inPage, setWindow) => {
   await inPage(waitForPlannedBeat);
   await setWindow({ windowState: "minimized" });
@@ -32,4 +43,14 @@ await withEachSpeaker(async (speaker, inPage, setWindow) => {
 
   await setWindow({ windowState: "normal" });
   assertInStep(await watchAndPause(inPage, beats), `With ${speaker}, after being hidden`);
+
+  // The tempo is never under 104 beats a minute.
+  await setWindow({ width: 1440, height: 1000 });
+  await sleep(1000);
+  await takeNotes(inPage);
+  await inPage(press, ".play");
+  await inPage(resizeAndPause, 4000);
+  const { heard } = await takeNotes(inPage);
+  const tempo = Math.round((60_000 * (heard.length - 1)) / (heard.at(-1) - heard[0]));
+  assert(tempo >= 104, `With ${speaker}, resizing slowed the pulse to ${tempo} beats a minute`);
 });
