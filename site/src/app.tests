@@ -42,6 +42,20 @@ test "the yard is painted again to fit the window" {
   expect is_water(color_of(tab, on_path(-1.9) + up * 45.0))
 }
 
+test "through any run of sizes the causes keep up, and the slow backdrop waits for the last" {
+  tab = open_yard()
+  for (width, height) in [(1200, 800), (600, 800), (600, 400), (1500, 900), (900, 700)] {
+    tab.resize(width, height)
+    wait(200ms)
+    expect is_water(color_of(tab, on_path(-1.9) + up * 45.0))
+    expect is_root_at(tab, pixel_of(tab, on_path(24.0) + up * 17.0))
+    expect tab.attribute(css("#backdrop"), "width") == "1280"
+  }
+
+  wait(200ms)
+  expect tab.attribute(css("#backdrop"), "width") == "900"
+}
+
 test "the pan waits for the start, goes round the yard, and stops for a pause" {
   tab = open_yard()
   wait(2s)
