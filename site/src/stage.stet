@@ -11,6 +11,7 @@ import ./picture/space { Camera, Point }
 import ./player
 import ./rules/lap
 
+var has_backdrop = false
 var stain_brush: Brush? = none
 var action_brush: Brush? = none
 var swatches = Swatches()
@@ -23,8 +24,13 @@ fn brush_for(canvas: HTMLCanvasElement, most_density: F64 = 2.0) -> Brush? {
   Brush.fitted_to(canvas, camera, min(window.device_pixel_ratio, most_density))
 }
 
-fn paint_backdrop(canvas: HTMLCanvasElement) {
+// Painting this on every frame would hold up the music, so it's stretched until a resize is over.
+action paint_backdrop(canvas: HTMLCanvasElement) {
+  restart if running
+
+  if @has_backdrop { await sleep(300ms) }
   if brush_for(canvas) is some(fitted) { scenery.paint_backdrop(fitted) }
+  @has_backdrop = true
 }
 
 fn paint_roots(canvas: HTMLCanvasElement) {
