@@ -27,7 +27,7 @@ pub fn act(target: Aim) {
 // Drops a thing just ahead of the crab.
 pub fn toss(kind: LooseKind) {
   hold(kind)
-  drop_on(aim.spot_ahead(player.things, player.show.current().tick))
+  drop_on(aim.spot_ahead(player.show))
 }
 
 fn drop_on(spot: Spot) {
