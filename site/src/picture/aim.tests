@@ -19,3 +19,13 @@ test "with a wireless speaker, the crab under the pan backs into a tossed duck" 
   while story.current().getaway.phase != :muffled { story.advance(0.1, 0.45) }
   expect cues_after_toss(story).any(hits_duck)
 }
+
+test "at any moment and with any speaker, a toss is hit on this lap, unless the pan flips past it" {
+  set_time_limit(120s)
+  lookahead = each(0.2, 0.24, 0.45, 0.7)
+  var story = Show(1)
+  while story.now < 90.0 {
+    story.advance(0.19, lookahead)
+    expect cues_after_toss(story).any(cue => hits_duck(cue) or cue.getaway.phase == :flipping)
+  }
+}
