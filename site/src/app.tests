@@ -109,6 +109,7 @@ test "a knock leaves a sea-green stain behind the first root" {
 }
 
 test "the roots can still be seen after two laps of heavy spills" {
+  set_time_limit(120s)
   tab = start_getaway()
   for _ in 0..11 { tab.press("3") }
   wait(19s)

@@ -23,7 +23,7 @@ pub fn aim_at(pixel: Point, camera: Camera, show: Show) -> Aim {
 }
 
 // The first free spot that the crab's tail won't have reached by the time that a thing has fallen.
-pub fn spot_ahead(show: Show) -> Spot { free_spot_ahead(show.things(), show.current().tick) }
+pub fn spot_ahead(show: Show) -> Spot { free_spot_ahead(show.things(), show.drop_tick()) }
 
 fn free_spot_ahead(things: [Thing], tick: Int) -> Spot {
   nearest = lap.spot_after(0, tick / lap.ticks_per_spot + 9)

@@ -131,6 +131,9 @@ fn Show.plan_cue(edit self) {
   @cues.push(Cue { tick, time, next_time, events, getaway: @future, last_knock_time })
 }
 
+// The first tick that a drop can change. The slower the speaker, the further off that is.
+pub fn Show.drop_tick(self) -> Int { @future.tick }
+
 // A thing starts to fall at once, and lands on a tick that's still to be planned. Returns false if
 // the yard is full.
 pub fn Show.drop(edit self, kind: LooseKind, spot: Spot) -> Bool {
