@@ -130,21 +130,33 @@ test "the clock settles on the page's time, however unevenly it's told" {
   expect synth.time.is_near(4.04, 0.001)
 }
 
+// The bass of the weakest beat, over that of the strongest tick between beats.
+fn pulse_of(story: Show) -> F64 {
+  var synth = playing(story.cues.map(cue => sounding_of(cue))), bass_filter = Filter {}
+  bass = listen(edit synth, story.cues[story.cues.size - 1].time + 0.1).map(sample => {
+    bass_filter.feed(sample, 90.0 / sample_rate, 0.7)
+    bass_filter.low
+  })
+
+  weights = story.cues[1..].map(cue => (cue.tick % 4 == 0, loudness(excerpt(bass, cue.time, 0.09))))
+  weakest_beat = weights.filter(it => it.0).map(it => it.1).min() else panic("no beats")
+  weakest_beat / (weights.filter(it => not it.0).map(it => it.1).max() else panic("only beats"))
+}
+
 test "through a whole story, in a bare yard or a crammed one, every beat stands out" {
   set_time_limit(120s)
   var story = Show(3)
   story.sweep()
   for i in 0..each(0, 16) { _ = story.drop(Kind.all[1 + i % 5], 2 * i + 1) }
   story.advance(0.0, 110.0)
-  var synth = playing(story.cues.map(cue => sounding_of(cue))), bass_filter = Filter {}
-  bass = listen(edit synth, 111.0).map(sample => {
-    bass_filter.feed(sample, 90.0 / sample_rate, 0.7)
-    bass_filter.low
-  })
-
-  // The weakest beat has more weight than the strongest tick between beats.
-  weights = story.cues[1..].map(cue => (cue.tick % 4 == 0, loudness(excerpt(bass, cue.time, 0.09))))
-  weakest_beat = weights.filter(it => it.0).map(it => it.1).min() else panic("no beats")
-  expect weights.all(((is_beat, weight)) => is_beat or weight < weakest_beat)
+  expect pulse_of(story) > 1.0
   expect story.cues.any(cue => cue.getaway.phase == :refilling)
+}
+
+test "a pile of sixteen bottles doesn't drown the beat that it's hit on" {
+  var story = Show(3)
+  story.sweep()
+  for _ in 0..16 { _ = story.drop(:bottle, 14) }
+  story.advance(0.0, 9.0)
+  expect pulse_of(story) > 1.0
 }
