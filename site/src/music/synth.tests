@@ -160,3 +160,15 @@ test "a pile of sixteen bottles doesn't drown the beat that it's hit on" {
   story.advance(0.0, 9.0)
   expect pulse_of(story) > 1.0
 }
+
+// These all land on one tick, which may be a beat or not. A pile is then knocked on one tick too.
+test "however things are heaped, every beat stands well out" {
+  set_time_limit(120s)
+  (kind, spot, width) = (Kind.all[each(1..6)], each(4, 5, 6), each(1, 4))
+  var story = Show(3)
+  story.sweep()
+  story.advance(0.0, each(0.31, 0.46))
+  for i in 0..16 { _ = story.drop(kind, spot + i % width) }
+  story.advance(0.0, 3.0)
+  expect pulse_of(story) > 1.5
+}
