@@ -28,7 +28,7 @@ spec fn hits_pan(event: Event) -> Bool { event is :knock(_) | :rebound | :crash 
 pub fn sounding_of(cue: Cue) -> Sounding {
   // The sounds are those of the cue's events, at its time, and there are no others.
   claim identical(result.time, cue.time)
-  claim identical(result.sounds, cue.events.flat_map(event => sounds_for(event, cue.tick)))
+  claim identical(result.sounds, cue.events.flat_map(event => sounds_for(event, cue)))
 
   // The pan rings exactly when something hits it.
   claim if cue.events.any(hits_pan) { 0.0 < result.force <= 1.0 } else { result.force == 0.0 }
@@ -40,7 +40,7 @@ pub fn sounding_of(cue: Cue) -> Sounding {
 
   Sounding {
     time: cue.time,
-    sounds: cue.events.flat_map(event => sounds_for(event, cue.tick)),
+    sounds: cue.events.flat_map(event => sounds_for(event, cue)),
     force: cue.events.map(event => force_of(event)).max() else 0.0,
     balance: balance_at(cue.tick / lap.ticks_per_spot),
     water: cue.getaway.water,
@@ -61,22 +61,28 @@ fn balance_at(spot: Int) -> F64 { 0.5 * space.on_path(F64(spot)).x / space.path_
 
 fn hertz_of(note: Note) -> F64 { pan.hertz(pan.pitch_of_note(note)) }
 
-fn sounds_for(event: Event, tick: Int) -> List<Sound> {
+// Things that sound together are no louder than three of them, or a pile would drown the beat.
+fn share_of_each_thing(cue: Cue) -> F64 {
+  3.0 / F64(max(cue.events.count(event => event.thing() is not none), 3))
+}
+
+fn sounds_for(event: Event, cue: Cue) -> List<Sound> {
   claim not result.is_empty()
 
-  balance = balance_at(tick / lap.ticks_per_spot + 2)
+  balance = balance_at(cue.tick / lap.ticks_per_spot + 2)
+  share = if event.thing() is none { 1.0 } else { share_of_each_thing(cue) }
 
   // This is the instant of contact with the pan. It has no pitch, which is for the water to decide.
-  clank = Patch.clank.at(2400.0, balance, force: force_of(event))
+  clank = Patch.clank.at(2400.0, balance, force: share * force_of(event))
   match event {
     :stomp => [Patch.boom.at(52.0, centered), Patch.thud.at(1100.0, centered)]
     :snap => [Patch.crack.at(1900.0, balance), Patch.clack.at(880.0, balance)]
     :step(leg) => [Patch.tick.at(2700.0 + 380.0 * F64(leg), balance)]
-    :thump => [Patch.bass.at(bass_hertz(tick), centered)]
+    :thump => [Patch.bass.at(bass_hertz(cue.tick), centered)]
     :scrape => [Patch.scrape.at(7500.0, balance)]
-    :knock(thing) => [clank, voice_of(thing, 1.0)]
+    :knock(thing) => [clank, voice_of(thing, share)]
     :rebound | :raindrop => [clank]
-    :landing(thing) => [voice_of(thing, 0.75)]
+    :landing(thing) => [voice_of(thing, 0.75 * share)]
     :splash(stain) => [Patch.plip.at(echo_of(stain, 3), balance_at(stain.spot))]
     :squelch(stain) => [
       Patch.squelch.at(echo_of(stain, 0), balance),
