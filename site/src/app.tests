@@ -242,6 +242,12 @@ test "a slot drops what's held and takes it back, by keyboard and while paused" 
   expect read_strip(tab) == bare_yard
 }
 
+test "Shift and Enter pile a duck on a shell" {
+  tab = open_yard()
+  tab.press_in("Bar 1, beat 4: shell", "shift+enter")
+  expect tab.is_focused(role(:button, "Bar 1, beat 4: shell, duck"))
+}
+
 test "each number tosses the thing that its button names, ahead of the crab" {
   tab = start_getaway()
   tab.click("Sweep")
