@@ -187,12 +187,13 @@ test "a full yard says so once, and sweeping makes room" {
   expect tab.count(css(".toast")) == 0
 }
 
+fn slot_at(spot: Int) -> Text {
+  css(".bar:nth-child({spot / 8 + 1}) .slot:nth-child({spot % 8 + 1})")
+}
+
 // What the strip says of each spot that has something on it.
 fn read_strip(tab: BrowserTab) -> List<Text> {
-  labels = List.filled_by(32, i => {
-    tab.name_of(css(".bar:nth-child({i / 8 + 1}) .slot:nth-child({i % 8 + 1})"))
-  })
-
+  labels = List.filled_by(32, spot => tab.name_of(slot_at(spot)))
   labels.filter(label => not label.ends_with("clear"))
 }
 
@@ -246,6 +247,17 @@ test "Shift and Enter pile a duck on a shell" {
   tab = open_yard()
   tab.press_in("Bar 1, beat 4: shell", "shift+enter")
   expect tab.is_focused(role(:button, "Bar 1, beat 4: shell, duck"))
+}
+
+test "a keyboard can make the same drops as a mouse, whatever is on the spot" {
+  // These have a root, nothing, a shell and a coconut, and then each has a pile.
+  spots = [0, 1, 3, 27, 0, 1, 3, 27]
+  by_mouse = open_yard()
+  for spot in spots { click_at(by_mouse, on_path(F64(spot), outward: 130.0)) }
+  by_keys = open_yard()
+  for spot in spots { by_keys.press_in(slot_at(spot), "shift+enter") }
+  expect read_strip(by_keys) == read_strip(by_mouse)
+  expect by_keys.count(css(".slot .drawing")) == 9 + spots.size
 }
 
 test "each number tosses the thing that its button names, ahead of the crab" {
