@@ -20,12 +20,23 @@ pub view Strip() {
   </div>
 }
 
+// A mouse makes a pile by clicking the yard beside a thing. This is the keyboard's way.
+fn pile_by_key(event: KeyEvent, slot: Slot) {
+  if not event.shift or event.key != "Enter" { return }
+  event.prevent_default()
+  if not event.repeat { hand.act(:drop(slot.spot)) }
+}
+
 view SlotButton(slot: Slot) {
+  live is_taken = slot.loose_thing() is not none
+
   <button
     class="plain slot"
     class.playing={@playing == slot.spot}
     aria-label={slot.description()}
-    data-tip={slot.description()}
+    data-tip={slot.description() + if @is_taken { ". To pile on more, press" } else { "" }}
+    data-tip-keys={if @is_taken { some("Shift+Enter") } else { none }}
+    on.keydown={pile_by_key(event, slot)}
     on.click={hand.act(
       if slot.loose_thing() is some(thing) { :pick_up(thing) } else { :drop(slot.spot) }
     )}
