@@ -70,6 +70,7 @@ fn Synth.begin(edit self, sounding: Sounding) {
   spec is_late = old @time - sounding.time > 0.06
   claim @voices.size == old @voices.size + if is_late { 0 } else { sounding.sounds.size }
   claim Ringing.strike.calls.size == if sounding.force > 0.0 and not is_late { 1 } else { 0 }
+  claim before Ringing.strike(_, force) { identical(force, sounding.force) }
 
   // The pan is retuned even if the sound is skipped.
   claim @water == sounding.water and identical(@last_knock_time, sounding.last_knock_time)

@@ -73,6 +73,14 @@ test "each strike rings at the pitch of the water that's left" {
   expect semitones_above_a4(listen(edit synth, 0.5)) == 0
 }
 
+test "whatever hits the pan leaves it ringing at the pitch of its water" {
+  event: Event = each(:knock(Thing { ..spoon, kind: :root }), :rebound, :crash, :raindrop)
+  var synth = playing([Sounding { ..sounding_of(cue_of(event)), water: 520 }])
+  samples = listen(edit synth, 0.7)
+  ring = excerpt(samples, 0.2, 0.5)
+  expect semitones_above_a4(ring) == 0 and loudness(ring) > 0.02
+}
+
 test "after a knock, the ring goes flat and then sharp with the slosh" {
   var synth =
     playing([Sounding { ..sounding_of(cue_of(:rebound, time: 0.1)), water: 520, sounds: [] }])
@@ -89,9 +97,11 @@ test "the music is muffled from the crash until the pan is thrown off" {
   expect muffled[0].events.has(:crash) and muffled.size == 88
 }
 
-test "a thing plays the note that it lies on" {
+test "a thing plays the note that it lies on, when it lands and when it's knocked" {
   (kind, spot, semitones) = each((Kind.coconut, 1, 0), (Kind.bottle, 0, 5), (Kind.shell, 8, 14))
-  var synth = playing([sounding_of(cue_of(:landing(Thing { id: 0, kind, spot })))])
+  thing = Thing { id: 0, kind, spot }
+  sounding = sounding_of(cue_of(each(Event.landing(thing), Event.knock(thing))))
+  var synth = playing([Sounding { ..sounding, force: 0.0 }])
   expect semitones_above_a4(listen(edit synth, 0.2)) == semitones
 }
 

@@ -15,7 +15,7 @@ import ./space { Place }
 
 pub fn draw(brush: Brush, swatches: Swatches, show: Show) {
   // The pan is drawn with the water that's being heard, and the slosh that's bending its pitch.
-  claim before saucepan.draw_water(_, _, water, tilt) {
+  claim before saucepan.surface_of(_, water, tilt) {
     water == show.current().getaway.water
       and identical(tilt, slosh(water, show.now - show.current().last_knock_time))
   }
