@@ -4,7 +4,7 @@ A coconut crab drags a stolen saucepan round a yard, and each lap is four bars o
 
 - Press **Start the getaway**, with your sound on.
 - Choose a duck, a bottle, a coconut, a spoon or a shell, and click the yard to drop it. Click a thing to take it back. Each place on the path has its own note.
-- The strip at the bottom is the same lap, unrolled. You can drop things there too, by mouse or keyboard.
+- The strip at the bottom is the same lap, unrolled. You can drop things there too, by mouse or keyboard. **Shift+Enter** piles a thing on a slot that already has one.
 - **1** to **5** toss a thing just ahead of the crab, **S** sweeps, and **P** plays or pauses.
 
 It's written in Stet, whose pages are experimental. It has only been tried in Chromium. Its sound needs https or localhost, and elsewhere the page says that the sound couldn't start, and goes on in silence.
@@ -14,6 +14,15 @@ It's written in Stet, whose pages are experimental. It has only been tried in Ch
     stet test --scripts    # needs Node 22.15 or later, and Chromium
     stet release           # writes the site to site/dist
 
+## Questions for the owner
+
+The first three are places where the page falls short of the brief's words.
+
+1. **May a flip skip part of the lap?** The pan flies over ten spots, so about 1 spill in 20 squelches a lap late, and things there aren't hit until then. That includes one that was just tossed. The crab could tread on them instead, which would fill the hush of the flip.
+2. **If the page freezes, which matters more, the pulse or the picture?** The sound plays on for 0.2 seconds with no picture, and then waits. Planning further ahead would keep the pulse for longer, and planning less would make it stumble on a slow machine.
+3. **Should every knock be heard to raise the pitch?** Most raise it by 5 to 10 cents, which is less than its wobble, and about one in three steps to the next note. An even rise would be easier to hear, but out of tune.
+4. **Should Sweep clear everything during a pause?** In nearly half of all pauses, something is about to sound, and stays in sight until play resumes. The next few ticks could be planned again instead.
+
 ## The rules that it keeps
 
 **Every sound has a visible cause at that instant.** Each sixteenth note, or tick, has one list of events, from which both the sound and the picture are made.
@@ -22,15 +31,16 @@ It's written in Stet, whose pages are experimental. It has only been tried in Ch
   - The pan whooshes as it takes off, crashes as it comes down, and rattles only while it's bouncing from a knock.
   - Drizzle is heard while it's raining, and big drops only then.
   - The legs, the claw, the tail and the handle sound on their own ticks.
-- Proved of the sound: a tick's sounds are those of its events, at its time, and no others. It asks for the pan to be struck exactly when there's a knock, a rebound, a crash or a big drop. By its own clock, the synthesizer never starts a sound early, or over 60 ms late.
-- Proved of the picture: every event of the ticks that the show still holds has a mark, for 0.75 seconds from its instant and not before. A frame draws as many sets of rays as there are marks, after the crab, the pan and the things. A thing, a stain or a shower that's heard is in the state that's drawn, even if the thing has just been picked up.
+- Proved of the sound: a tick's sounds are those of its events, at its time, and no others. It asks for the pan to be struck exactly when there's a knock, a rebound, a crash or a big drop, and the pan is struck as hard as it asks. By its own clock, the synthesizer never starts a sound early, or over 60 ms late.
+- Proved of the picture: every event of the ticks that the show still holds has a mark, from its instant and not before. A frame asks for as many sets of rays as there are marks, after the crab, the pan and the things. A thing, a stain or a shower that's heard is in the state that's drawn, even if the thing has just been picked up.
 - Those proofs stop short of samples, pixels and real time. Only tested:
   - The show holds each tick for long enough, and shows the one whose time it is.
-  - Every kind of event is audible, at its instant.
-  - Each part of the crab meets the ground as it's heard, and the pan or the tail is touching what's knocked. Each mark is on its cause, and inside the canvas.
-  - Through one whole story, the canvas has the mark and the cause of each kind of event, in the frame that it sounds in. That includes the falling rain.
-  - In real time, each stomp of the built page is heard within 90 ms of its picture, and most within 50 ms, apart from the wait for a frame. That's from the start, across a pause and after a freeze, by Chromium's own clocks, and again with a simulated wireless speaker.
-- Not kept: if the tab is hidden or the page freezes, the 0.2 seconds of sound that are already planned still play, with whatever is on its way out of the speaker.
+  - Every kind of event is audible, at its instant. Each kind of blow leaves the pan ringing.
+  - Each part of the crab meets the ground as it's heard, and the pan or the tail is touching what's knocked. Each mark is on its cause and inside the canvas, and its rays outlast the longest frame. In 70 sizes of window, none is under the gauges, the controls or a notice.
+  - Through one whole story, the canvas has the mark and the cause of each kind of event, in the frame that it sounds in. That includes the falling rain, and whatever is knocked. Settled stains never cover a root.
+  - In real time, each stomp of the built page is heard within 90 ms of its picture, and most within 50 ms, apart from the wait for a frame. That's from the start, across a pause, after a freeze and after being hidden, by Chromium's own clocks, and again with a simulated wireless speaker.
+  - Hiding the tab calls back the sound that's planned.
+- Not kept: if the page freezes, the 0.2 seconds of sound that are planned still play. Nothing can call back what's on its way out of the speaker, and a note that has begun rings on.
 
 **The pan's pitch always follows its water level, wobbling as it sloshes.**
 - Proved: less water always means a higher pitch, which is within 12 cents of the note that it's named for. Every knock of a pan that has water raises it, nothing else does, and only rain lowers it. The synthesizer takes its water and its last knock from each tick that it plays, and any water that's drawn takes its level and its slosh from the tick that's shown.
@@ -38,7 +48,7 @@ It's written in Stet, whose pages are experimental. It has only been tried in Ch
 
 **There's always a pulse you could dance to.**
 - Proved: the claw stomps on every beat and at no other time, whatever else is going on. No tick is skipped or planned twice, and each starts when the last one ends. The tempo stays from 104 to 156 beats a minute, and moves by at most 2 a beat.
-- Only tested: the beats are evenly spaced in seconds, and each has more bass than anything between them, in a bare yard and in a crammed one.
+- Only tested: the beats are evenly spaced in seconds, and each has more bass than anything between them, in a bare yard, in a crammed one and under a pile of 16 things. The built page keeps its tempo while it's being resized.
 
 **Each lap rewrites the next.**
 - Proved: all the water that a knock loses becomes a stain, one spot behind that knock, and there are no other stains. However you meddle, that very stain squelches next time around: 62 ticks later if the pan is being dragged then, and 50 if the crab is wearing it. Reaching a wet patch squelches, and nothing else does. Whatever is kicked goes to a different beat of the bar, and the crab moves nothing else.
@@ -56,13 +66,15 @@ The controls, the gauges and the strip are only tested. Indexes and sums that th
 - A stain has the color of the note that spilled it, and squelches that note. It's wet for two laps, and has faded after fourteen.
 - A light pan rattles after a knock. The rattle spills no more water.
 - The crab hauls backward, so under the pan it meets things tail first.
-- Roots never move. The yard holds 16 loose things, and several on one spot spill as one knock.
+- Roots never move. The yard holds 16 loose things, and several on one spot spill as one knock. Things that sound together are no louder than three of them.
 - A thing that's picked up too late to cancel its sound stays until it has been heard.
 - A pause can't call back sound that's on its way out of the speaker, so the picture runs on for that long, and 40 ms more. When play resumes, it's silent for as long as the speaker takes.
 - The getaway waits while its tab is hidden, since nobody could see the causes.
+- The gauges are in the yard's corner only if the window is wide enough that they hide nothing.
+- The backdrop is slow to paint, so it's stretched while the window is resized. Painting it afterward is one short freeze.
 
 ## The code
 
-In site/src, `rules/` is the getaway itself, with no sound or pixels. Start at `getaway.stet`, and then `show.stet`. `promises.stet` proves what the ticks add up to over a lap. `music/` turns events into samples, and `picture/` turns them into drawings. The files beside those folders are the page's state and views. test/listen.mjs listens to the built page in real time, and test/timing.mjs times its sound against its picture.
+In site/src, `rules/` is the getaway itself, with no sound or pixels. Start at `getaway.stet`, and then `show.stet`. `promises.stet` proves what the ticks add up to over a lap. `music/` turns events into samples, and `picture/` turns them into drawings. The files beside those folders are the page's state and views. test/listen.mjs listens to the built page in real time, test/timing.mjs times its sound against its picture, and test/window.mjs hides and resizes it.
 
 The page uses Stet's look, icons, shortcuts, toasts and tooltips. It leaves extra/sortable, since the strip's slots are fixed places in time, and not a list to put in order.
