@@ -14,14 +14,12 @@ It's written in Stet, whose pages are experimental. It has only been tried in Ch
     stet test --scripts    # needs Node 22.15 or later, and Chromium
     stet release           # writes the site to site/dist
 
-## Questions for the owner
+## The owner's decisions
 
-The first three are places where the page falls short of the brief's words.
-
-1. **May a flip skip part of the lap?** The pan flies over ten spots, so about 1 spill in 20 squelches a lap late, and things there aren't hit until then. That includes one that was just tossed. The crab could tread on them instead, which would fill the hush of the flip.
-2. **If the page freezes, which matters more, the pulse or the picture?** The sound plays on for 0.2 seconds with no picture, and then waits. Planning further ahead would keep the pulse for longer, and planning less would make it stumble on a slow machine.
-3. **Should every knock be heard to raise the pitch?** Most raise it by 5 to 10 cents, which is less than its wobble, and about one in three steps to the next note. An even rise would be easier to hear, but out of tune.
-4. **Should Sweep clear everything during a pause?** In nearly half of all pauses, something is about to sound, and stays in sight until play resumes. The next few ticks could be planned again instead.
+1. **A flip may skip ten spots,** for the sake of its hush. "Next time around" means the next time that a spot is reached, so a patch or a thing that the pan flies over waits for another lap.
+2. **A freeze stays as it is.** The sound plays on for 0.2 seconds with no picture, and then waits.
+3. **The pitch is stepped.** Being in tune matters more than an even rise, so most knocks raise it by 5 to 10 cents, and about one in three steps to the next note.
+4. **Sweep clears everything during a pause,** once the picture is at rest.
 
 ## The rules that it keeps
 
@@ -52,7 +50,7 @@ The first three are places where the page falls short of the brief's words.
 
 **Each lap rewrites the next.**
 - Proved: all the water that a knock loses becomes a stain, one spot behind that knock, and there are no other stains. However you meddle, that very stain squelches next time around: 62 ticks later if the pan is being dragged then, and 50 if the crab is wearing it. Reaching a wet patch squelches, and nothing else does. Whatever is kicked goes to a different beat of the bar, and the crab moves nothing else.
-- Not kept: a flip skips ten spots, whose things and patches have to wait for another lap.
+- A flip reaches no spot, so the things and patches on the ten that it skips wait for another lap.
 
 **The tune climbs and grows more frantic, until the empty pan flips.**
 - Proved: while the pan is hauled, the pitch never falls, and the tempo moves by 2 a beat until it's at the pace for the water that's left. That pace rises evenly from 104 for a full pan to 156 for an empty one. The pan flips within a bar of emptying and never before, and stays on the crab until it rains. The hauling starts again only when the pan is full.
