@@ -282,6 +282,56 @@ test "a key that's held down acts only once" {
 
 fn read_gauges(tab: BrowserTab) -> List<Text> { tab.texts(css(".gauges dd")) }
 
+// The picture comes to rest in tick 5, when the first shell's knock has already been planned.
+fn pause_before_first_shell() -> BrowserTab {
+  tab = start_getaway()
+  wait(1s)
+  tab.click("Pause")
+  wait(1s)
+  expect tab.name_of(css(".slot.playing")) == "Bar 1, beat 2: clear"
+  expect read_gauges(tab)[0] == "1170 ml"
+  tab
+}
+
+// What the strip says of each spot that has something loose on it.
+fn read_loose_things(tab: BrowserTab) -> List<Text> {
+  read_strip(tab).filter(label => hand.choices.any(kind => label.contains(kind.name)))
+}
+
+test "a sweep in a pause leaves only the roots, and nothing else is knocked on Play" {
+  tab = pause_before_first_shell()
+  shell = on_path(3.0) + up * 20.0
+  expect color_of(tab, shell).a == 255
+  tab.click("Sweep")
+  expect read_loose_things(tab) == [] and tab.count(css(".slot .drawing")) == 4
+  expect color_of(tab, shell).a < 255
+
+  // The next root is knocked at 3.46 seconds.
+  tab.click("Play")
+  wait(2200ms)
+  expect read_gauges(tab)[0] == "1170 ml"
+  wait(400ms)
+  expect read_gauges(tab)[0] == "1140 ml"
+}
+
+test "in a pause, a click on a slot takes back a shell that's about to be knocked" {
+  tab = pause_before_first_shell()
+  tab.click("Bar 1, beat 2½: shell")
+  expect read_loose_things(tab) == [
+    "Bar 1, beat 4: shell",
+    "Bar 2, beat 4: spoon",
+    "Bar 3, beat 2½: shell",
+    "Bar 4, beat 2½: coconut",
+  ]
+
+  // The next shell is knocked at 2.03 seconds.
+  tab.click("Play")
+  wait(800ms)
+  expect read_gauges(tab)[0] == "1170 ml"
+  wait(400ms)
+  expect read_gauges(tab)[0] == "1155 ml"
+}
+
 test "the gauges follow the first lap" {
   tab = start_getaway()
   expect tab.texts(css(".gauges dt")) == ["Water", "Pitch", "Pulse", "Lap", "Fled", "Escaped"]
