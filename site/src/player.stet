@@ -6,9 +6,6 @@ import ./rules/show { Show }
 // Cues are planned this far ahead. It's also the most that one frame can skip.
 const lookahead = 0.2
 
-// The synthesizer may play on for this long before it learns of a pause.
-const seconds_to_stop = 0.04
-
 pub type Status = waiting | playing | paused
 
 pub var status = Status.waiting
@@ -19,10 +16,6 @@ var speaker_delay = 0.0
 // The getaway waits while its tab is hidden, since nobody could see the causes.
 var is_visible = true
 pub live is_running = @status == :playing and @is_visible
-
-// A pause can't call back sound that's already on its way out of the speaker, so the picture runs
-// on to this time, to show its causes.
-var stops_at = 0.0
 
 // These describe the moment that's being seen and heard.
 pub live things = @show.things()
@@ -37,7 +30,7 @@ pub fn allow_for_delay(seconds: F64) { @speaker_delay = seconds }
 
 pub fn play_or_pause() {
   @status = if @status == :playing { :paused } else { :playing }
-  @stops_at = @show.now + @speaker_delay + seconds_to_stop
+  if @status == :paused { @show.pause(@speaker_delay) } else { @show.resume() }
 }
 
 // Returns false if the yard is full.
@@ -55,14 +48,12 @@ task watch_visibility {
 }
 
 task keep_time {
-  run while @is_visible and (@status == :playing or @show.now < @stops_at)
+  run while @is_visible and @status != :waiting and not @show.is_at_rest()
 
   var last_frame = await Window.next_frame()
   loop {
     frame = await Window.next_frame()
-    var seconds = min((frame - last_frame) / 1000.0, lookahead)
-    if @status == :paused { seconds = min(seconds, @stops_at - @show.now) }
-    @show.advance(seconds, lookahead + @speaker_delay)
+    @show.advance(min((frame - last_frame) / 1000.0, lookahead), lookahead + @speaker_delay)
     last_frame = frame
   }
 }

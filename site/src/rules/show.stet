@@ -14,6 +14,9 @@ pub const first_cue_time = 0.3
 // A cue is kept for as long as the picture may still be showing its events.
 pub const seconds_remembered = 1.0
 
+// The synthesizer may play on for this long before it learns of a pause.
+const seconds_to_stop = 0.04
+
 pub data Cue {
   tick: Int,
   time: F64,
@@ -24,6 +27,10 @@ pub data Cue {
   last_knock_time: F64,
 }
 
+// A pause can't call back sound that's already on its way out of the speaker, so the picture runs
+// on until `rests_at`, to show its causes.
+type Pause { rests_at: F64 }
+
 pub type Show {
   pub readonly now: F64,
   // A cue never changes once it's planned, since the speaker may already have it.
@@ -31,6 +38,7 @@ pub type Show {
   // The next cue is played from this, so it's where things are dropped and picked up.
   future: Getaway,
   luck: random.Rng,
+  paused: Pause? = none,
 }
   claim not @cues.is_empty()
   claim every cue in @cues { keeps_the_pulse(cue) and shows_its_causes(cue) }
@@ -106,9 +114,19 @@ pub fn Show.progress(self) -> F64 {
 // The present moment in ticks, with a fraction.
 pub fn Show.playhead(self) -> F64 { F64(@current().tick) + @progress() }
 
-// Lets time pass, and plans every cue that's due within `lookahead` seconds after that.
+pub fn Show.pause(edit self, speaker_delay: F64) {
+  @paused = Pause { rests_at: @now + speaker_delay + seconds_to_stop }
+}
+
+pub fn Show.resume(edit self) { @paused = none }
+
+pub fn Show.is_at_rest(self) -> Bool { @paused is some(pause) and @now >= pause.rests_at }
+
+// Lets time pass, as far as a pause allows, and plans every cue that's due within `lookahead`
+// seconds after that.
 pub fn Show.advance(edit self, seconds: F64, lookahead: F64) {
   @now += seconds
+  if @paused is some(pause) { @now = min(@now, pause.rests_at) }
   while @newest().next_time <= @now + lookahead { @plan_cue() }
   while @cues.size > 1 and @cues[0].time < @now - seconds_remembered { _ = @cues.remove(0) }
 }

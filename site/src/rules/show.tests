@@ -88,3 +88,16 @@ test "the cues after a time leave out one that's exactly at it" {
   show.advance(0.0, 0.7)
   expect show.cues_after(0.3).map(cue => cue.tick) == [1, 2]
 }
+
+test "a paused picture runs on for as long as the speaker takes, and 40 ms more" {
+  var show = Show(1)
+  show.advance(1.0, lookahead)
+  show.pause(0.3)
+  show.advance(0.2, lookahead)
+  expect not show.is_at_rest()
+  for _ in 0..3 { show.advance(0.2, lookahead) }
+  expect show.is_at_rest() and show.now.is_near(1.34, 1e-9)
+  show.resume()
+  show.advance(0.2, lookahead)
+  expect not show.is_at_rest() and show.now.is_near(1.54, 1e-9)
+}
