@@ -30,7 +30,7 @@ It's written in Stet, whose pages are experimental. It has only been tried in Ch
   - Drizzle is heard while it's raining, and big drops only then.
   - The legs, the claw, the tail and the handle sound on their own ticks.
 - Proved of the sound: a tick's sounds are those of its events, at its time, and no others. It asks for the pan to be struck exactly when there's a knock, a rebound, a crash or a big drop, and the pan is struck as hard as it asks. By its own clock, the synthesizer never starts a sound early, or over 60 ms late.
-- Proved of the picture: every event of the ticks that the show still holds has a mark, from its instant and not before. A frame asks for as many sets of rays as there are marks, after the crab, the pan and the things. A thing, a stain or a shower that's heard is in the state that's drawn, even if the thing has just been picked up.
+- Proved of the picture: every event of the ticks that the show still holds has a mark, from its instant and not before. A frame asks for as many sets of rays as there are marks, after the crab, the pan and the things. A thing, a stain or a shower that's heard is in the state that's drawn. A thing stays in sight while it has a sound that's planned or being heard, even if it has been picked up.
 - Those proofs stop short of samples, pixels and real time. Only tested:
   - The show holds each tick for long enough, and shows the one whose time it is.
   - Every kind of event is audible, at its instant. Each kind of blow leaves the pan ringing.
@@ -47,6 +47,10 @@ It's written in Stet, whose pages are experimental. It has only been tried in Ch
 **There's always a pulse you could dance to.**
 - Proved: the claw stomps on every beat and at no other time, whatever else is going on. No tick is skipped or planned twice, and each starts when the last one ends. The tempo stays from 104 to 156 beats a minute, and moves by at most 2 a beat.
 - Only tested: the beats are evenly spaced in seconds, and each has more bass than anything between them, in a bare yard, in a crammed one and under a pile of 16 things. The built page keeps its tempo while it's being resized.
+
+**A pause skips no tick and plays none twice, and at rest it lets you clear the yard.**
+- Proved: once a paused picture is at rest, a thing that's swept or picked up is out of sight at once, unless it's a root. The ticks that were planned are planned again, and knock or land only what's left. The ticks that have happened stay as they were, with their water and stains. At any other time, picking up changes no planned tick.
+- Only tested: the getaway then goes on just as if nothing had been planned early, and the other things stay where they were. What's removed while the picture is running on is gone once it rests. A story with a pause in every tick has the same events as one with none.
 
 **Each lap rewrites the next.**
 - Proved: all the water that a knock loses becomes a stain, one spot behind that knock, and there are no other stains. However you meddle, that very stain squelches next time around: 62 ticks later if the pan is being dragged then, and 50 if the crab is wearing it. Reaching a wet patch squelches, and nothing else does. Whatever is kicked goes to a different beat of the bar, and the crab moves nothing else.
@@ -65,7 +69,7 @@ The controls, the gauges and the strip are only tested. Indexes and sums that th
 - A light pan rattles after a knock. The rattle spills no more water.
 - The crab hauls backward, so under the pan it meets things tail first.
 - Roots never move. The yard holds 16 loose things, and several on one spot spill as one knock. Things that sound together are no louder than three of them.
-- A thing that's picked up too late to cancel its sound stays until it has been heard.
+- During play, a thing that's picked up too late to cancel its sound stays until it has been heard. A pause alone doesn't change that, but it goes with anything that's swept or picked up in the pause.
 - A pause can't call back sound that's on its way out of the speaker, so the picture runs on for that long, and 40 ms more. When play resumes, it's silent for as long as the speaker takes.
 - The getaway waits while its tab is hidden, since nobody could see the causes.
 - The gauges are in the yard's corner only if the window is wide enough that they hide nothing.

@@ -91,6 +91,23 @@ pub fn Clutter.pick_up(edit self, id: Int) {
   @things.retain(thing => thing.id != id or not thing.is_loose())
 }
 
+// Whether two lists have the same things, wherever those are.
+pub spec fn are_same_things(these: [Thing], those: [Thing]) -> Bool {
+  these.size == those.size and every i in 0..these.size {
+    these[i].id == those[i].id and these[i].kind == those[i].kind
+  }
+}
+
+// Puts each thing back where it first is among `earlier`, if it's there.
+pub fn Clutter.put_back(edit self, earlier: [Thing]) {
+  claim are_same_things(@things, old @things)
+
+  for i in 0..@things.size {
+    was = earlier.first_where(thing => thing.id == @things[i].id) else continue
+    @things[i] = Thing { ..@things[i], spot: was.spot, flight: was.flight }
+  }
+}
+
 // Each loose thing that lay on the spot is flying from there to another beat of the bar, and
 // nothing else has moved.
 pub spec fn were_kicked(before: [Thing], after: [Thing], spot: Spot, tick: Tick) -> Bool {

@@ -46,6 +46,16 @@ pub fn Getaway.pick_up(edit self, id: Int) {
   @clutter.pick_up(id)
 }
 
+// Goes back to an earlier moment, but for what has been dropped and picked up since. `seen` says
+// where the things were then.
+pub fn Getaway.rewind(edit self, earlier: Getaway, seen: [Thing]) {
+  claim identical(self, Getaway { ..earlier, clutter: @clutter })
+  claim clutter.are_same_things(@clutter.things, old @clutter.things)
+
+  @clutter.put_back(seen)
+  self = Getaway { ..earlier, clutter: @clutter }
+}
+
 pub spec fn has_knock(events: [Event]) -> Bool { events.any(event => event is :knock(_)) }
 
 // Whether a spill is run over this many ticks after its knock. The pan gets there a spot short of a

@@ -25,24 +25,29 @@ pub data Cue {
   // This is how the tick left things.
   getaway: Getaway,
   last_knock_time: F64,
+  // If the tick has to be planned again, it has the same luck.
+  luck: u16 = 0,
 }
 
 // A pause can't call back sound that's already on its way out of the speaker, so the picture runs
 // on until `rests_at`, to show its causes.
-type Pause { rests_at: F64 }
+type Pause { rests_at: F64, has_picked_up: Bool = false }
 
 pub type Show {
   pub readonly now: F64,
-  // A cue never changes once it's planned, since the speaker may already have it.
+  // The speaker may already have a cue that's planned, so one changes only in a pause, at rest.
   pub readonly cues: List<Cue>,
   // The next cue is played from this, so it's where things are dropped and picked up.
   future: Getaway,
   luck: random.Rng,
   paused: Pause? = none,
+  // The tick that the picture last came to rest in. No sound of that tick is still to start.
+  rested_in: Int? = none,
 }
   claim not @cues.is_empty()
   claim every cue in @cues { keeps_the_pulse(cue) and shows_its_causes(cue) }
   claim every i in 1..@cues.size { follows(@cues[i - 1], @cues[i]) }
+  claim every cue in @cues { cue.getaway.tick == cue.tick + 1 }
   claim @future.tick == @cues[@cues.size - 1].tick + 1
 
 spec fn keeps_the_pulse(cue: Cue) -> Bool {
@@ -127,14 +132,65 @@ pub fn Show.is_at_rest(self) -> Bool { @paused is some(pause) and @now >= pause.
 pub fn Show.advance(edit self, seconds: F64, lookahead: F64) {
   @now += seconds
   if @paused is some(pause) { @now = min(@now, pause.rests_at) }
-  while @newest().next_time <= @now + lookahead { @plan_cue() }
+  while @newest().next_time <= @now + lookahead { @plan_cue(u16.wrap(@luck.next())) }
   while @cues.size > 1 and @cues[0].time < @now - seconds_remembered { _ = @cues.remove(0) }
+  @settle()
 }
 
-fn Show.plan_cue(edit self) {
+// Once the picture is at rest, the speaker has nothing left to play. So whatever has been picked up
+// in this pause can be taken out of the plan.
+fn Show.settle(edit self) {
+  claim old @is_at_rest() or identical(self, old self)
+  claim clutter.are_same_things(@future.clutter.things, old @future.clutter.things)
+  claim if old @is_at_rest() and old @paused?.has_picked_up == true {
+    every id: Int {
+      if @is_about_to_sound(id) { has_id(@future.clutter.things, id) }
+    }
+  }
+
+  pause = @paused else return
+  if not @is_at_rest() { return }
+  @rested_in = @current().tick
+  if pause.has_picked_up { @plan_again() }
+  @paused = Pause { rests_at: pause.rests_at }
+}
+
+fn Show.plan_again(edit self) {
+  // What has happened stays, the same ticks follow, and only what's still in the yard sounds in
+  // them.
+  spec past = old @current_index() + 1
+  claim @cues.size == old @cues.size and identical(@cues[..past], (old @cues)[..past])
+  claim every i in past..@cues.size { sounds_only(@cues[i], @future.clutter.things) }
+  claim clutter.are_same_things(@future.clutter.things, old @future.clutter.things)
+
+  index = @current_index()
+  lucks = @cues[index + 1..].map(cue => cue.luck)
+  @future.rewind(@cues[index].getaway, @things())
+  @cues.truncate(index + 1)
+  for at, luck in lucks {
+    invariant @cues.size == past + at and identical(@cues[..past], (old @cues)[..past])
+    invariant every i in past..@cues.size { sounds_only(@cues[i], @future.clutter.things) }
+    invariant clutter.are_same_things(@future.clutter.things, old @future.clutter.things)
+
+    spec (cues_before, things_before) = (@cues, @future.clutter.things)
+    @plan_cue(luck)
+    prove every id: Int {
+      if has_id(things_before, id) { has_id(@future.clutter.things, id) }
+    }
+
+    prove every i in past..cues_before.size { sounds_only(cues_before[i], @future.clutter.things) }
+  }
+}
+
+fn Show.plan_cue(edit self, luck: u16) {
+  claim identical(self, Show { ..old self, cues: @cues, future: @future })
+  claim identical(@cues, old @cues + [@newest()])
+  claim sounds_only(@newest(), @future.clutter.things)
+  claim clutter.are_same_things(@future.clutter.things, old @future.clutter.things)
+
   tick = @future.tick
   (time, earlier_knock_time) = (@newest().next_time, @newest().last_knock_time)
-  events = @future.advance(u16.wrap(@luck.next()))
+  events = @future.advance(luck)
   prove every thing: Thing {
     if events.has(:knock(thing)) or events.has(:landing(thing)) {
       has_id(@future.clutter.things, thing.id)
@@ -146,7 +202,7 @@ fn Show.plan_cue(edit self) {
   next_time = time + gait.seconds_after(tick, @future.tempo)
   was_knocked = events.any(event => event is :knock(_))
   last_knock_time = if was_knocked { time } else { earlier_knock_time }
-  @cues.push(Cue { tick, time, next_time, events, getaway: @future, last_knock_time })
+  @cues.push(Cue { tick, time, next_time, events, getaway: @future, last_knock_time, luck })
 }
 
 // The first tick that a drop can change. The slower the speaker, the further off that is.
@@ -161,37 +217,91 @@ pub fn Show.drop(edit self, kind: LooseKind, spot: Spot) -> Bool {
 }
 
 pub fn Show.pick_up(edit self, id: Int) {
-  claim identical(@cues, old @cues)
+  claim old @is_at_rest() or identical(@cues, old @cues)
+  claim if old @is_at_rest() {
+    every seen in @things() { seen.id != id or @is_root(id) }
+  }
 
   @future.pick_up(id)
+  @note_pick_up()
 }
 
 pub fn Show.sweep(edit self) {
-  for id in @future.clutter.things.map(thing => thing.id) { @pick_up(id) }
+  claim old @is_at_rest() or identical(@cues, old @cues)
+  claim if old @is_at_rest() {
+    every seen in @things() { @is_root(seen.id) }
+  }
+
+  ids = @future.clutter.things.map(thing => thing.id)
+  for at, id in ids {
+    invariant identical(self, Show { ..old self, future: @future })
+    invariant @future.tick == old @future.tick
+    invariant every thing in @future.clutter.things {
+      thing.kind == :root or ids[at..].has(thing.id)
+    }
+
+    @future.pick_up(id)
+  }
+
+  @note_pick_up()
+}
+
+spec fn Show.is_root(self, id: Int) -> Bool {
+  @future.clutter.things.any(thing => thing.id == id and thing.kind == :root)
+}
+
+fn Show.note_pick_up(edit self) {
+  if edit @paused is some(pause) { pause.has_picked_up = true }
+  @settle()
 }
 
 // The things to be seen now. Dropping and picking up only change the future, but they show at
-// once, unless that would take away a thing whose sound is already on its way to the speaker.
+// once, unless that would take away a thing whose sound has been planned and is still to come.
 pub fn Show.things(self) -> List<Thing> {
-  // Whatever is being heard is in sight.
-  claim every event in @current().events {
-    if event is :knock(thing) | :landing(thing) { result.any(seen => seen.id == thing.id) }
+  // Whatever is being heard is in sight, and so is whatever is planned to be. A tick that the
+  // picture has rested in is past being heard.
+  claim every cue in @cues[@current_index()..] {
+    @rested_in == cue.tick or sounds_only(cue, result)
+  }
+
+  // So is all that's still in the yard, and nothing else.
+  claim every thing in @future.clutter.things { has_id(result, thing.id) }
+  claim every thing in result {
+    has_id(@future.clutter.things, thing.id) or @is_about_to_sound(thing.id)
   }
 
   planned = @future.clutter.things
   cued = @cues[@current_index()..].flat_map(cue => cue.getaway.clutter.things)
 
-  // The current cue is the first of those, so its things are seen, and they pass the filter.
-  prove @cues[@current_index()..][0].events == @current().events
-  prove every thing in @cues[@current_index()..][0].getaway.clutter.things { cued.has(thing) }
+  // Each of those cues' things is seen, and one that sounds passes the filter.
+  prove every cue in @cues[@current_index()..] {
+    every thing in cue.getaway.clutter.things { cued.has(thing) }
+  }
+
+  prove every cue in @cues[@current_index()..] { sounds_only(cue, cue.getaway.clutter.things) }
+  prove every cue in @cues[@current_index()..] { sounds_only(cue, cued) }
+  spec all_cued = cued
   seen = first_of_each(cued + planned)
-  prove every event in @current().events {
-    if event is :knock(thing) | :landing(thing) {
-      has_id(seen, thing.id) and @is_about_to_sound(thing.id)
+  prove every id: Int {
+    if has_id(all_cued, id) { has_id(seen, id) }
+  }
+
+  prove every cue in @cues[@current_index()..] {
+    every event in cue.events {
+      if event is :knock(thing) | :landing(thing) {
+        has_id(seen, thing.id) and (@rested_in == cue.tick or @is_about_to_sound(thing.id))
+      }
     }
   }
 
   seen.filter(thing => has_id(planned, thing.id) or @is_about_to_sound(thing.id))
+}
+
+// Whether all that a cue knocks or lands is among these things.
+spec fn sounds_only(cue: Cue, things: [Thing]) -> Bool {
+  every event in cue.events {
+    if event is :knock(thing) | :landing(thing) { has_id(things, thing.id) }
+  }
 }
 
 fn first_of_each(things: [Thing]) -> List<Thing> {
@@ -208,5 +318,7 @@ fn first_of_each(things: [Thing]) -> List<Thing> {
 fn has_id(things: [Thing], id: Int) -> Bool { things.any(thing => thing.id == id) }
 
 fn Show.is_about_to_sound(self, id: Int) -> Bool {
-  @cues[@current_index()..].any(cue => cue.events.any(event => event.thing()?.id == id))
+  @cues[@current_index()..].any(cue => {
+    @rested_in != cue.tick and cue.events.any(event => event.thing()?.id == id)
+  })
 }
