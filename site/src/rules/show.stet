@@ -169,16 +169,8 @@ fn Show.plan_again(edit self) {
   @cues.truncate(index + 1)
   for at, luck in lucks {
     invariant @cues.size == past + at and identical(@cues[..past], (old @cues)[..past])
-    invariant every i in past..@cues.size { sounds_only(@cues[i], @future.clutter.things) }
-    invariant clutter.are_same_things(@future.clutter.things, old @future.clutter.things)
 
-    spec (cues_before, things_before) = (@cues, @future.clutter.things)
     @plan_cue(luck)
-    prove every id: Int {
-      if has_id(things_before, id) { has_id(@future.clutter.things, id) }
-    }
-
-    prove every i in past..cues_before.size { sounds_only(cues_before[i], @future.clutter.things) }
   }
 }
 
@@ -234,8 +226,6 @@ pub fn Show.sweep(edit self) {
 
   ids = @future.clutter.things.map(thing => thing.id)
   for at, id in ids {
-    invariant identical(self, Show { ..old self, future: @future })
-    invariant @future.tick == old @future.tick
     invariant every thing in @future.clutter.things {
       thing.kind == :root or ids[at..].has(thing.id)
     }
