@@ -39,8 +39,9 @@ function connect(browser) {
 }
 
 // `prepare` runs in the page before it loads. `steps` is given a function that runs code there, as
-// if a person had just pressed something, and one that changes the window's size or state.
-export async function withPage(folder, prepare, steps) {
+// if a person had just pressed something, and one that changes the window's size or state. A
+// `screen` gives the page that width and height, which may be less than any window's.
+export async function withPage(folder, prepare, steps, screen) {
   const server = await serve(folder);
   const profile = await mkdtemp(join(tmpdir(), "saucepan-"));
   const browser = spawn(
@@ -53,6 +54,10 @@ export async function withPage(folder, prepare, steps) {
     const { targetId } = await call("Target.createTarget", { url: "about:blank" });
     const { sessionId } = await call("Target.attachToTarget", { targetId, flatten: true });
     await call("Page.enable", {}, sessionId);
+    if (screen) {
+      const metrics = { ...screen, deviceScaleFactor: 1, mobile: false };
+      await call("Emulation.setDeviceMetricsOverride", metrics, sessionId);
+    }
     await call("Page.addScriptToEvaluateOnNewDocument", { source: `(${prepare})()` }, sessionId);
     await call("Page.navigate", { url: `http://127.0.0.1:${server.address().port}/` }, sessionId);
     const { windowId } = await call("Browser.getWindowForTarget", { targetId });

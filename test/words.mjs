@@ -1,0 +1,67 @@
+#!/usr/bin/env node
+// Reads the comic words of whole stories in the built page, as the browser's own font sets them.
+import assert from "node:assert/strict";
+import { setPriority } from "node:os";
+import { withPage } from "./support/chromium.mjs";
+import { installReader } from "./support/reader.mjs";
+
+// The scripts that run beside this one keep real time.
+setPriority(19);
+
+const millisecondsPerFrame = 40;
+
+// Two convex outlines overlap unless a side of one has all of the other beyond it.
+function overlap(one, other) {
+  const isParted = (a, b) =>
+    a.some((from, i) => {
+      const to = a[(i + 1) % a.length];
+      return b.every(({ x, y }) => (to.x - from.x) * (y - from.y) < (to.y - from.y) * (x - from.x));
+    });
+  return !isParted(one, other) && !isParted(other, one);
+}
+
+// These two are WCAG's formulas.
+function luminance(hex) {
+  const [red, green, blue] = [1, 3, 5]
+    .map((at) => parseInt(hex.slice(at, at + 2), 16) / 255)
+    .map((level) => (level <= 0.04045 ? level / 12.92 : ((level + 0.055) / 1.055) ** 2.4));
+  return 0.2126 * red + 0.7152 * green + 0.0722 * blue;
+}
+
+function contrast(...colors) {
+  const [dark, light] = colors.map(luminance).sort((a, b) => a - b);
+  return (light + 0.05) / (dark + 0.05);
+}
+
+// How many frames have each fault.
+function countFaults({ frames, width, height }) {
+  const isInside = ({ x, y }) => 0 <= x && x <= width && 0 <= y && y <= height;
+  const framesWith = (isBad) =>
+    frames.filter((frame) => frame.words.some((word) => isBad(word, frame))).length;
+  return {
+    cutOff: framesWith((word) => !word.outline.every(isInside)),
+    onWord: framesWith((word, { words }) =>
+      words.some((other) => other !== word && overlap(word.outline, other.outline)),
+    ),
+    onWater: framesWith((word, { water }) => water && overlap(word.outline, water)),
+    pale: framesWith((word) => contrast(word.color, word.halo) < 3),
+    silentKnock: frames.filter(
+      ({ milliliters, words }, i) =>
+        milliliters < frames[i - 1]?.milliliters &&
+        !words.some(({ text, opacity }) => /^(bong|bang|bing|bink!)$/.test(text) && opacity === 1),
+    ).length,
+  };
+}
+
+for (const [width, height] of [[1280, 800], [390, 800]]) {
+  for (const tosses of [0, 11]) {
+    await withPage(process.env.SITE, installReader, async (inPage) => {
+      const story = await inPage((...values) => readStory(...values), tosses, millisecondsPerFrame);
+      const when = `At ${width} by ${height} with ${tosses} tossed, in ${story.frames.length} frames`;
+      assert.equal(story.things, 9 + tosses, `${when}, the tosses were missed`);
+      assert(story.frames.some(({ water }) => water), `${when}, no water was found`);
+      const faults = countFaults(story);
+      assert(!Object.values(faults).some(Boolean), `${when}: ${JSON.stringify(faults)}`);
+    }, { width, height });
+  }
+}
