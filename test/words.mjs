@@ -34,7 +34,7 @@ function contrast(...colors) {
 }
 
 // How many frames have each fault.
-function countFaults({ frames, width, height }) {
+function countFaults({ frames, width, height, panels }) {
   const isInside = ({ x, y }) => 0 <= x && x <= width && 0 <= y && y <= height;
   const framesWith = (isBad) =>
     frames.filter((frame) => frame.words.some((word) => isBad(word, frame))).length;
@@ -44,6 +44,7 @@ function countFaults({ frames, width, height }) {
       words.some((other) => other !== word && overlap(word.outline, other.outline)),
     ),
     onWater: framesWith((word, { water }) => water && overlap(word.outline, water)),
+    underPanel: framesWith((word) => panels.some((panel) => overlap(word.outline, panel))),
     pale: framesWith((word) => contrast(word.color, word.halo) < 3),
     silentKnock: frames.filter(
       ({ milliliters, words }, i) =>
@@ -53,15 +54,23 @@ function countFaults({ frames, width, height }) {
   };
 }
 
-for (const [width, height] of [[1280, 800], [390, 800]]) {
-  for (const tosses of [0, 11]) {
-    await withPage(process.env.SITE, installReader, async (inPage) => {
-      const story = await inPage((...values) => readStory(...values), tosses, millisecondsPerFrame);
-      const when = `At ${width} by ${height} with ${tosses} tossed, in ${story.frames.length} frames`;
-      assert.equal(story.things, 9 + tosses, `${when}, the tosses were missed`);
-      assert(story.frames.some(({ water }) => water), `${when}, no water was found`);
-      const faults = countFaults(story);
-      assert(!Object.values(faults).some(Boolean), `${when}: ${JSON.stringify(faults)}`);
-    }, { width, height });
-  }
+// A yard has room for 11 tosses, and a twelfth brings up a notice.
+for (const [width, height, tosses] of [
+  [1280, 800, 0],
+  [1280, 800, 12],
+  [390, 800, 0],
+  [390, 800, 12],
+  [568, 320, 12],
+  [800, 1080, 12],
+  [1920, 1200, 12],
+]) {
+  const check = async (inPage) => {
+    const story = await inPage((...values) => readStory(...values), tosses, millisecondsPerFrame);
+    const when = `At ${width} by ${height} with ${tosses} tosses, in ${story.frames.length} frames`;
+    assert.deepEqual([story.things, story.panels.length], tosses ? [20, 2] : [9, 1], when);
+    assert(story.frames.some(({ water }) => water), `${when}, no water was found`);
+    const faults = countFaults(story);
+    assert(!Object.values(faults).some(Boolean), `${when}: ${JSON.stringify(faults)}`);
+  };
+  await withPage(process.env.SITE, installReader, check, { width, height });
 }

@@ -20,6 +20,9 @@ export function installReader() {
   const outlineOf = (corners, transform) =>
     corners.map(([x, y]) => transform.transformPoint({ x, y })).map(({ x, y }) => ({ x, y }));
 
+  const cornersOf = (left, top, right, bottom) =>
+    [[left, top], [right, top], [right, bottom], [left, bottom]];
+
   for (const name of ["moveTo", "lineTo", "quadraticCurveTo", "arc", "closePath"]) replace(name);
   for (const name of ["stroke", "fillRect", "drawImage"]) replace(name);
   replace("clearRect", () => (frame = { words: [] }));
@@ -47,13 +50,12 @@ export function installReader() {
     const right = x + squeeze * ink.actualBoundingBoxRight + edge;
     const top = y - ink.actualBoundingBoxAscent - edge;
     const bottom = y + ink.actualBoundingBoxDescent + edge;
-    const corners = [[left, top], [right, top], [right, bottom], [left, bottom]];
     frame.words.push({
       text,
       color: context.fillStyle,
       halo: halo.strokeStyle,
       opacity: context.globalAlpha,
-      outline: outlineOf(corners, context.getTransform()),
+      outline: outlineOf(cornersOf(left, top, right, bottom), context.getTransform()),
     });
   });
 
@@ -80,6 +82,16 @@ export function installReader() {
       find("main").dispatchEvent(new KeyboardEvent("keydown", { key, bubbles: true }));
     }
 
+    // A notice takes a moment to slide into place.
+    await nextFrame(0);
+    await Promise.all(document.getAnimations().map((animation) => animation.finished));
+    const yard = find("#action").getBoundingClientRect();
+    const onYard = new DOMMatrix().translate(-yard.x, -yard.y);
+    const panels = [...document.querySelectorAll(".gauges, .toast")].map((panel) => {
+      const { left, top, right, bottom } = panel.getBoundingClientRect();
+      return outlineOf(cornersOf(left, top, right, bottom), onYard);
+    });
+
     const frames = [];
     for (let hasEmptied = false; !(hasEmptied && frames.at(-1).milliliters === 1200); ) {
       await nextFrame(milliseconds);
@@ -87,7 +99,7 @@ export function installReader() {
       hasEmptied ||= frames.at(-1).milliliters === 0;
     }
 
-    const { width, height } = find("#action");
-    return { frames, width, height, things: document.querySelectorAll(".slot .drawing").length };
+    const things = document.querySelectorAll(".slot .drawing").length;
+    return { frames, width: yard.width, height: yard.height, panels, things };
   };
 }
