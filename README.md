@@ -52,6 +52,10 @@ It's written in Stet, whose pages are experimental. It has only been tried in Ch
 - Proved: once a paused picture is at rest, a thing that's swept or picked up is out of sight at once, unless it's a root. The ticks that were planned are planned again, and knock or land only what's left. The ticks that have happened stay as they were, with their water and stains. At any other time, picking up changes no planned tick.
 - Only tested: the getaway then goes on just as if nothing had been planned early, and the other things stay where they were. What's removed while the picture is running on is gone once it rests. A story with a pause in every tick has the same events as one with none.
 
+**The comic words can be read.** Each is given a room as it's heard, which allows for its floating up, and for wherever the pan may be dragged in the meantime.
+- Proved: the rooms of the words that are showing are inside the picture, and clear of each other and of the room that's kept for the pan's water. A word of the pan's is always added, and only such a word sends another away to make room. The color that's worked out for a word has a contrast of at least 3 to 1 with its halo. That the yard has a room for the pan's word is checked on every call.
+- Only tested: the letters and the water really keep to those rooms, through whole stories in five sizes of window, and no word is under the gauges or a notice. The pan's newest word shows from its instant, and through a resize. No word jumps or comes back. In an untouched story, nine in ten are shown until they fade.
+
 **Each lap rewrites the next.**
 - Proved: all the water that a knock loses becomes a stain, one spot behind that knock, and there are no other stains. However you meddle, that very stain squelches next time around: 62 ticks later if the pan is being dragged then, and 50 if the crab is wearing it. Reaching a wet patch squelches, and nothing else does. Whatever is kicked goes to a different beat of the bar, and the crab moves nothing else.
 - A flip reaches no spot, so the things and patches on the ten that it skips wait for another lap.
@@ -66,6 +70,8 @@ The controls, the gauges and the strip are only tested. Indexes and sums that th
 
 - The scale is D major pentatonic, from D3 to D6, over the chords D, B minor, G and A. Each knock sharpens the pan by a few cents, and every 80 ml it steps to the next note.
 - A stain has the color of the note that spilled it, and squelches that note. It's wet for two laps, and has faded after fourteen.
+- A word moves a little from its cause to find room. If there's none nearby, the pan's word sends older ones away, and any other is left out. A pile has one word for the pan. A pale "squelch" is darkened.
+- Words keep off the title, except in a low yard. When the window is resized, a word that no longer fits goes, but the pan's newest moves.
 - A light pan rattles after a knock. The rattle spills no more water.
 - The crab hauls backward, so under the pan it meets things tail first.
 - Roots never move. The yard holds 16 loose things, and several on one spot spill as one knock. Things that sound together are no louder than three of them.
@@ -77,6 +83,6 @@ The controls, the gauges and the strip are only tested. Indexes and sums that th
 
 ## The code
 
-In site/src, `rules/` is the getaway itself, with no sound or pixels. Start at `getaway.stet`, and then `show.stet`. `promises.stet` proves what the ticks add up to over a lap. `music/` turns events into samples, and `picture/` turns them into drawings. The files beside those folders are the page's state and views. test/listen.mjs listens to the built page in real time, test/timing.mjs times its sound against its picture, and test/window.mjs hides and resizes it.
+In site/src, `rules/` is the getaway itself, with no sound or pixels. Start at `getaway.stet`, and then `show.stet`. `promises.stet` proves what the ticks add up to over a lap. `music/` turns events into samples, and `picture/` turns them into drawings. The files beside those folders are the page's state and views. test/listen.mjs listens to the built page in real time, test/timing.mjs times its sound against its picture, test/window.mjs hides and resizes it, and test/words.mjs reads its words.
 
 The page uses Stet's look, icons, shortcuts, toasts and tooltips. It leaves extra/sortable, since the strip's slots are fixed places in time, and not a list to put in order.

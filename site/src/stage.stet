@@ -8,6 +8,7 @@ import ./picture/brush { Brush }
 import ./picture/scene
 import ./picture/scenery
 import ./picture/space { Camera, Point }
+import ./picture/words { Words }
 import ./player
 import ./rules/lap
 
@@ -15,6 +16,7 @@ var has_backdrop = false
 var stain_brush: Brush? = none
 var action_brush: Brush? = none
 var swatches = Swatches()
+var words = Words(Camera(1.0, 1.0))
 
 // Where the mouse is, in pixels, while it's over the yard.
 var pointer: Point? = none
@@ -55,12 +57,15 @@ task redraw_stains {
 
 fn fit_action(canvas: HTMLCanvasElement) {
   @action_brush = brush_for(canvas)
+  if @action_brush is some(fitted) { @words.refit(fitted.camera) }
   draw_action()
 }
 
 fn draw_action() {
   fitted = @action_brush else return
   scene.draw(fitted, @swatches, player.show)
+  @words.follow(player.show)
+  @words.draw(fitted)
   if @pointer is some(pixel) {
     aim_at(pixel, fitted.camera, player.show).draw(fitted, hand.held, player.show.playhead())
   }

@@ -120,6 +120,12 @@ pub fn Brush.at(self, place: Place, draw: fn(), turn: F64 = 0.0, size: F64 = 1.0
   @pen.restore()
 }
 
+// Fonts differ, so a word that would be wider than this is squeezed.
+fn most_width(word: Str) -> F64 { 17.0 * F64(word.size) }
+
+// The most room that a lettered word takes, with its slant and its halo.
+pub fn letter_size(word: Str) -> Point { Point { x: most_width(word) + 12.0, y: 34.0 } }
+
 // Letters a word at the origin, with a halo that keeps it legible.
 pub fn Brush.letter(self, word: Str, color: Str) {
   @pen.font = "italic bold 24px Georgia, serif"
@@ -127,7 +133,7 @@ pub fn Brush.letter(self, word: Str, color: Str) {
   @pen.text_baseline = :middle
   @pen.stroke_style = paper
   @pen.line_width = 5
-  @pen.stroke_text(word, 0, 0)
+  @pen.stroke_text(word, 0, 0, max_width: most_width(word))
   @pen.fill_style = color
-  @pen.fill_text(word, 0, 0)
+  @pen.fill_text(word, 0, 0, max_width: most_width(word))
 }

@@ -13,18 +13,25 @@ import ./props
 import ./space { Place, on_picture, up }
 
 const seconds_to_fade = 0.34
-const seconds_to_read = 0.75
+pub const seconds_to_read = 0.75
 const clang_red = "#c8402f"
 const rain_blue = "#1f76ad"
 
 // `age` is in seconds.
-pub type Mark { place: Place, radius: F64, color: Text = ink, word: Text? = none, age: F64 = 0.0 }
+pub data Mark {
+  place: Place,
+  radius: F64,
+  color: Text = ink,
+  word: Text? = none,
+  is_on_pan: Bool = false,
+  age: F64 = 0.0,
+}
 
-fn marks_for(event: Event, pose: Pose) -> List<Mark> {
+pub fn marks_for(event: Event, pose: Pose) -> List<Mark> {
   claim not result.is_empty()
 
   rim = pose.pan().origin + up * (pan_depth / 2.0)
-  on_pan = Mark { place: rim, radius: 95.0, color: clang_red }
+  on_pan = Mark { place: rim, radius: 95.0, color: clang_red, is_on_pan: true }
   match event {
     :stomp => [Mark { place: pose.fist(), radius: 52.0 }]
     :snap => [Mark { place: pose.fist() + up * 14.0, radius: 36.0, color: "#e8741c" }]
@@ -61,7 +68,7 @@ fn marks_for(event: Event, pose: Pose) -> List<Mark> {
     :drizzle => [
       Mark { place: space.on_ground(2.4 * pose.playhead(), 180.0), radius: 18.0, color: rain_blue },
     ]
-    :raindrop => [Mark { place: rim, radius: 36.0, color: rain_blue }]
+    :raindrop => [Mark { ..on_pan, radius: 36.0, color: rain_blue }]
   }
 }
 
@@ -127,20 +134,4 @@ pub fn Mark.draw_rays(self, brush: Brush) {
 
     brush.stroke(@color, @weight())
   })
-}
-
-// The pan's words float above it. Those from the ground stand outside the path, to leave it clear.
-pub fn Mark.draw_word(self, brush: Brush) {
-  word = @word else return
-  faded = @age / seconds_to_read
-  start = if @place.z > 1.0 { @place + up * 110.0 } else { @place * (1.0 + @radius / 135.0) }
-  brush.at(
-    start + up * (40.0 * faded.sqrt()),
-    turn: 0.2 * @place.x.sin(),
-    size: 0.45 + @radius / 95.0,
-    () => {
-      brush.pen.global_alpha = min(3.0 * (1.0 - faded), 1.0)
-      brush.letter(word, @color)
-    },
-  )
 }

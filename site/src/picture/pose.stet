@@ -116,6 +116,10 @@ pub fn Pose.overturn(self) -> F64 {
   }
 }
 
+// The ground under the middle of the pan, if it's being dragged. This alone can be foreseen, by a
+// progress of more than 1.
+pub fn Pose.track(self) -> Place { on_path(@spots_traveled() + pan_lead) }
+
 // The middle of the pan. Its handle points forward.
 pub fn Pose.pan(self) -> Frame {
   overturn = @overturn()

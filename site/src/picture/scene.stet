@@ -35,7 +35,6 @@ pub fn draw(brush: Brush, swatches: Swatches, show: Show) {
   for stain in pose.cue.getaway.stains { blooms.draw_spray(brush, stain, pose.playhead()) }
   rain.draw_drops(brush, show, pose)
   for mark in heard { mark.draw_rays(brush) }
-  for mark in heard { mark.draw_word(brush) }
 }
 
 // Roots are left out, since they're part of the backdrop.
