@@ -388,3 +388,21 @@ test "nothing that's done at random breaks the page" {
   set_time_limit(180s)
   start_getaway().run_random_steps(25)
 }
+
+// The labels of those controls that aren't wholly in a window of this size, or are under a notice.
+fn controls_out_of_sight(tab: BrowserTab, width: Int, height: Int) -> List<Str> {
+  tab.resize(width, height)
+  ["Pause", "Sweep", "Duck", "Bottle", "Coconut", "Spoon", "Shell"].filter(label => {
+    box = tab.bounding_box(role(:button, label))
+    is_inside = 0.0 <= box.x <= F64(width) - box.width and 0.0 <= box.y <= F64(height) - box.height
+    not is_inside
+      or (tab.count(css(".toast")) > 0 and box.overlaps(tab.bounding_box(css(".toast"))))
+  })
+}
+
+test "a small phone on its side shows Pause, Sweep and the tray" {
+  tab = start_getaway()
+  for (width, height) in [(667, 375), (740, 360), (568, 320)] {
+    expect controls_out_of_sight(tab, width, height) == []
+  }
+}
