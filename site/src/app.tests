@@ -406,3 +406,19 @@ test "a small phone on its side shows Pause, Sweep and the tray" {
     expect controls_out_of_sight(tab, width, height) == []
   }
 }
+
+// These lie on both sides of each size at which the layout changes.
+test "from 568 by 320 up, Pause, Sweep and the tray are in sight, even beside a notice" {
+  set_time_limit(180s)
+  tab = open_yard()
+  for _ in 0..12 { tab.press("1") }
+  wait(400ms)
+  for width in [568, 667, 800, 801, 1150, 1151, 1279, 1280, 1920] {
+    for height in [320, 375, 480, 481, 800] {
+      expect (width, height, controls_out_of_sight(tab, width, height)) == (width, height, [])
+      expect not tab.overflows_horizontally(css("html, .controls"))
+    }
+  }
+
+  expect tab.count(css(".toast")) == 1
+}
