@@ -79,6 +79,7 @@ The controls, the gauges and the strip are only tested. Indexes and sums that th
 - A pause can't call back sound that's on its way out of the speaker, so the picture runs on for that long, and 40 ms more. When play resumes, it's silent for as long as the speaker takes.
 - The getaway waits while its tab is hidden, since nobody could see the causes.
 - The gauges are in the yard's corner only if the window is wide enough that they hide nothing.
+- From 568 by 320 up, Pause, Sweep and the tray are in sight without scrolling, and no notice covers them. That's tested in 47 sizes of window. A small phone on its side has no hint, its strip needs a scroll, and a notice lies over the gauges.
 - The backdrop is slow to paint, so it's stretched while the window is resized. Painting it afterward is one short freeze.
 
 ## The code

@@ -97,7 +97,9 @@ h1, .caption { -webkit-text-stroke: 4px #fbf3dfcc; paint-order: stroke }
   stroke-linejoin: round;
 }
 
-.toasts { --toasts-inset: auto 0.5rem 0.25rem auto }
+/* A notice is one line high, so that it doesn't reach up to the Sweep that it asks for. */
+.toasts { --toasts-inset: auto 0.5rem 0.25rem auto; width: max-content; max-width: calc(100vw - 1rem) }
+.toast { padding-block: 0.25rem }
 
 .strip { display: grid; grid-template-columns: repeat(4, 1fr); gap: 0.3rem 0.5rem }
 
@@ -160,4 +162,18 @@ h1, .caption { -webkit-text-stroke: 4px #fbf3dfcc; paint-order: stroke }
 /* A phone on its side needs all of its height for the yard. */
 @media (max-height: 480px) {
   main { grid-template-rows: calc(100dvh - 6rem) auto auto }
+  .dock { padding-top: 0.3rem }
+}
+
+/* There a notice lies over the gauges, since the controls are at the foot of the window. */
+@media (max-height: 480px) and (min-width: 568px) and (max-width: 1279px) {
+  .toasts { --toasts-inset: auto 0.5rem 3.5rem auto }
+}
+
+/* A small one has to fit the controls in one row. */
+@media (max-height: 480px) and (min-width: 568px) and (max-width: 800px) {
+  .controls { grid-template-columns: auto auto auto minmax(0, 1fr) }
+  .hint { display: none }
+  .tray { grid-column: auto; order: 0 }
+  .tray button { padding-inline: 0.3rem }
 }
