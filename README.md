@@ -41,7 +41,7 @@ It's written in Stet, whose pages are experimental. It has only been tried in Ch
 - Not kept: if the page freezes, the 0.2 seconds of sound that are planned still play. Nothing can call back what's on its way out of the speaker, and a note that has begun rings on.
 
 **The pan's pitch always follows its water level, wobbling as it sloshes.**
-- Proved: less water always means a higher pitch, which is within 12 cents of the note that it's named for. Every knock of a pan that has water raises it, nothing else does, and only rain lowers it. The synthesizer takes its water and its last knock from each tick that it plays, and any water that's drawn takes its level and its slosh from the tick that's shown.
+- Proved: each milliliter that's lost raises the pitch by at least 0.3 cents, and it stays within 12 cents of the note that it's named for. Every knock of a pan that has water raises it, nothing else does, and only rain lowers it. The synthesizer takes its water and its last knock from each tick that it plays, and any water that's drawn takes its level and its slosh from the tick that's shown.
 - Only tested: the samples really have that pitch, even in a note that's already ringing, and the slosh both bends it and tilts the water.
 
 **There's always a pulse you could dance to.**

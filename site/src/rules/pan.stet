@@ -43,6 +43,9 @@ pub fn pitch_at(water: Water) -> Int {
 
 pub proof fn less_water_sounds_higher(less: Water, more: Water) {
   claim if less < more { pitch_at(less) > pitch_at(more) }
+
+  // Each milliliter that's lost raises it by at least 0.3 cents, and a cent is ten of its units.
+  claim if less < more { pitch_at(less) - pitch_at(more) >= 3 * (more - less) }
 }
 
 pub fn hertz(pitch: Int) -> F64 { d3_hertz * (F64(pitch) / F64(12 * semitone)).exp2() }
@@ -51,3 +54,8 @@ expect [1200, 1121, 1120, 1000, 500, 0].map(water => name_of_note(note_at(water)
   == ["D3", "D3", "E3", "F♯3", "A4", "D6"]
 
 expect hertz(pitch_of_note(8)).is_near(440.0, 0.01)
+
+test "the first knock raises the pitch by 9 cents, and the second by 4.5" {
+  (before, after, cents) = each((1200, 1170, 9.0), (1170, 1155, 4.5))
+  expect (1200.0 * (hertz(pitch_at(after)) / hertz(pitch_at(before))).log2()).is_near(cents, 1e-6)
+}
