@@ -35,6 +35,7 @@ It's written in Stet, whose pages are experimental. It has only been tried in Ch
   - The show holds each tick for long enough, and shows the one whose time it is.
   - Every kind of event is audible, at its instant. Each kind of blow leaves the pan ringing.
   - Each part of the crab meets the ground as it's heard, and the pan or the tail is touching what's knocked. Each mark is on its cause and inside the canvas, and its rays outlast the longest frame. In 70 sizes of window, none is under the gauges, the controls or a notice.
+  - Through a lap at 568 by 320, where the crab crosses the title and the caption, the screen shows every solid pixel of the crab and the marks.
   - Through one whole story, the canvas has the mark and the cause of each kind of event, in the frame that it sounds in. That includes the falling rain, and whatever is knocked. Settled stains never cover a root.
   - In real time, each stomp of the built page is heard within 90 ms of its picture, and most within 50 ms, apart from the wait for a frame. That's from the start, across a pause, after a freeze and after being hidden, by Chromium's own clocks, and again with a simulated wireless speaker.
   - Hiding the tab calls back the sound that's planned.
@@ -84,6 +85,6 @@ The controls, the gauges and the strip are only tested. Indexes and sums that th
 
 ## The code
 
-In site/src, `rules/` is the getaway itself, with no sound or pixels. Start at `getaway.stet`, and then `show.stet`. `promises.stet` proves what the ticks add up to over a lap. `music/` turns events into samples, and `picture/` turns them into drawings. The files beside those folders are the page's state and views. test/listen.mjs listens to the built page in real time, test/timing.mjs times its sound against its picture, test/window.mjs hides and resizes it, and test/words.mjs reads its words.
+In site/src, `rules/` is the getaway itself, with no sound or pixels. Start at `getaway.stet`, and then `show.stet`. `promises.stet` proves what the ticks add up to over a lap. `music/` turns events into samples, and `picture/` turns them into drawings. The files beside those folders are the page's state and views. test/listen.mjs listens to the built page in real time, test/timing.mjs times its sound against its picture, test/window.mjs hides and resizes it, test/words.mjs reads its words, and test/title.mjs looks for anything that covers the crab.
 
 The page uses Stet's look, icons, shortcuts, toasts and tooltips. It leaves extra/sortable, since the strip's slots are fixed places in time, and not a list to put in order.

@@ -3,12 +3,14 @@
 import assert from "node:assert/strict";
 import { setPriority } from "node:os";
 import { withPage } from "./support/chromium.mjs";
+import { installFrames } from "./support/frames.mjs";
 import { installReader } from "./support/reader.mjs";
 
 // The scripts that run beside this one keep real time.
 setPriority(19);
 
 const millisecondsPerFrame = 40;
+const prepare = `() => { (${installFrames})(); (${installReader})() }`;
 
 // Two convex outlines overlap unless a side of one has all of the other beyond it.
 function overlap(one, other) {
@@ -72,5 +74,5 @@ for (const [width, height, tosses] of [
     const faults = countFaults(story);
     assert(!Object.values(faults).some(Boolean), `${when}: ${JSON.stringify(faults)}`);
   };
-  await withPage(process.env.SITE, installReader, check, { width, height });
+  await withPage(process.env.SITE, prepare, check, { width, height });
 }

@@ -39,8 +39,9 @@ function connect(browser) {
 }
 
 // `prepare` runs in the page before it loads. `steps` is given a function that runs code there, as
-// if a person had just pressed something, and one that changes the window's size or state. A
-// `screen` gives the page that width and height, which may be less than any window's.
+// if a person had just pressed something, one that changes the window's size or state, and one that
+// returns a PNG of it in base64. A `screen` gives the page that width and height, which may be less
+// than any window's.
 export async function withPage(folder, prepare, steps, screen) {
   const server = await serve(folder);
   const profile = await mkdtemp(join(tmpdir(), "saucepan-"));
@@ -69,7 +70,8 @@ export async function withPage(folder, prepare, steps, screen) {
       if (exceptionDetails) throw new Error(result.description);
       return result.value;
     };
-    await steps(inPage, setWindow);
+    const screenshot = async () => (await call("Page.captureScreenshot", {}, sessionId)).data;
+    await steps(inPage, setWindow, screenshot);
   } finally {
     call("Browser.close");
     await once(browser, "exit");

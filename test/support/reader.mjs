@@ -1,13 +1,6 @@
-// This runs in the page, before it loads. It takes over the page's frames, so that a story passes
-// in seconds, and notes the words and the water that each one asks for. Nothing is painted.
+// This runs in the page, before it loads and after `installFrames`. It notes the words and the water
+// that each frame asks for. Nothing is painted, so that a story passes in seconds.
 export function installReader() {
-  delete window.AudioContext;
-
-  const realFrame = requestAnimationFrame.bind(window);
-  const channel = new MessageChannel();
-  let waiting = [], now = 0;
-  window.requestAnimationFrame = (callback) => waiting.push(callback);
-
   let frame = { words: [] }, oval, opening, halo;
   const pen = CanvasRenderingContext2D.prototype;
   const replace = (name, look = () => {}) => {
@@ -59,24 +52,9 @@ export function installReader() {
     });
   });
 
-  async function nextFrame(milliseconds) {
-    now += milliseconds;
-    for (const callback of waiting.splice(0)) callback(now);
-    await new Promise((resolve) => {
-      channel.port1.onmessage = resolve;
-      channel.port2.postMessage(null);
-    });
-  }
-
   // Returns every frame from the start until the pan is full again.
   window.readStory = async (tosses, milliseconds) => {
-    const find = (selector) => document.querySelector(selector);
-    while (!find(".start") || find("#action").width !== find("#action").clientWidth) {
-      await new Promise(realFrame);
-      await nextFrame(0);
-    }
-
-    find(".start").click();
+    await startGetaway();
     for (let i = 0; i < tosses; i++) {
       const key = String(1 + (i % 5));
       find("main").dispatchEvent(new KeyboardEvent("keydown", { key, bubbles: true }));
