@@ -50,8 +50,8 @@ It's written in Stet, whose pages are experimental. It has only been tried in Ch
 - Only tested: the beats are evenly spaced in seconds, and each has more bass than anything between them, in a bare yard, in a crammed one and under a pile of 16 things. The built page keeps its tempo while it's being resized.
 
 **A pause skips no tick and plays none twice, and at rest it lets you clear the yard.**
-- Proved: once a paused picture is at rest, a thing that's swept or picked up is out of sight at once, unless it's a root. The ticks that were planned are planned again, and knock or land only what's left. The ticks that have happened stay as they were, with their water and stains. At any other time, picking up changes no planned tick.
-- Only tested: the getaway then goes on just as if nothing had been planned early, and the other things stay where they were. What's removed while the picture is running on is gone once it rests. A story with a pause in every tick has the same events as one with none.
+- Proved: once a paused picture is at rest, a thing that's swept or picked up is out of sight at once, unless it's a root. Nothing that's out of sight is knocked or lands in a tick that's still to come. Planning those ticks again leaves the ones that have happened as they were, with their water and stains. Unless the picture is at rest, the act of picking up changes no planned tick.
+- Only tested: the getaway then goes on just as if nothing had been planned early, and the other things stay where they were. What's removed while the picture is running on is gone once it rests. A story with a pause in every tick has the same events as one with none. These tests follow the events and the gauges. That the synthesizer drops its plan in a pause, and is sent it afresh on Play, is only listened to for the stomps.
 
 **The comic words can be read.** Each is given a room as it's heard, which allows for its floating up, and for wherever the pan may be dragged in the meantime.
 - Proved: the rooms of the words that are showing are inside the picture, and clear of each other and of the room that's kept for the pan's water. A word of the pan's is always added, and only such a word sends another away to make room. The color that's worked out for a word has a contrast of at least 3 to 1 with its halo. That the yard has a room for the pan's word is checked on every call.
@@ -80,7 +80,7 @@ The controls, the gauges and the strip are only tested. Indexes and sums that th
 - A pause can't call back sound that's on its way out of the speaker, so the picture runs on for that long, and 40 ms more. When play resumes, it's silent for as long as the speaker takes.
 - The getaway waits while its tab is hidden, since nobody could see the causes.
 - The gauges are in the yard's corner only if the window is wide enough that they hide nothing.
-- From 568 by 320 up, Pause, Sweep and the tray are in sight without scrolling, and no notice covers them. That's tested in 47 sizes of window. A small phone on its side has no hint, its strip needs a scroll, and a notice lies over the gauges.
+- From 568 by 320 up, Pause, Sweep and the tray are in sight without scrolling, and no notice covers them. That's tested in 46 sizes of window. A small phone on its side has no hint, its strip needs a scroll, and a notice lies over the gauges.
 - The backdrop is slow to paint, so it's stretched while the window is resized. Painting it afterward is one short freeze.
 
 ## The code
