@@ -46,7 +46,7 @@ It's written in Stet, whose pages are experimental. It has only been tried in Ch
 - Only tested: the samples really have that pitch, even in a note that's already ringing, and the slosh both bends it and tilts the water.
 
 **There's always a pulse you could dance to.**
-- Proved: the claw stomps on every beat and at no other time, whatever else is going on. No tick is skipped or planned twice, and each starts when the last one ends. The tempo stays from 104 to 156 beats a minute, and moves by at most 2 a beat.
+- Proved: the claw stomps on every beat and at no other time, whatever else is going on. No tick is skipped or comes twice, and each starts when the last one ends. The tempo stays from 104 to 156 beats a minute, and moves by at most 2 a beat.
 - Only tested: the beats are evenly spaced in seconds, and each has more bass than anything between them, in a bare yard, in a crammed one and under a pile of 16 things. The built page keeps its tempo while it's being resized.
 
 **A pause skips no tick and plays none twice, and at rest it lets you clear the yard.**
