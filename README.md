@@ -5,7 +5,9 @@ A coconut crab drags a stolen saucepan round a yard, and each lap is four bars o
 - Press **Start the getaway**, with your sound on.
 - Choose a duck, a bottle, a coconut, a spoon or a shell, and click the yard to drop it. Click a thing to take it back. Each place on the path has its own note.
 - The strip at the bottom is the same lap, unrolled. You can drop things there too, by mouse or keyboard. **Shift+Enter** piles a thing on a slot that already has one.
-- **1** to **5** toss a thing just ahead of the crab, **S** sweeps, and **P** plays or pauses.
+- Turn on **Peg**, and what you drop stays where it lands, lap after lap. It's still there when you come back.
+- **1** to **5** toss a thing just ahead of the crab, **G** turns Peg on or off, **S** sweeps, and **P** plays or pauses.
+- **Share** copies a link to the yard, and **Pull pegs** frees everything. Both are under **More**.
 
 It's written in Stet, whose pages are experimental. It has only been tried in Chromium. Its sound needs https or localhost, and elsewhere the page says that the sound couldn't start, and goes on in silence.
 
@@ -21,7 +23,26 @@ It's written in Stet, whose pages are experimental. It has only been tried in Ch
 3. **The pitch is stepped.** Being in tune matters more than an even rise, so most knocks raise it by 5 to 10 cents, and about one in three steps to the next note.
 4. **Sweep clears everything during a pause,** once the picture is at rest.
 
+## Pegs, links and coming back
+
+| Clicking a thing, or its slot | Peg on | Peg off |
+|-|-|-|
+| Loose | pegs it | takes it back |
+| Pegged | takes it back | frees it |
+
+- A slot acts on its top thing. A pegged thing is knocked, plays its note and spills, but shudders in place. Sweep leaves it, even as it falls, and it counts toward the 16.
+- A thing that's in the air, or whose kick is too late to cancel, is pegged only where it lands. One that's freed too late stays for that knock. Once a paused picture is at rest, nothing is too late.
+- A link holds each thing's kind, spot, peg and place in its pile, and the luck of the kicks to come, in at most 120 characters. A thing in the air counts as landed. It opens that yard, waiting for Start, even in a tab that's playing.
+- A link that's cut short or impossible gets a notice, and the page opens as if there were no link.
+- Without a link, the page opens with the roots and what was last left pegged. If that's nothing, or can't be read, it has the opening yard.
+- Opening a link forgets nothing. A change to what's pegged is remembered, and takes the link out of the address. Between two tabs, the last change wins.
+- From 568 by 320 up, Peg is in sight, and Start covers neither the caption nor any thing. Each comic word is in type of at least 9 pixels.
+
 ## The rules that it keeps
+
+**A thing that lies pegged stays on its spot, and sounds whenever that spot is reached,** until it's freed or taken back.
+
+**A link opens exactly the yard that was shared.** Left alone, it plays the same getaway every time.
 
 **Every sound has a visible cause at that instant.** Each sixteenth note, or tick, has one list of events, from which both the sound and the picture are made.
 - Proved of the events: each happens exactly when its cause does.
