@@ -28,7 +28,7 @@ fn pile_by_key(event: KeyEvent, slot: Slot) {
 }
 
 view SlotButton(slot: Slot) {
-  live is_taken = slot.loose_thing() is not none
+  live is_taken = slot.top_thing() is not none
 
   <button
     class="plain slot"
@@ -38,7 +38,7 @@ view SlotButton(slot: Slot) {
     data-tip-keys={if @is_taken { some("Shift+Enter") } else { none }}
     on.keydown={pile_by_key(event, slot)}
     on.click={hand.act(
-      if slot.loose_thing() is some(thing) { :pick_up(thing) } else { :drop(slot.spot) }
+      if slot.top_thing() is some(thing) { :pick_up(thing) } else { :drop(slot.spot) }
     )}
   >
     if slot.wet_with is some(note) {

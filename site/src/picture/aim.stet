@@ -11,12 +11,12 @@ const reach = 32.0
 
 pub type Aim = drop(Spot) | pick_up(Thing)
 
-// A click on a loose thing picks it up. One anywhere else drops on the nearest part of the path.
+// A click on a thing picks it up. One anywhere else drops on the nearest part of the path.
 pub fn aim_at(pixel: Point, camera: Camera, show: Show) -> Aim {
   point = (pixel - camera.center) / camera.scale
   touched = show.things().last_where(thing => {
     middle = perch_of(thing, show.playhead()).place + up * props.height_of_middle
-    thing.is_loose() and (camera.project(middle) - point).length() < reach
+    not thing.is_root() and (camera.project(middle) - point).length() < reach
   })
 
   if touched is some(thing) { :pick_up(thing) } else { :drop(camera.spot_nearest(point)) }

@@ -38,9 +38,9 @@ pub fn draw(brush: Brush, swatches: Swatches, show: Show) {
 }
 
 // Roots are left out, since they're part of the backdrop.
-fn loose_things(show: Show, pose: Pose) -> List<(Kind, Perch)> {
-  loose = show.things().filter(thing => thing.is_loose())
-  loose.map(thing => (thing.kind, props.perch_of(thing, pose.playhead())))
+fn perched_things(show: Show, pose: Pose) -> List<(Kind, Perch)> {
+  things = show.things().filter(thing => not thing.is_root())
+  things.map(thing => (thing.kind, props.perch_of(thing, pose.playhead())))
 }
 
 fn draw_shadows(brush: Brush, show: Show, pose: Pose) {
@@ -49,7 +49,7 @@ fn draw_shadows(brush: Brush, show: Show, pose: Pose) {
   brush.cast_shadow(pose.pan().origin, 78.0)
   brush.cast_shadow(pose.fist(), 26.0)
   for leg in 0..gait.leg_count { brush.cast_shadow(pose.foot(leg), 11.0) }
-  for (_, perch) in loose_things(show, pose) { brush.cast_shadow(perch.place, 25.0) }
+  for (_, perch) in perched_things(show, pose) { brush.cast_shadow(perch.place, 25.0) }
 }
 
 type Figure = crab_part(crab.Part) | pan | thing(Kind, Perch)
@@ -57,7 +57,7 @@ type Figure = crab_part(crab.Part) | pan | thing(Kind, Perch)
 fn draw_figures(brush: Brush, show: Show, pose: Pose) {
   var figures: List<(Place, Figure)> = [(pose.pan().origin, :pan)]
   for part in crab.parts(pose, brush.camera) { figures.push((part.center, :crab_part(part))) }
-  for (kind, perch) in loose_things(show, pose) { figures.push((perch.place, :thing(kind, perch))) }
+  for (kind, perch) in perched_things(show, pose) { figures.push((perch.place, :thing(kind, perch))) }
   figures.sort_by(((place, _)) => brush.camera.nearness(place).to_int_clamped())
 
   tilt = slosh(pose.cue.getaway.water, show.now - pose.cue.last_knock_time)

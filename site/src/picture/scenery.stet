@@ -31,7 +31,7 @@ pub fn paint_backdrop(brush: Brush) {
 pub fn paint_roots(brush: Brush) {
   var rng = random.new(11)
   for thing in Clutter().things {
-    if not thing.is_loose() { paint_root(brush, F64(thing.spot), edit rng) }
+    if thing.is_root() { paint_root(brush, F64(thing.spot), edit rng) }
   }
 
   paint_stump(brush)

@@ -1,8 +1,8 @@
 // The things that lie in the pan's way, and where they go when they're kicked.
 import ./lap { Spot, Tick, beat_of, spot_after }
 
-// More than this would bury the rhythm.
-pub const most_loose_things = 16
+// More than this, besides the roots, would bury the rhythm.
+pub const most_things = 16
 
 pub const ticks_in_flight = 6
 const ticks_to_fall = 2
@@ -27,7 +27,7 @@ pub data Flight { from: Spot?, lands_at: Int }
 
 pub data Thing { id: Int, kind: Kind, spot: Spot, flight: Flight? = none }
 
-pub fn Thing.is_loose(self) -> Bool { @kind != :root }
+pub fn Thing.is_root(self) -> Bool { @kind == :root }
 
 pub fn Thing.lands_at(self, tick: Tick) -> Bool { @flight?.lands_at == tick }
 
@@ -40,7 +40,7 @@ pub fn Thing.lies_at(self, spot: Spot, tick: Tick) -> Bool {
 }
 
 pub type Clutter { pub readonly things: List<Thing>, next_id: Int }
-  claim @things.count(thing => thing.is_loose()) <= most_loose_things
+  claim @things.count(thing => not thing.is_root()) <= most_things
   // The picture draws one thing for each id, so a twin would be heard and not seen.
   claim every later in 0..@things.size {
     every earlier in 0..later { @things[earlier].id != @things[later].id }
@@ -65,7 +65,7 @@ pub fn Clutter.new() -> Clutter {
 
 // Lets a thing fall toward a spot. Returns none if the yard is full.
 pub fn Clutter.drop(edit self, kind: LooseKind, spot: Spot, tick: Int) -> Thing? {
-  spec was_full = (old @things).count(thing => thing.is_loose()) == most_loose_things
+  spec was_full = (old @things).count(thing => not thing.is_root()) == most_things
   claim (result is none) == was_full
   claim if result is some(dropped) {
     dropped.kind == kind and dropped.spot == spot and @things == old @things + [dropped]
@@ -77,7 +77,7 @@ pub fn Clutter.drop(edit self, kind: LooseKind, spot: Spot, tick: Int) -> Thing?
     dropped.flight is some(fall) and fall.from is none and fall.lands_at > tick
   }
 
-  if @things.count(thing => thing.is_loose()) == most_loose_things { return none }
+  if @things.count(thing => not thing.is_root()) == most_things { return none }
   flight = Flight { from: none, lands_at: tick + ticks_to_fall }
   falling = Thing { id: @next_id, kind, spot, flight }
   @next_id += 1
@@ -86,9 +86,9 @@ pub fn Clutter.drop(edit self, kind: LooseKind, spot: Spot, tick: Int) -> Thing?
 }
 
 pub fn Clutter.pick_up(edit self, id: Int) {
-  claim @things == (old @things).filter(thing => thing.id != id or not thing.is_loose())
+  claim @things == (old @things).filter(thing => thing.id != id or thing.is_root())
 
-  @things.retain(thing => thing.id != id or not thing.is_loose())
+  @things.retain(thing => thing.id != id or thing.is_root())
 }
 
 // Whether two lists have the same things, wherever those are.
@@ -135,7 +135,7 @@ pub fn Clutter.run_into(edit self, spot: Spot, tick: Tick, luck: u16) -> List<Th
 
   struck = @things.filter(thing => thing.lies_at(spot, tick))
   for i in 0..@things.size {
-    if not @things[i].is_loose() or not @things[i].lies_at(spot, tick) { continue }
+    if @things[i].is_root() or not @things[i].lies_at(spot, tick) { continue }
     flight = Flight { from: spot, lands_at: tick + ticks_in_flight }
     @things[i] = Thing { ..@things[i], spot: landing_spot(@things, spot, luck), flight }
   }

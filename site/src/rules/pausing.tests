@@ -32,7 +32,7 @@ fn Session.rest_in(edit self, tick: Int) {
 
 fn Session.water(self) -> Int { @show.current().getaway.water }
 
-fn Session.loose_things(self) -> List<Thing> { @show.things().filter(thing => thing.is_loose()) }
+fn Session.loose_things(self) -> List<Thing> { @show.things().filter(thing => not thing.is_root()) }
 
 // Each knock after a tick, and the water that it left.
 fn Session.knocks_after(self, tick: Int) -> List<(Int, Int)> {
@@ -117,7 +117,7 @@ test "whenever a pause removes things, the getaway goes on as if nothing had bee
     if is_sweep { plain.sweep() } else { plain.pick_up(chosen) }
 
     left = plain.current().getaway.clutter.things
-      .filter(thing => not thing.is_loose() or (not is_sweep and thing.id != chosen))
+      .filter(thing => thing.is_root() or (not is_sweep and thing.id != chosen))
     expect session.show.things() == left and session.show.current() == plain.current()
     session.show.advance(0.0, 2.0)
     plain.advance(0.0, 2.0)

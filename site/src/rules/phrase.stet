@@ -18,7 +18,7 @@ pub fn slots(things: [Thing], spilled: [Stain], tick: Tick) -> List<Slot> {
 }
 
 // The thing on top, if it can be picked up.
-pub fn Slot.loose_thing(self) -> Thing? { @things.last_where(thing => thing.is_loose()) }
+pub fn Slot.top_thing(self) -> Thing? { @things.last_where(thing => not thing.is_root()) }
 
 pub fn Slot.description(self) -> Text {
   half = if @spot % lap.spots_per_beat == 0 { "" } else { "½" }

@@ -50,7 +50,7 @@ test "whatever is heard is in sight, where it's heard" (moves: List<Move>, seed:
       heard = event.thing() else continue
       seen = show.things().filter(thing => thing.id == heard.id)
       expect seen.size == 1
-      was_kicked = event is :knock(_) and heard.is_loose()
+      was_kicked = event is :knock(_) and not heard.is_root()
       expect if was_kicked { seen[0].flight?.from == heard.spot } else { seen[0] == heard }
     }
   }
