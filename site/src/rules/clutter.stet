@@ -25,9 +25,12 @@ pub type LooseKind = Kind where it != :root
 // The last trip that a thing made through the air. One that was dropped has no `from`.
 pub data Flight { from: Spot?, lands_at: Int }
 
-pub data Thing { id: Int, kind: Kind, spot: Spot, flight: Flight? = none }
+// A thing that's in the air has the spot that it will land on, and any peg holds it from then.
+pub data Thing { id: Int, kind: Kind, spot: Spot, flight: Flight? = none, is_pegged: Bool = false }
 
 pub fn Thing.is_root(self) -> Bool { @kind == :root }
+
+pub fn Thing.is_loose(self) -> Bool { not @is_root() and not @is_pegged }
 
 pub fn Thing.lands_at(self, tick: Tick) -> Bool { @flight?.lands_at == tick }
 
@@ -46,6 +49,7 @@ pub type Clutter { pub readonly things: List<Thing>, next_id: Int }
     every earlier in 0..later { @things[earlier].id != @things[later].id }
   }
   claim every thing in @things { thing.id < @next_id }
+  claim every thing in @things { not (thing.is_root() and thing.is_pegged) }
 
 // The yard as the crab finds it, which is the rhythm of the first lap.
 pub fn Clutter.new() -> Clutter {
@@ -64,11 +68,20 @@ pub fn Clutter.new() -> Clutter {
 }
 
 // Lets a thing fall toward a spot. Returns none if the yard is full.
-pub fn Clutter.drop(edit self, kind: LooseKind, spot: Spot, tick: Int) -> Thing? {
+pub fn Clutter.drop(
+  edit self,
+  kind: LooseKind,
+  spot: Spot,
+  tick: Int,
+  is_pegged: Bool = false,
+) -> Thing? {
   spec was_full = (old @things).count(thing => not thing.is_root()) == most_things
   claim (result is none) == was_full
   claim if result is some(dropped) {
-    dropped.kind == kind and dropped.spot == spot and @things == old @things + [dropped]
+    dropped.kind == kind
+      and dropped.spot == spot
+      and dropped.is_pegged == is_pegged
+      and @things == old @things + [dropped]
   } else {
     @things == old @things
   }
@@ -79,7 +92,7 @@ pub fn Clutter.drop(edit self, kind: LooseKind, spot: Spot, tick: Int) -> Thing?
 
   if @things.count(thing => not thing.is_root()) == most_things { return none }
   flight = Flight { from: none, lands_at: tick + ticks_to_fall }
-  falling = Thing { id: @next_id, kind, spot, flight }
+  falling = Thing { id: @next_id, kind, spot, flight, is_pegged }
   @next_id += 1
   @things.push(falling)
   falling
@@ -91,10 +104,37 @@ pub fn Clutter.pick_up(edit self, id: Int) {
   @things.retain(thing => thing.id != id or thing.is_root())
 }
 
-// Whether two lists have the same things, wherever those are.
+pub fn Clutter.sweep(edit self) {
+  claim @things == (old @things).filter(thing => thing.kind == :root or thing.is_pegged)
+
+  @things.retain(thing => not thing.is_loose())
+}
+
+// Pegs a thing or frees it. A root takes no peg.
+pub fn Clutter.set_peg(edit self, id: Int, is_pegged: Bool) {
+  claim @things.size == old @things.size
+  claim every i in 0..@things.size {
+    was = (old @things)[i]
+    @things[i] == if was.id == id and was.kind != :root { Thing { ..was, is_pegged } } else { was }
+  }
+
+  for edit thing in @things {
+    if thing.id == id and not thing.is_root() { thing.is_pegged = is_pegged }
+  }
+}
+
+pub fn Clutter.pull_pegs(edit self) {
+  claim @things == (old @things).map(thing => Thing { ..thing, is_pegged: false })
+
+  for edit thing in @things { thing.is_pegged = false }
+}
+
+// Whether two lists have the same things and pegs, wherever those are.
 pub spec fn are_same_things(these: [Thing], those: [Thing]) -> Bool {
   these.size == those.size and every i in 0..these.size {
-    these[i].id == those[i].id and these[i].kind == those[i].kind
+    these[i].id == those[i].id
+      and these[i].kind == those[i].kind
+      and these[i].is_pegged == those[i].is_pegged
   }
 }
 
@@ -116,9 +156,10 @@ pub spec fn were_kicked(before: [Thing], after: [Thing], spot: Spot, tick: Tick)
 }
 
 pub spec fn was_kicked(before: Thing, after: Thing, spot: Spot, tick: Tick) -> Bool {
-  if before.kind != :root and before.lies_at(spot, tick) {
+  if before.kind != :root and not before.is_pegged and before.lies_at(spot, tick) {
     after.id == before.id
       and after.kind == before.kind
+      and not after.is_pegged
       and beat_of(after.spot) != beat_of(spot)
       and after.flight is some(flight)
       and flight.from == spot
@@ -135,7 +176,7 @@ pub fn Clutter.run_into(edit self, spot: Spot, tick: Tick, luck: u16) -> List<Th
 
   struck = @things.filter(thing => thing.lies_at(spot, tick))
   for i in 0..@things.size {
-    if @things[i].is_root() or not @things[i].lies_at(spot, tick) { continue }
+    if not @things[i].is_loose() or not @things[i].lies_at(spot, tick) { continue }
     flight = Flight { from: spot, lands_at: tick + ticks_in_flight }
     @things[i] = Thing { ..@things[i], spot: landing_spot(@things, spot, luck), flight }
   }

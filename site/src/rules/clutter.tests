@@ -30,3 +30,31 @@ test "a full yard takes nothing more until something is picked up" {
   clutter.pick_up(1)
   expect clutter.drop(:spoon, 5, 0) is not none
 }
+
+test "in a pile, everything is knocked, and only the loose things fly" (luck: u16) {
+  var clutter = Clutter()
+  for is_pegged in [true, false, true] { _ = clutter.drop(:duck, 11, 0, is_pegged: is_pegged) }
+  before = copy clutter.things
+  expect clutter.run_into(11, 22, luck).map(thing => thing.id) == [3, 9, 10, 11]
+  expect clutter.things.filter(thing => not before.has(thing)).map(thing => thing.id) == [10]
+}
+
+test "a sweep leaves what's pegged, even as it falls, until the pegs are pulled" {
+  var clutter = Clutter()
+  clutter.set_peg(4, true)
+  _ = clutter.drop(:duck, 5, 0, is_pegged: true)
+  clutter.sweep()
+  expect clutter.things.map(thing => thing.spot) == [0, 11, 14, 16, 24, 5]
+  clutter.pull_pegs()
+  clutter.sweep()
+  expect clutter.things.map(thing => thing.spot) == [0, 11, 16, 24]
+}
+
+test "a root takes no peg, and a thing that's freed is as it was" {
+  var clutter = Clutter()
+  clutter.set_peg(0, true)
+  clutter.set_peg(1, true)
+  expect clutter.things.filter(thing => thing.is_pegged).map(thing => thing.id) == [1]
+  clutter.set_peg(1, false)
+  expect clutter.things == Clutter().things
+}

@@ -34,10 +34,10 @@ pub type Getaway {
 
 pub fn Getaway.new() -> Getaway { Getaway {} }
 
-pub fn Getaway.drop(edit self, kind: LooseKind, spot: Spot) -> Thing? {
+pub fn Getaway.drop(edit self, kind: LooseKind, spot: Spot, is_pegged: Bool = false) -> Thing? {
   claim identical(self, Getaway { ..old self, clutter: @clutter })
 
-  @clutter.drop(kind, spot, @tick)
+  @clutter.drop(kind, spot, @tick, is_pegged: is_pegged)
 }
 
 pub fn Getaway.pick_up(edit self, id: Int) {
@@ -46,8 +46,26 @@ pub fn Getaway.pick_up(edit self, id: Int) {
   @clutter.pick_up(id)
 }
 
-// Goes back to an earlier moment, but for what has been dropped and picked up since. `seen` says
-// where the things were then.
+pub fn Getaway.sweep(edit self) {
+  claim identical(self, Getaway { ..old self, clutter: @clutter })
+
+  @clutter.sweep()
+}
+
+pub fn Getaway.set_peg(edit self, id: Int, is_pegged: Bool) {
+  claim identical(self, Getaway { ..old self, clutter: @clutter })
+
+  @clutter.set_peg(id, is_pegged)
+}
+
+pub fn Getaway.pull_pegs(edit self) {
+  claim identical(self, Getaway { ..old self, clutter: @clutter })
+
+  @clutter.pull_pegs()
+}
+
+// Goes back to an earlier moment, but for what has been dropped, picked up, pegged and freed since.
+// `seen` says where the things were then.
 pub fn Getaway.rewind(edit self, earlier: Getaway, seen: [Thing]) {
   claim identical(self, Getaway { ..earlier, clutter: @clutter })
   claim clutter.are_same_things(@clutter.things, old @clutter.things)

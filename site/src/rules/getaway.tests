@@ -58,14 +58,22 @@ test "left alone, every lap is faster and higher than the last, until the pan fl
   expect getaway.tempo >= 154
 }
 
-type Meddling = leave_alone | sweep | drop_ahead(LooseKind) | drop_at(LooseKind, Spot)
+type Meddling =
+  | leave_alone
+  | sweep
+  | drop_ahead(LooseKind)
+  | drop_at(LooseKind, Spot)
+  | peg_at(LooseKind, Spot)
+  | pull_pegs
 
 fn meddle(edit getaway: Getaway, meddling: Meddling) {
   match meddling {
     :leave_alone => {}
-    :sweep => for thing in copy getaway.clutter.things { getaway.pick_up(thing.id) }
+    :sweep => getaway.sweep()
     :drop_ahead(kind) => _ = getaway.drop(kind, lap.spot_at(getaway.tick + 4))
     :drop_at(kind, spot) => _ = getaway.drop(kind, spot)
+    :peg_at(kind, spot) => _ = getaway.drop(kind, spot, is_pegged: true)
+    :pull_pegs => getaway.pull_pegs()
   }
 }
 

@@ -8,13 +8,22 @@ import ./pan
 import ./stains { Stain }
 
 // All that can be done to a getaway.
-pub type Move = advance(luck: u16) | drop(LooseKind, Spot) | pick_up(id: Int)
+pub type Move =
+  | advance(luck: u16)
+  | drop(kind: LooseKind, spot: Spot, is_pegged: Bool)
+  | pick_up(id: Int)
+  | sweep
+  | set_peg(id: Int, is_pegged: Bool)
+  | pull_pegs
 
 fn make(edit getaway: Getaway, move: Move) {
   match move {
     :advance(luck) => _ = getaway.advance(luck)
-    :drop(kind, spot) => _ = getaway.drop(kind, spot)
+    :drop(kind, spot, is_pegged) => _ = getaway.drop(kind, spot, is_pegged: is_pegged)
     :pick_up(id) => getaway.pick_up(id)
+    :sweep => getaway.sweep()
+    :set_peg(id, is_pegged) => getaway.set_peg(id, is_pegged)
+    :pull_pegs => getaway.pull_pegs()
   }
 }
 
