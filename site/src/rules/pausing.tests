@@ -6,24 +6,24 @@ import ./lap
 
 // A show as the page plays it, with the seconds that its speaker takes and each cue whose time has
 // come.
-data Session { show: Show, delay: F64, heard: List<Cue> = [] }
+pub data Session { show: Show, delay: F64, heard: List<Cue> = [] }
 
-fn Session.wait(edit self, seconds: F64) {
+pub fn Session.wait(edit self, seconds: F64) {
   before = @show.now
   @show.advance(seconds, 0.2 + @delay)
   @heard.extend(@show.cues_after(before).filter(cue => cue.time <= @show.now))
 }
 
-fn Session.play_until(edit self, tick: Int) {
+pub fn Session.play_until(edit self, tick: Int) {
   @show.resume()
   while @show.current().tick < tick { @wait(0.02) }
 }
 
-fn Session.come_to_rest(edit self) {
+pub fn Session.come_to_rest(edit self) {
   while not @show.is_at_rest() { @wait(0.02) }
 }
 
-fn Session.rest_in(edit self, tick: Int) {
+pub fn Session.rest_in(edit self, tick: Int) {
   @play_until(tick)
   @show.pause(@delay)
   @come_to_rest()
@@ -44,7 +44,7 @@ fn Session.landings(self) -> Int {
   @heard.sum(cue => cue.events.count(event => event is :landing(_)))
 }
 
-fn opening(seed: Int, delay: F64 = 0.0) -> Session { Session { show: Show(seed), delay } }
+pub fn opening(seed: Int, delay: F64 = 0.0) -> Session { Session { show: Show(seed), delay } }
 
 test "after a sweep in tick 5, only the roots are knocked" (seed: Int) {
   var session = opening(seed)

@@ -31,13 +31,13 @@ pub data Cue {
 
 // A pause can't call back sound that's already on its way out of the speaker, so the picture runs
 // on until `rests_at`, to show its causes.
-type Pause { rests_at: F64, has_picked_up: Bool = false }
+type Pause { rests_at: F64, has_changed: Bool = false }
 
 pub type Show {
   pub readonly now: F64,
   // The speaker may already have a cue that's planned, so one changes only in a pause, at rest.
   pub readonly cues: List<Cue>,
-  // The next cue is played from this, so it's where things are dropped and picked up.
+  // The next cue is played from this, so it's where things are dropped, picked up and pegged.
   future: Getaway,
   luck: random.Rng,
   paused: Pause? = none,
@@ -137,12 +137,12 @@ pub fn Show.advance(edit self, seconds: F64, lookahead: F64) {
   @settle()
 }
 
-// Once the picture is at rest, the speaker has nothing left to play. So whatever has been picked up
-// in this pause can be taken out of the plan.
+// Once the picture is at rest, the speaker has nothing left to play. So the plan can take in
+// whatever has been picked up, pegged or freed in this pause.
 fn Show.settle(edit self) {
   claim old @is_at_rest() or identical(self, old self)
   claim clutter.are_same_things(@future.clutter.things, old @future.clutter.things)
-  claim if old @is_at_rest() and old @paused?.has_picked_up == true {
+  claim if old @is_at_rest() and old @paused?.has_changed == true {
     every id: Int {
       if @is_about_to_sound(id) { has_id(@future.clutter.things, id) }
     }
@@ -151,7 +151,7 @@ fn Show.settle(edit self) {
   pause = @paused else return
   if not @is_at_rest() { return }
   @rested_in = @current().tick
-  if pause.has_picked_up { @plan_again() }
+  if pause.has_changed { @plan_again() }
   @paused = Pause { rests_at: pause.rests_at }
 }
 
@@ -202,10 +202,10 @@ pub fn Show.drop_tick(self) -> Int { @future.tick }
 
 // A thing starts to fall at once, and lands on a tick that's still to be planned. Returns false if
 // the yard is full.
-pub fn Show.drop(edit self, kind: LooseKind, spot: Spot) -> Bool {
+pub fn Show.drop(edit self, kind: LooseKind, spot: Spot, is_pegged: Bool = false) -> Bool {
   claim identical(@cues, old @cues)
 
-  @future.drop(kind, spot) is not none
+  @future.drop(kind, spot, is_pegged: is_pegged) is not none
 }
 
 pub fn Show.pick_up(edit self, id: Int) {
@@ -215,33 +215,49 @@ pub fn Show.pick_up(edit self, id: Int) {
   }
 
   @future.pick_up(id)
-  @note_pick_up()
+  @note_change()
 }
 
 pub fn Show.sweep(edit self) {
   claim old @is_at_rest() or identical(@cues, old @cues)
   claim if old @is_at_rest() {
-    every seen in @things() { @is_root(seen.id) }
+    every seen in @things() { @is_root(seen.id) or @is_pegged(seen.id) }
   }
 
-  ids = @future.clutter.things.map(thing => thing.id)
-  for at, id in ids {
-    invariant every thing in @future.clutter.things {
-      thing.kind == :root or ids[at..].has(thing.id)
-    }
-
-    @future.pick_up(id)
-  }
-
-  @note_pick_up()
+  @future.sweep()
+  @note_change()
 }
+
+// If a thing's kick is too late to cancel, it's pegged where it lands. If a knock is too late to
+// become a kick, the thing stays for it.
+pub fn Show.set_peg(edit self, id: Int, is_pegged: Bool) {
+  claim old @is_at_rest() or identical(@cues, old @cues)
+
+  @future.set_peg(id, is_pegged)
+  @note_change()
+}
+
+pub fn Show.pull_pegs(edit self) {
+  claim old @is_at_rest() or identical(@cues, old @cues)
+  claim every seen in @things() { not seen.is_pegged }
+
+  @future.pull_pegs()
+  @note_change()
+}
+
+// Whether a sweep would make any room.
+pub fn Show.has_loose_things(self) -> Bool { @future.clutter.things.any(thing => thing.is_loose()) }
 
 spec fn Show.is_root(self, id: Int) -> Bool {
   @future.clutter.things.any(thing => thing.id == id and thing.kind == :root)
 }
 
-fn Show.note_pick_up(edit self) {
-  if edit @paused is some(pause) { pause.has_picked_up = true }
+spec fn Show.is_pegged(self, id: Int) -> Bool {
+  @future.clutter.things.any(thing => thing.id == id and thing.is_pegged)
+}
+
+fn Show.note_change(edit self) {
+  if edit @paused is some(pause) { pause.has_changed = true }
   @settle()
 }
 
@@ -284,7 +300,14 @@ pub fn Show.things(self) -> List<Thing> {
     }
   }
 
-  seen.filter(thing => has_id(planned, thing.id) or @is_about_to_sound(thing.id))
+  seen
+    .filter(thing => has_id(planned, thing.id) or @is_about_to_sound(thing.id))
+    .map(thing => with_peg_from(planned, thing))
+}
+
+// A peg comes and goes at once, but doesn't show on a thing that still has a kick to come.
+fn with_peg_from(planned: [Thing], thing: Thing) -> Thing {
+  Thing { ..thing, is_pegged: planned.has(Thing { ..thing, is_pegged: true }) }
 }
 
 // Whether all that a cue knocks or lands is among these things.

@@ -1,0 +1,198 @@
+// Pegging and freeing, in time and too late.
+import ./clutter { LooseKind, Thing }
+import ./event { Event }
+import ./lap
+import ./pausing { Session, opening }
+import ./plot
+import ./show { Show }
+
+// In the opening yard, this is the shell on spot 3. It's knocked on tick 6.
+const shell = 1
+
+fn seen(session: Session, id: Int) -> Thing {
+  session.show.things().first_where(thing => thing.id == id) else panic("it's out of sight")
+}
+
+fn knocks_of(session: Session, id: Int) -> List<Int> {
+  ticks_where(session, event => event is :knock(thing) and thing.id == id)
+}
+
+fn landings_of(session: Session, id: Int) -> List<Int> {
+  ticks_where(session, event => event is :landing(thing) and thing.id == id)
+}
+
+fn ticks_where(session: Session, is_wanted: fn(Event) -> Bool) -> List<Int> {
+  session.heard.filter(cue => cue.events.any(event => is_wanted(event))).map(cue => cue.tick)
+}
+
+fn play_until_just_before_tick_6(edit session: Session) {
+  session.play_until(5)
+  session.wait(session.show.current().next_time - 0.1 - session.show.now)
+}
+
+test "a shell that's pegged at rest in tick 5 is knocked on ticks 6 and 70, and never lands" (
+  seed: Int,
+) {
+  var session = opening(seed)
+  session.rest_in(5)
+  session.show.set_peg(shell, true)
+  expect seen(session, shell) == Thing { id: shell, kind: :shell, spot: 3, is_pegged: true }
+  session.play_until(70)
+  expect knocks_of(session, shell) == [6, 70] and landings_of(session, shell) == []
+  expect session.heard[12].events.all(event => event is not :landing(_))
+}
+
+test "a shell that's pegged too late is kicked, and is pegged only where it lands" (seed: Int) {
+  var session = opening(seed, delay: 0.3)
+  play_until_just_before_tick_6(edit session)
+  session.show.set_peg(shell, true)
+  expect seen(session, shell) == Thing { id: shell, kind: :shell, spot: 3 }
+  session.play_until(12)
+  landed = seen(session, shell)
+  expect landed.is_pegged and landed.spot != 3
+  session.play_until(200)
+  expect seen(session, shell) == landed and landings_of(session, shell) == [12]
+  expect knocks_of(session, shell).count(tick => tick > 12 and lap.spot_at(tick) == landed.spot)
+    >= 2
+}
+
+test "a shell that's freed too late stays for that knock, unless the picture is at rest" (
+  seed: Int,
+) {
+  is_at_rest = each(true, false)
+  var session = opening(seed)
+  session.show.set_peg(shell, true)
+  if is_at_rest { session.rest_in(5) } else { play_until_just_before_tick_6(edit session) }
+  if each(true, false) { session.show.pull_pegs() } else { session.show.set_peg(shell, false) }
+  expect not seen(session, shell).is_pegged
+  session.play_until(76)
+  expect knocks_of(session, shell)[0] == 6
+  expect landings_of(session, shell)[0] == if is_at_rest { 12 } else { 76 }
+}
+
+test "a shell that's pegged while the picture runs on is pegged in place, if it rests in time" {
+  (delay, spot_is_kept) = each((0.0, true), (0.3, false))
+  var session = opening(1, delay: delay)
+  play_until_just_before_tick_6(edit session)
+  session.show.pause(delay)
+  session.show.set_peg(shell, true)
+  session.come_to_rest()
+  expect seen(session, shell).is_pegged and (seen(session, shell).spot == 3) == spot_is_kept
+}
+
+// The plain show plans nothing early, so nothing is too late for it.
+test "whenever a pause pegs or frees a thing, the getaway goes on as if nothing had been planned" {
+  set_time_limit(120s)
+  delay = each(0.0, 0.3, 0.9)
+  var story = opening(1, delay: delay), plain_story = Show(1)
+  for id in [2, 6] {
+    story.show.set_peg(id, true)
+    plain_story.set_peg(id, true)
+  }
+
+  while story.show.now < 90.0 {
+    story.wait(0.19)
+    var session = Session { show: story.show, delay }
+    session.show.pause(delay)
+    session.come_to_rest()
+    plain_story.advance(session.show.now - plain_story.now, 0.0)
+    var plain = copy plain_story
+    chosen = seen(session, [1, 2, 4, 6, 8][session.show.current().tick.floor_mod(5)])
+    session.show.set_peg(chosen.id, not chosen.is_pegged)
+    plain.set_peg(chosen.id, not chosen.is_pegged)
+    expect seen(session, chosen.id) == Thing { ..chosen, is_pegged: not chosen.is_pegged }
+    expect session.show.things() == plain.things()
+    session.show.advance(0.0, 2.0)
+    plain.advance(0.0, 2.0)
+    expect session.show.cues_after(plain.now)[..8] == plain.cues_after(plain.now)[..8]
+  }
+}
+
+// A choice is counted from the pan, so that moves are often made just too late.
+type Move =
+  | wait(frames: u8)
+  | pause
+  | resume
+  | drop_ahead(LooseKind, Bool)
+  | peg(choice: u8)
+  | free(choice: u8)
+  | pick_up(choice: u8)
+  | sweep
+  | pull_pegs
+
+fn choose(session: Session, choice: u8) -> Int {
+  pan = lap.spot_at(max(session.show.current().tick, 0))
+  ahead = session.show.things().sorted_by(thing => lap.spot_after(thing.spot, -pan))
+  ahead[Int(choice) % 3].id
+}
+
+// Lets a frame pass, in which `held` has to stay as it is and sound if it's reached.
+fn watch_frame(edit session: Session, held: [Thing]) {
+  ticks_heard = session.heard.size
+  session.wait(0.04)
+  in_sight = session.show.things()
+  expect held.all(thing => in_sight.has(thing))
+  for cue in session.heard[ticks_heard..] {
+    for thing in held {
+      is_down = not (thing.flight is some(flight) and cue.tick <= flight.lands_at)
+      is_reached = plot.spot_reached(cue.getaway.phase, cue.tick) == thing.spot
+      expect cue.events.any(event => event is :knock(it) and it.id == thing.id)
+        == (is_down and is_reached)
+    }
+
+    // Whatever is heard is seen on that spot, or leaving it. At rest, it may have just gone.
+    if session.show.is_at_rest() { continue }
+    for event in cue.events {
+      heard = event.thing() else continue
+      sight = seen(session, heard.id)
+      was_kicked = event is :knock(_) and heard.is_loose()
+      expect if was_kicked {
+        sight.flight?.from == heard.spot
+      } else {
+        sight.spot == heard.spot and sight.flight == heard.flight
+      }
+    }
+  }
+}
+
+test "whatever is done and whenever, what's seen pegged stays and sounds, and what sounds is seen" (
+  moves: List<Move>,
+  start: u8,
+  delay: u8,
+  seed: Int,
+) {
+  set_time_limit(120s)
+  var session = opening(seed, delay: F64(delay) / 400.0), is_paused = false
+  session.play_until(start / 4)
+  for move in moves + [:resume, :wait(15), :wait(15)] {
+    var held = session.show.things().filter(thing => thing.is_pegged)
+    match move {
+      :wait(frames) => for _ in 0..frames % 16 { watch_frame(edit session, held) }
+      :pause => {
+        if not is_paused { session.show.pause(session.delay) }
+        is_paused = true
+      }
+      :resume => {
+        session.show.resume()
+        is_paused = false
+      }
+      :drop_ahead(kind, is_pegged) => {
+        _ = session.show.drop(kind, lap.spot_at(session.show.drop_tick() + 4), is_pegged: is_pegged)
+      }
+      :peg(choice) => session.show.set_peg(choose(session, choice), true)
+      :free(choice) | :pick_up(choice) => {
+        id = choose(session, choice)
+        held.retain(thing => thing.id != id)
+        if move is :free(_) { session.show.set_peg(id, false) } else { session.show.pick_up(id) }
+        expect session.show.things().all(thing => thing.id != id or not thing.is_pegged)
+      }
+      :sweep => session.show.sweep()
+      :pull_pegs => {
+        held.clear()
+        session.show.pull_pegs()
+      }
+    }
+
+    expect held.all(thing => session.show.things().has(thing))
+  }
+}
