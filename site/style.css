@@ -73,19 +73,30 @@ h1, .caption { -webkit-text-stroke: 4px #fbf3dfcc; paint-order: stroke }
   background: #fffaee;
 }
 
-.controls { display: flex; align-items: center; justify-content: space-between; gap: 0.5rem 1rem }
+.controls { display: flex; align-items: center; justify-content: space-between; gap: 0.5rem }
 .play { min-width: 6.2rem }
-.volume { display: flex; align-items: center; gap: 0.4rem; width: 8rem }
+.volume { display: flex; align-items: center; gap: 0.4rem; flex: none; width: 6.5rem }
 .volume input { min-width: 0 }
-.hint { max-width: 15rem; margin: 0 0 0 auto; font-size: 0.9rem; font-style: italic; line-height: 1.2; text-align: right }
+.hint { display: grid; align-items: center; max-width: 19rem; margin: 0 0 0 auto; font-size: 0.8rem; font-style: italic; line-height: 1.1; text-align: right }
+.hint span { grid-area: 1 / 1 }
+.unsaid { visibility: hidden }
 #action { cursor: pointer; touch-action: manipulation; -webkit-tap-highlight-color: transparent }
 
-.controls button { height: 2.75rem; border: 2px solid transparent; color: var(--ink); background: #f5e9cb }
-.controls button:hover { background: #f0dcae }
+.controls > button, .tray button, .peg-switch {
+  flex: none;
+  height: 2.75rem;
+  border: 2px solid transparent;
+  color: var(--ink);
+  background: #f5e9cb;
+}
+
+.controls > button:hover, .tray button:hover, .peg-switch:hover { background: #f0dcae }
 .tray { display: flex; gap: 0.3rem }
 .tray button { padding-inline: 0.5rem 0.7rem }
-.tray button[aria-pressed="true"] { border-color: var(--ink); background: white }
-.sweep { margin-right: auto }
+.tray button[aria-pressed="true"], .peg-switch:has(:checked) { border-color: var(--ink); background: white }
+.peg-switch { display: flex; align-items: center; gap: 0.4rem; padding-inline: 0.5rem; border-radius: var(--radius); cursor: pointer }
+.peg-switch input { margin: 0 }
+.more { width: 2.75rem; margin-right: auto; padding: 0 }
 
 .drawing {
   flex: none;
@@ -100,6 +111,7 @@ h1, .caption { -webkit-text-stroke: 4px #fbf3dfcc; paint-order: stroke }
 /* A notice is one line high, so that it doesn't reach up to the Sweep that it asks for. */
 .toasts { --toasts-inset: auto 0.5rem 0.25rem auto; width: max-content; max-width: calc(100vw - 1rem) }
 .toast { padding-block: 0.25rem }
+.toast ~ .toast { display: none }
 
 .strip { display: grid; grid-template-columns: repeat(4, 1fr); gap: 0.3rem 0.5rem }
 
@@ -141,18 +153,31 @@ h1, .caption { -webkit-text-stroke: 4px #fbf3dfcc; paint-order: stroke }
   }
 }
 
-@media (max-width: 1150px) {
-  .tray button { gap: 0; padding-inline: 0.5rem; font-size: 0 }
-  .controls { column-gap: 0.5rem }
-  .hint { font-size: 0.8rem }
+@media (max-width: 1240px) {
+  .tray button { gap: 0; min-width: 2.75rem; padding-inline: 0.3rem; font-size: 0 }
+}
+
+/* A label goes under its icon, to leave room for the hint. */
+@media (max-width: 960px) {
+  .play, .sweep, .peg-switch {
+    flex-direction: column;
+    justify-content: center;
+    gap: 0.15rem;
+    min-width: 3.2rem;
+    padding: 0 0.2rem;
+    font-size: 0.8rem;
+    line-height: 1;
+  }
 }
 
 @media (max-width: 800px) {
-  .controls { display: grid; grid-template-columns: auto auto minmax(0, 1fr); gap: 0.4rem }
-  .hint, .tray { grid-column: 1 / -1; order: -1 }
-  .hint { max-width: none; margin: 0; text-align: center }
-  .tray button { flex: 1 }
-  .volume { width: auto }
+  .controls { display: grid; grid-template-columns: repeat(3, minmax(0, 1fr)) minmax(0, 1.2fr) auto; gap: 0.4rem }
+  .hint { grid-area: 1 / 1 / 2 / -1; max-width: none; margin: 0; text-align: center }
+  .tray { grid-area: 2 / 1 / 3 / -2 }
+  .peg-switch { grid-area: 2 / -2 }
+  .tray button { flex: 1; min-width: 0; padding: 0 }
+  .more { width: auto; margin: 0 }
+  .volume { grid-column: span 2; width: auto }
   .strip { grid-template-columns: 1fr 1fr }
   .stage header { top: 0.7rem; left: 1rem }
   .start { top: 33% }
@@ -170,10 +195,10 @@ h1, .caption { -webkit-text-stroke: 4px #fbf3dfcc; paint-order: stroke }
   .toasts { --toasts-inset: auto 0.5rem 3.5rem auto }
 }
 
-/* A small one has to fit the controls in one row. */
+/* A small one has to fit the controls in one row, so the hint goes below them. */
 @media (max-height: 480px) and (min-width: 568px) and (max-width: 800px) {
-  .controls { grid-template-columns: auto auto auto minmax(0, 1fr) }
-  .hint { display: none }
-  .tray { grid-column: auto; order: 0 }
-  .tray button { padding-inline: 0.3rem }
+  .dock { padding-inline: 0.5rem }
+  .controls { grid-template-columns: 1fr minmax(14.5rem, 5fr) 1fr 1fr 2.75rem minmax(5rem, 2fr); gap: 0.5rem 0.3rem }
+  .hint { grid-area: 2 / 1 / 3 / -1 }
+  .tray, .peg-switch, .volume { grid-area: auto }
 }

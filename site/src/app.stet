@@ -11,10 +11,11 @@ import ./rules/narrator
 import ./stage { Stage }
 import ./strip { Strip }
 
-type Shortcut = play_or_pause | sweep | toss(LooseKind)
+type Shortcut = play_or_pause | switch_pegging | sweep | toss(LooseKind)
 
 const commands: List<Command<Shortcut>> = [
   Command { id: :play_or_pause, label: "Play or pause", keys: "p" },
+  Command { id: :switch_pegging, label: "Turn Peg on or off", keys: "g" },
   Command { id: :sweep, label: "Sweep", keys: "s" },
   Command { id: :toss(:duck), label: "Toss a duck", keys: "1" },
   Command { id: :toss(:bottle), label: "Toss a bottle", keys: "2" },
@@ -30,6 +31,7 @@ fn press_key(event: KeyEvent) {
   shortcut = @listener.press(event, commands) else return
   match shortcut {
     :play_or_pause => hand.play_or_pause()
+    :switch_pegging => hand.switch_pegging()
     :sweep => player.sweep()
     :toss(kind) => hand.toss(kind)
   }

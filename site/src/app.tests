@@ -5,26 +5,26 @@ import ./picture/watching { is_root_at }
 with test_tabs
 
 // Five frames a second is the fewest at which the getaway keeps time.
-fn open_yard() -> BrowserTab {
-  tab = open_tab("/")
+pub fn open_yard(address: Str = "/", browser: Str = "tab") -> BrowserTab {
+  tab = open_tab(address, browser: browser)
   tab.set_frame_rate(5)
   wait(200ms)
   tab
 }
 
-fn start_getaway() -> BrowserTab {
+pub fn start_getaway() -> BrowserTab {
   tab = open_yard()
   tab.click("Start the getaway")
   tab
 }
 
-fn pixel_of(tab: BrowserTab, place: Place) -> Point {
+pub fn pixel_of(tab: BrowserTab, place: Place) -> Point {
   box = tab.bounding_box(css("#action"))
   camera = Camera(box.width, box.height)
   camera.center + camera.project(place) * camera.scale
 }
 
-fn color_of(tab: BrowserTab, place: Place, canvas: Str = "#action") -> TestColor {
+pub fn color_of(tab: BrowserTab, place: Place, canvas: Str = "#action") -> TestColor {
   pixel = pixel_of(tab, place)
   tab.color_at(css(canvas), pixel.x, pixel.y)
 }
@@ -146,7 +146,7 @@ fn point_at(tab: BrowserTab, place: Place) {
   tab.point_at(css("#action"), pixel.x, pixel.y)
 }
 
-fn click_at(tab: BrowserTab, place: Place) {
+pub fn click_at(tab: BrowserTab, place: Place) {
   point_at(tab, place)
   tab.pointer_down()
   tab.pointer_up()
@@ -187,17 +187,17 @@ test "a full yard says so once, and sweeping makes room" {
   expect tab.count(css(".toast")) == 0
 }
 
-fn slot_at(spot: Int) -> Text {
+pub fn slot_at(spot: Int) -> Text {
   css(".bar:nth-child({spot / 8 + 1}) .slot:nth-child({spot % 8 + 1})")
 }
 
 // What the strip says of each spot that has something on it.
-fn read_strip(tab: BrowserTab) -> List<Text> {
+pub fn read_strip(tab: BrowserTab) -> List<Text> {
   labels = List.filled_by(32, spot => tab.name_of(slot_at(spot)))
   labels.filter(label => not label.ends_with("clear"))
 }
 
-const bare_yard: List<Text> = [
+pub const bare_yard: List<Text> = [
   "Bar 1, beat 1: root",
   "Bar 2, beat 2½: root",
   "Bar 3, beat 1: root",
@@ -280,10 +280,10 @@ test "a key that's held down acts only once" {
   expect tab.is_visible("Pause")
 }
 
-fn read_gauges(tab: BrowserTab) -> List<Text> { tab.texts(css(".gauges dd")) }
+pub fn read_gauges(tab: BrowserTab) -> List<Text> { tab.texts(css(".gauges dd")) }
 
 // The picture comes to rest in tick 5, when the first shell's knock has already been planned.
-fn pause_before_first_shell() -> BrowserTab {
+pub fn pause_before_first_shell() -> BrowserTab {
   tab = start_getaway()
   wait(1s)
   tab.click("Pause")
@@ -390,17 +390,17 @@ test "nothing that's done at random breaks the page" {
 }
 
 // The labels of those controls that aren't wholly in a window of this size, or are under a notice.
-fn controls_out_of_sight(tab: BrowserTab, width: Int, height: Int) -> List<Str> {
+pub fn controls_out_of_sight(tab: BrowserTab, width: Int, height: Int) -> List<Str> {
   tab.resize(width, height)
-  ["Pause", "Sweep", "Duck", "Bottle", "Coconut", "Spoon", "Shell"].filter(label => {
-    box = tab.bounding_box(role(:button, label))
+  ["Pause", "Sweep", "Peg", "More", "Duck", "Bottle", "Coconut", "Spoon", "Shell"].filter(label => {
+    box = tab.bounding_box(if label == "Peg" { css(".peg-switch") } else { role(:button, label) })
     is_inside = 0.0 <= box.x <= F64(width) - box.width and 0.0 <= box.y <= F64(height) - box.height
     not is_inside
       or (tab.count(css(".toast")) > 0 and box.overlaps(tab.bounding_box(css(".toast"))))
   })
 }
 
-test "a small phone on its side shows Pause, Sweep and the tray" {
+test "a small phone on its side shows Pause, Sweep, Peg and the tray" {
   tab = start_getaway()
   for (width, height) in [(667, 375), (740, 360), (568, 320)] {
     expect controls_out_of_sight(tab, width, height) == []
@@ -408,12 +408,12 @@ test "a small phone on its side shows Pause, Sweep and the tray" {
 }
 
 // These lie on both sides of each size at which the layout changes.
-test "from 568 by 320 up, Pause, Sweep and the tray are in sight, even beside a notice" {
+test "from 568 by 320 up, Pause, Sweep, Peg and the tray are in sight, even beside a notice" {
   set_time_limit(180s)
   tab = open_yard()
   for _ in 0..12 { tab.press("1") }
   wait(400ms)
-  for width in [568, 667, 800, 801, 1150, 1151, 1279, 1280, 1920] {
+  for width in [568, 667, 800, 801, 960, 961, 1150, 1151, 1240, 1241, 1279, 1280, 1920] {
     for height in [320, 375, 480, 481, 800] {
       expect (width, height, controls_out_of_sight(tab, width, height)) == (width, height, [])
       expect not tab.overflows_horizontally(css("html, .controls"))

@@ -1,5 +1,6 @@
 // The row of buttons under the yard.
 import icons { Icon }
+import widgets/menus { Menu, MenuItem }
 import ./hand
 import ./picture/props
 import ./player
@@ -9,8 +10,9 @@ import ./speaker
 pub view Controls() {
   <div class="controls">
     <PlayButton/>
-    <p class="hint">"Click the yard to drop things in its way. Click one to take it back."</p>
+    <Hint/>
     <Tray/>
+    <PegSwitch/>
     <button
       class="sweep"
       data-tip="Clear away everything loose"
@@ -19,6 +21,7 @@ pub view Controls() {
     >
       <Icon name={icons.brush_cleaning}/>"Sweep"
     </button>
+    <More/>
     <Volume/>
   </div>
 }
@@ -30,6 +33,39 @@ view PlayButton() {
     <Icon name={if @is_playing { icons.pause } else { icons.play }}/>
     if @is_playing { "Pause" } else { "Play" }
   </button>
+}
+
+// Both hints take up room, so that the switch never resizes the yard.
+view Hint() {
+  <p class="hint">
+    <span class.unsaid={hand.is_pegging}>
+      "Click to drop a thing, take it back or free it. Turn on Peg to make things stay put."
+    </span>
+    <span class.unsaid={not hand.is_pegging}>
+      "With Peg on, what you drop stays put. Click a thing to peg it, and again to take it back."
+    </span>
+  </p>
+}
+
+view PegSwitch() {
+  <label class="peg-switch">
+    <input
+      type="checkbox"
+      role="switch"
+      checked={hand.is_pegging}
+      data-tip="Make what you drop or click stay put"
+      data-tip-keys="G"
+      on.change={hand.switch_pegging()}
+    />
+    "Peg"
+  </label>
+}
+
+view More() {
+  <Menu class="more" aria-label="More">
+    view label() { <Icon name={icons.ellipsis}/> }
+    <MenuItem on.click={player.pull_pegs()}><Icon name={icons.pin_off}/>"Pull pegs"</MenuItem>
+  </Menu>
 }
 
 view Tray() {

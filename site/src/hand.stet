@@ -1,8 +1,8 @@
 // What the person is holding, where they're aiming it, and what they do with it.
-import widgets/toasts
+import ./notice
 import ./picture/aim { Aim }
 import ./player
-import ./rules/clutter { LooseKind }
+import ./rules/clutter { LooseKind, Thing }
 import ./rules/lap { Spot }
 import ./speaker
 
@@ -10,7 +10,11 @@ pub const choices: List<LooseKind> = [:duck, :bottle, :coconut, :spoon, :shell]
 
 pub var held: LooseKind = :duck
 
+pub var is_pegging = false
+
 pub fn hold(kind: LooseKind) { @held = kind }
+
+pub fn switch_pegging() { @is_pegging = not @is_pegging }
 
 pub fn play_or_pause() {
   speaker.wake()
@@ -20,7 +24,16 @@ pub fn play_or_pause() {
 pub fn act(target: Aim) {
   match target {
     :drop(spot) => drop_on(spot)
-    :pick_up(thing) => player.pick_up(thing.id)
+    :touch(thing) => touch(thing)
+  }
+}
+
+// A click makes a thing agree with the Peg switch, and takes back one that already does.
+fn touch(thing: Thing) {
+  if thing.is_pegged == @is_pegging {
+    player.pick_up(thing.id)
+  } else {
+    player.set_peg(thing.id, @is_pegging)
   }
 }
 
@@ -32,13 +45,12 @@ pub fn toss(kind: LooseKind) {
 
 fn drop_on(spot: Spot) {
   if player.status == :waiting { play_or_pause() }
-  if not player.drop(@held, spot) { say_that_yard_is_full() }
-}
+  if player.drop(@held, spot, @is_pegging) { return }
+  remedy = if player.show.has_loose_things() {
+    "Pick something up, or sweep"
+  } else {
+    "Take one back, or pull pegs"
+  }
 
-// One notice at a time is enough, however often they try.
-action say_that_yard_is_full() {
-  skip if running
-
-  toasts.show("The yard is full. Pick something up, or sweep.", duration: 4s)
-  await sleep(4s)
+  notice.say_once("The yard is full. {remedy}.")
 }

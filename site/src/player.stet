@@ -34,11 +34,17 @@ pub fn play_or_pause() {
 }
 
 // Returns false if the yard is full.
-pub fn drop(kind: LooseKind, spot: Spot) -> Bool { @show.drop(kind, spot) }
+pub fn drop(kind: LooseKind, spot: Spot, is_pegged: Bool) -> Bool {
+  @show.drop(kind, spot, is_pegged: is_pegged)
+}
 
 pub fn pick_up(id: Int) { @show.pick_up(id) }
 
 pub fn sweep() { @show.sweep() }
+
+pub fn set_peg(id: Int, is_pegged: Bool) { @show.set_peg(id, is_pegged) }
+
+pub fn pull_pegs() { @show.pull_pegs() }
 
 task watch_visibility {
   loop {

@@ -38,7 +38,7 @@ view SlotButton(slot: Slot) {
     data-tip-keys={if @is_taken { some("Shift+Enter") } else { none }}
     on.keydown={pile_by_key(event, slot)}
     on.click={hand.act(
-      if slot.top_thing() is some(thing) { :pick_up(thing) } else { :drop(slot.spot) }
+      if slot.top_thing() is some(thing) { :touch(thing) } else { :drop(slot.spot) }
     )}
   >
     if slot.wet_with is some(note) {

@@ -9,9 +9,9 @@ import ./space { Camera, Point, on_path, up }
 
 const reach = 32.0
 
-pub type Aim = drop(Spot) | pick_up(Thing)
+pub type Aim = drop(Spot) | touch(Thing)
 
-// A click on a thing picks it up. One anywhere else drops on the nearest part of the path.
+// A click on a thing acts on it. One anywhere else drops on the nearest part of the path.
 pub fn aim_at(pixel: Point, camera: Camera, show: Show) -> Aim {
   point = (pixel - camera.center) / camera.scale
   touched = show.things().last_where(thing => {
@@ -19,7 +19,7 @@ pub fn aim_at(pixel: Point, camera: Camera, show: Show) -> Aim {
     not thing.is_root() and (camera.project(middle) - point).length() < reach
   })
 
-  if touched is some(thing) { :pick_up(thing) } else { :drop(camera.spot_nearest(point)) }
+  if touched is some(thing) { :touch(thing) } else { :drop(camera.spot_nearest(point)) }
 }
 
 // The first free spot that the crab's tail won't have reached by the time that a thing has fallen.
@@ -35,7 +35,7 @@ fn free_spot_ahead(things: [Thing], tick: Int) -> Spot {
 pub fn Aim.draw(self, brush: Brush, held: Kind, playhead: F64) {
   place = match self {
     :drop(spot) => on_path(F64(spot))
-    :pick_up(thing) => perch_of(thing, playhead).place
+    :touch(thing) => perch_of(thing, playhead).place
   }
 
   brush.pen.save()

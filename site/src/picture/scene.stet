@@ -57,7 +57,10 @@ type Figure = crab_part(crab.Part) | pan | thing(Kind, Perch)
 fn draw_figures(brush: Brush, show: Show, pose: Pose) {
   var figures: List<(Place, Figure)> = [(pose.pan().origin, :pan)]
   for part in crab.parts(pose, brush.camera) { figures.push((part.center, :crab_part(part))) }
-  for (kind, perch) in perched_things(show, pose) { figures.push((perch.place, :thing(kind, perch))) }
+  for (kind, perch) in perched_things(show, pose) {
+    figures.push((perch.place, :thing(kind, perch)))
+  }
+
   figures.sort_by(((place, _)) => brush.camera.nearness(place).to_int_clamped())
 
   tilt = slosh(pose.cue.getaway.water, show.now - pose.cue.last_knock_time)

@@ -17,12 +17,17 @@ pub fn slots(things: [Thing], spilled: [Stain], tick: Tick) -> List<Slot> {
   all
 }
 
-// The thing on top, if it can be picked up.
+// The thing that a click acts on, which is never a root.
 pub fn Slot.top_thing(self) -> Thing? { @things.last_where(thing => not thing.is_root()) }
 
 pub fn Slot.description(self) -> Text {
   half = if @spot % lap.spots_per_beat == 0 { "" } else { "½" }
-  var contents: List<Text> = @things.map(thing => "{thing.kind.name}")
+  var contents: List<Text> = @things.map(thing => if thing.is_pegged {
+    "pegged {thing.kind.name}"
+  } else {
+    "{thing.kind.name}"
+  })
+
   if @wet_with is not none { contents.push("wet") }
   listed = if contents.is_empty() { "clear" } else { contents.join(", ") }
   "Bar {lap.bar_of(@spot) + 1}, beat {lap.beat_of(@spot) + 1}{half}: {listed}"

@@ -1,0 +1,121 @@
+// The Peg switch, and what it does to clicks, drops and sweeps.
+import test_tabs { BrowserTab, css, role, wait }
+import ./app {
+  bare_yard, click_at, open_yard, pause_before_first_shell, read_gauges, read_strip, slot_at,
+}
+import ./picture/space { on_path, up }
+
+with test_tabs
+
+pub fn pick_from_menu(tab: BrowserTab, item: Str) {
+  tab.click("More")
+  tab.click(role(:menuitem, item))
+}
+
+test "Peg starts off, and is switched by G, Space or a tap, which the hint follows" {
+  tab = open_yard()
+  tab.resize(470, 700)
+  yard = tab.bounding_box(css("#action"))
+  expect not tab.is_checked(role(:switch, "Peg"))
+  expect tab.has_text(css(".hint"), "Turn on Peg") and not tab.has_text(css(".hint"), "With Peg on")
+  tab.press("g")
+  expect tab.is_checked("Peg") and tab.bounding_box(css("#action")) == yard
+  expect tab.has_text(css(".hint"), "With Peg on") and not tab.has_text(css(".hint"), "Turn on Peg")
+  tab.press_in("Peg", "space")
+  expect not tab.is_checked("Peg")
+  tab.press("g")
+  tab.tap(css(".peg-switch"))
+  expect not tab.is_checked("Peg")
+}
+
+test "a click on a thing, or on its slot, pegs it, frees it or takes it back" {
+  is_on_slot = each(true, false)
+  tab = open_yard()
+  for (spot, is_peg_on, left) in [
+    (14, true, "pegged spoon"), (14, false, "spoon"), (14, false, "clear"),
+    (19, true, "pegged shell"), (19, true, "clear"),
+  ] {
+    if tab.is_checked("Peg") != is_peg_on { tab.press("g") }
+    if is_on_slot {
+      tab.click(slot_at(spot))
+    } else {
+      click_at(tab, on_path(F64(spot)) + up * 20.0)
+    }
+
+    expect tab.name_of(slot_at(spot)).ends_with(": {left}") and tab.is_visible("Start the getaway")
+  }
+}
+
+test "with Peg on, every way to drop a thing pegs it, and a slot acts on its top thing" {
+  tab = open_yard()
+  tab.press("g")
+  tab.press("2")
+  tab.click(slot_at(21))
+  click_at(tab, on_path(30.0, outward: 90.0))
+  tab.press_in(slot_at(14), "shift+enter")
+  tab.press("p")
+  expect read_strip(tab).filter(label => label.contains("pegged")) == [
+    "Bar 2, beat 1½: pegged bottle",
+    "Bar 2, beat 4: spoon, pegged bottle",
+    "Bar 3, beat 3½: pegged bottle",
+    "Bar 4, beat 4: pegged bottle",
+  ]
+  tab.click(slot_at(14))
+  expect tab.name_of(slot_at(14)) == "Bar 2, beat 4: spoon"
+}
+
+test "a shell that's pegged in a pause is knocked on Play, and stays" {
+  tab = pause_before_first_shell()
+  tab.press("g")
+  tab.click("Bar 1, beat 2½: shell")
+  tab.click("Play")
+  wait(800ms)
+  expect read_gauges(tab)[0] == "1155 ml"
+    and tab.name_of(slot_at(3)) == "Bar 1, beat 2½: pegged shell"
+}
+
+test "a yard that's full of pegged things suggests pulling pegs, and only then does a sweep clear it" {
+  tab = open_yard()
+  tab.click("Sweep")
+  tab.press("g")
+  for _ in 0..17 { tab.press("1") }
+  expect tab.texts(css(".toast")).size == 1 and tab.has_text(css(".toast"), "or pull pegs.")
+  expect not tab.has_text(css(".toast"), "sweep")
+  tab.click("Pause")
+  wait(1s)
+  tab.click("Sweep")
+  expect read_strip(tab).count(label => label.ends_with(": pegged duck")) == 16
+
+  // The newer notice takes the place of the one that's no longer true.
+  pick_from_menu(tab, "Pull pegs")
+  tab.press("1")
+  expect tab.texts(css(".toast")).size == 1 and tab.has_text(css(".toast"), "or sweep.")
+  tab.click("Sweep")
+  expect read_strip(tab) == bare_yard
+}
+
+test "the menu works by keyboard, and the letters that find its items aren't shortcuts there" {
+  tab = open_yard()
+  before = read_strip(tab)
+  tab.press("g")
+  tab.click(slot_at(14))
+  tab.press_in("More", "enter")
+  tab.press("s")
+  wait(2s)
+  tab.press("p")
+  tab.press("enter")
+  expect read_strip(tab) == before and tab.is_visible("Start the getaway")
+}
+
+test "on a small phone on its side, a finger can pull the pegs while the notice is up" {
+  tab = open_yard()
+  tab.resize(568, 320)
+  tab.tap("Sweep")
+  tab.tap(css(".peg-switch"))
+  for _ in 0..17 { tab.press("1") }
+  wait(400ms)
+  expect tab.count(css(".slot[aria-label*=pegged]")) == 16
+  tab.tap("More")
+  tab.tap(role(:menuitem, "Pull pegs"))
+  expect tab.count(css(".slot[aria-label*=pegged]")) == 0
+}
