@@ -129,6 +129,7 @@ h1, .caption { -webkit-text-stroke: 4px #fbf3dfcc; paint-order: stroke }
 .slot.playing { background: #ffd9a8; box-shadow: inset 0 -4px var(--primary) }
 .slot .drawing { position: absolute; inset: 10%; width: 80%; height: 80% }
 .slot .drawing + .drawing { translate: 10% -8%; rotate: 15deg }
+.slot .peg { position: absolute; top: 0; right: 0; height: 70%; stroke: var(--ink); stroke-width: 3; stroke-linejoin: round }
 
 .patch {
   position: absolute;

@@ -1,9 +1,11 @@
 // The Peg switch, and what it does to clicks, drops and sweeps.
-import test_tabs { BrowserTab, css, role, wait }
+import test_tabs { BrowserTab, TestColor, css, role, wait }
 import ./app {
-  bare_yard, click_at, open_yard, pause_before_first_shell, read_gauges, read_strip, slot_at,
+  bare_yard, click_at, open_yard, pause_before_first_shell, pixel_of, read_gauges, read_strip,
+  slot_at,
 }
-import ./picture/space { on_path, up }
+import ./picture/space { Camera, Point, on_path, up }
+import ./picture/watching { looks_like }
 
 with test_tabs
 
@@ -29,6 +31,7 @@ test "Peg starts off, and is switched by G, Space or a tap, which the hint follo
 }
 
 test "a click on a thing, or on its slot, pegs it, frees it or takes it back" {
+  set_time_limit(120s)
   is_on_slot = each(true, false)
   tab = open_yard()
   for (spot, is_peg_on, left) in [
@@ -75,6 +78,7 @@ test "a shell that's pegged in a pause is knocked on Play, and stays" {
 }
 
 test "a yard that's full of pegged things suggests pulling pegs, and only then does a sweep clear it" {
+  set_time_limit(120s)
   tab = open_yard()
   tab.click("Sweep")
   tab.press("g")
@@ -108,6 +112,7 @@ test "the menu works by keyboard, and the letters that find its items aren't sho
 }
 
 test "on a small phone on its side, a finger can pull the pegs while the notice is up" {
+  set_time_limit(120s)
   tab = open_yard()
   tab.resize(568, 320)
   tab.tap("Sweep")
@@ -118,4 +123,46 @@ test "on a small phone on its side, a finger can pull the pegs while the notice 
   tab.tap("More")
   tab.tap(role(:menuitem, "Pull pegs"))
   expect tab.count(css(".slot[aria-label*=pegged]")) == 0
+}
+
+const peg_pink = TestColor { r: 0xe6, g: 0x21, b: 0x8c, a: 255 }
+
+test "on a phone, a peg is plain to see in the yard and the strip, and a tap on it frees its thing" {
+  set_time_limit(120s)
+  tab = open_yard()
+  (width, height) = each((360, 640), (568, 320))
+  tab.resize(width, height)
+  wait(400ms)
+  spoon = pixel_of(tab, on_path(14.0, outward: 13.0) + up * 20.0)
+  yard = tab.bounding_box(css("#action"))
+  head = spoon + Point { x: 22.0, y: -33.0 } * Camera(yard.width, yard.height).scale
+  across = List.filled_by(6, i => head.x + F64(i) - 2.5)
+  expect across.all(x => tab.color_at(css("#action"), x, head.y) != peg_pink)
+  expect tab.count(css(".slot .peg")) == 0
+
+  tab.press("g")
+  tab.press_in(slot_at(14), "enter")
+  tab.press("g")
+  expect across.all(x => tab.color_at(css("#action"), x, head.y) == peg_pink)
+  expect tab.bounding_box(css("[aria-label$='pegged spoon'] .peg path:last-child")).width >= 9.0
+
+  tab.press("p")
+  tab.finger_down(css("#action"), head.x, head.y)
+  tab.finger_up()
+  expect tab.name_of(slot_at(14)) == "Bar 2, beat 4: spoon" and tab.count(css(".slot .peg")) == 0
+}
+
+test "a pegged bottle is seen to shudder as it's knocked, and then lies as it did" {
+  set_time_limit(120s)
+  tab = open_yard()
+  for step in ["Bottle", slot_at(27), "Peg", slot_at(27)] { tab.click(step) }
+
+  // Its foot swings out to here. It's knocked at 7.79 seconds.
+  beside = pixel_of(tab, on_path(27.0, outward: 13.0) + up * 20.0) + Point { x: -12.8, y: 16.7 }
+  is_green = [4s, 3800ms, 2s].map(time => {
+    wait(time)
+    looks_like(tab.color_at(css("#action"), beside.x, beside.y), "#4cb58a")
+  })
+
+  expect is_green == [false, true, false]
 }

@@ -2,6 +2,7 @@
 import ./controls { Drawing }
 import ./hand
 import ./picture/blooms { pigments }
+import ./picture/props
 import ./player
 import ./rules/lap { spots_per_bar }
 import ./rules/phrase { Slot }
@@ -45,5 +46,12 @@ view SlotButton(slot: Slot) {
       <span class="patch" style.background-color={pigments[note]}></span>
     }
     for thing in slot.things key thing.id { <Drawing kind={thing.kind}/> }
+    if slot.things.any(thing => thing.is_pegged) { <Peg/> }
   </button>
+}
+
+view Peg() {
+  <svg class="peg" viewBox="4 -51 36 80" aria-hidden="true">
+    for i, layer in props.peg_layers key i { <path d={layer.path} fill={layer.fill}/> }
+  </svg>
 }

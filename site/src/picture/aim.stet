@@ -11,12 +11,14 @@ const reach = 32.0
 
 pub type Aim = drop(Spot) | touch(Thing)
 
-// A click on a thing acts on it. One anywhere else drops on the nearest part of the path.
+// A click on a thing or its peg acts on it. One anywhere else drops on the nearest part of the path.
 pub fn aim_at(pixel: Point, camera: Camera, show: Show) -> Aim {
   point = (pixel - camera.center) / camera.scale
   touched = show.things().last_where(thing => {
     middle = perch_of(thing, show.playhead()).place + up * props.height_of_middle
-    not thing.is_root() and (camera.project(middle) - point).length() < reach
+    head = camera.project(props.peg_place(thing)) + props.peg_head
+    is_on_peg = thing.is_pegged and (head - point).length() < reach / 2.0
+    is_on_peg or (not thing.is_root() and (camera.project(middle) - point).length() < reach)
   })
 
   if touched is some(thing) { :touch(thing) } else { :drop(camera.spot_nearest(point)) }

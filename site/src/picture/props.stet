@@ -1,11 +1,16 @@
-// The loose things. Each is drawn from SVG paths, which serve both the canvas and the buttons.
+// The things, and their pegs. Each is drawn from SVG paths, which serve both the canvas and the
+// buttons.
 import browser
 import math { tau }
 import ../rules/clutter { Kind, Thing }
+import ../rules/show { Show }
 import ./brush { Brush }
-import ./space { Place, arch, on_path, up }
+import ./space { Place, Point, arch, on_path, up }
 
 pub const height_of_middle = 20.0
+
+const seconds_to_shudder = 0.5
+const shudders_per_second = 8.0
 
 // A drawing fits in a square from -30 to 30.
 pub data Layer { path: Literal, fill: Literal = "transparent" }
@@ -52,6 +57,15 @@ pub fn layers(kind: Kind) -> List<Layer> {
   }
 }
 
+// A peg stands beside its thing, and its head is above any pile.
+pub const peg_layers: List<Layer> = [
+  Layer { path: "M14 -26L27 -24L20 14L13 26L10 12Z", fill: "#fff6e0" },
+  Layer { path: "M7 -33a15 15 0 1 0 30 0a15 15 0 1 0 -30 0Z", fill: "#e6218c" },
+]
+
+// This is measured from the middle of the thing, on the picture.
+pub const peg_head = Point { x: 22.0, y: -33.0 }
+
 pub data Perch { place: Place, turn: F64 }
 
 // Things lie a little to one side or the other, so that those in a pile can all be seen.
@@ -72,6 +86,28 @@ pub fn perch_of(thing: Thing, playhead: F64) -> Perch {
   left = ticks_left / F64(clutter.ticks_in_flight)
   place = rest.place.toward(resting_place(thing, from), left) + up * (210.0 * arch(left))
   Perch { place, turn: rest.turn + 2.0 * tau * left }
+}
+
+// How far a thing is rocking from a knock that its peg held it for, as an angle.
+pub fn shudder_of(thing: Thing, show: Show) -> F64 {
+  knock = show.cues.last_where(cue => {
+    cue.time <= show.now
+      and cue.events.any(
+        event => event is :knock(struck) and struck.id == thing.id and struck.is_pegged
+      )
+  }) else return 0.0
+
+  age = show.now - knock.time
+  0.55 * max(1.0 - age / seconds_to_shudder, 0.0) * (tau * shudders_per_second * age).cos()
+}
+
+// A thing that's still in the air has its peg waiting where it will land.
+pub fn peg_place(thing: Thing) -> Place { resting_place(thing, thing.spot) + up * height_of_middle }
+
+pub fn draw_peg(brush: Brush, place: Place) {
+  brush.at(place, () => {
+    for layer in peg_layers { brush.paint_path(layer.path, layer.fill) }
+  })
 }
 
 pub fn draw(brush: Brush, kind: Kind, perch: Perch) {
@@ -98,4 +134,17 @@ test "a dropped thing touches down on the tick of its landing" {
 
   expect perch_of(dropped, 23.9).place.z > 5.0
   expect perch_of(dropped, 24.0).place == on_path(4.0)
+}
+
+test "a pegged thing shudders from the instant of its knock, and a kicked one doesn't" {
+  var story = Show(1)
+  story.set_peg(1, true)
+
+  // The shell on spot 3 is knocked at 1.16 seconds, and the next at 2.03.
+  shudders = [1.155, 0.005, 0.06, 0.5, 0.31].map(seconds => {
+    story.advance(seconds, 0.2)
+    story.things()[1..3].map(thing => shudder_of(thing, story).round_to(1))
+  })
+
+  expect shudders == [[0.0, 0.0], [0.5, 0.0], [-0.5, 0.0], [0.0, 0.0], [0.0, 0.0]]
 }

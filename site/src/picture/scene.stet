@@ -11,7 +11,7 @@ import ./pose { Pose }
 import ./props { Perch }
 import ./rain
 import ./saucepan
-import ./space { Place }
+import ./space { Place, on_path }
 
 pub fn draw(brush: Brush, swatches: Swatches, show: Show) {
   // The pan is drawn with the water that's being heard, and the slosh that's bending its pitch.
@@ -40,7 +40,10 @@ pub fn draw(brush: Brush, swatches: Swatches, show: Show) {
 // Roots are left out, since they're part of the backdrop.
 fn perched_things(show: Show, pose: Pose) -> List<(Kind, Perch)> {
   things = show.things().filter(thing => not thing.is_root())
-  things.map(thing => (thing.kind, props.perch_of(thing, pose.playhead())))
+  things.map(thing => {
+    perch = props.perch_of(thing, pose.playhead())
+    (thing.kind, Perch { ..perch, turn: perch.turn + props.shudder_of(thing, show) })
+  })
 }
 
 fn draw_shadows(brush: Brush, show: Show, pose: Pose) {
@@ -52,13 +55,18 @@ fn draw_shadows(brush: Brush, show: Show, pose: Pose) {
   for (_, perch) in perched_things(show, pose) { brush.cast_shadow(perch.place, 25.0) }
 }
 
-type Figure = crab_part(crab.Part) | pan | thing(Kind, Perch)
+type Figure = crab_part(crab.Part) | pan | thing(Kind, Perch) | peg(Place)
 
 fn draw_figures(brush: Brush, show: Show, pose: Pose) {
   var figures: List<(Place, Figure)> = [(pose.pan().origin, :pan)]
   for part in crab.parts(pose, brush.camera) { figures.push((part.center, :crab_part(part))) }
   for (kind, perch) in perched_things(show, pose) {
     figures.push((perch.place, :thing(kind, perch)))
+  }
+
+  // A peg counts as nearer than all of its pile.
+  for thing in show.things().filter(it => it.is_pegged) {
+    figures.push((on_path(F64(thing.spot)) + Place { y: 30.0 }, :peg(props.peg_place(thing))))
   }
 
   figures.sort_by(((place, _)) => brush.camera.nearness(place).to_int_clamped())
@@ -69,6 +77,7 @@ fn draw_figures(brush: Brush, show: Show, pose: Pose) {
       :crab_part(part) => part.draw(brush)
       :pan => saucepan.draw(brush, pose, tilt)
       :thing(kind, perch) => props.draw(brush, kind, perch)
+      :peg(place) => props.draw_peg(brush, place)
     }
   }
 }
