@@ -47,6 +47,7 @@ function countFaults({ frames, width, height, panels }) {
     ),
     onWater: framesWith((word, { water }) => water && overlap(word.outline, water)),
     underPanel: framesWith((word) => panels.some((panel) => overlap(word.outline, panel))),
+    small: framesWith((word) => !(word.pixels >= 9)),
     pale: framesWith((word) => contrast(word.color, word.halo) < 3),
     silentKnock: frames.filter(
       ({ milliliters, words }, i) =>

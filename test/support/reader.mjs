@@ -43,8 +43,10 @@ export function installReader() {
     const right = x + squeeze * ink.actualBoundingBoxRight + edge;
     const top = y - ink.actualBoundingBoxAscent - edge;
     const bottom = y + ink.actualBoundingBoxDescent + edge;
+    const { c, d } = context.getTransform();
     frame.words.push({
       text,
+      pixels: parseFloat(context.font.match(/[\d.]+px/)) * Math.hypot(c, d),
       color: context.fillStyle,
       halo: halo.strokeStyle,
       opacity: context.globalAlpha,

@@ -120,6 +120,8 @@ pub fn Brush.at(self, place: Place, draw: fn(), turn: F64 = 0.0, size: F64 = 1.0
   @pen.restore()
 }
 
+pub const type_size = 24.0
+
 // Fonts differ, so a word that would be wider than this is squeezed.
 fn most_width(word: Str) -> F64 { 17.0 * F64(word.size) }
 
@@ -128,7 +130,7 @@ pub fn letter_size(word: Str) -> Point { Point { x: most_width(word) + 12.0, y: 
 
 // Letters a word at the origin, with a halo that keeps it legible.
 pub fn Brush.letter(self, word: Str, color: Str) {
-  @pen.font = "italic bold 24px Georgia, serif"
+  @pen.font = "italic bold {type_size}px Georgia, serif"
   @pen.text_align = :center
   @pen.text_baseline = :middle
   @pen.stroke_style = paper

@@ -20,6 +20,19 @@ const nearby = 170.0
 // This is far enough to get from anywhere to the open ground across the yard.
 const anywhere = 900.0
 
+// Type that's under 9 pixels can't be read on a phone. The rest is for rounding.
+const least_pixels = 9.05
+
+// A yard that's smaller than any phone's has no room for such type, so there the words shrink too.
+const least_scale = 0.2
+
+fn least_size(camera: Camera) -> F64 {
+  least_pixels / (brush.type_size * max(camera.scale, least_scale))
+}
+
+// Where the smallest words are enlarged from their size of 0.8, all may go further to find room.
+fn nearby_in(camera: Camera) -> F64 { nearby * max(least_size(camera) / 0.8, 1.0) }
+
 // A rectangle on the picture.
 data Room { left: F64, top: F64, right: F64, bottom: F64 }
 
@@ -88,11 +101,11 @@ fn Word.home(self) -> Place {
 
 fn Word.turn(self) -> F64 { 0.2 * @mark.place.x.sin() }
 
-fn Word.size(self) -> F64 { 0.45 + @mark.radius / 95.0 }
+fn Word.size(self, camera: Camera) -> F64 { max(0.45 + @mark.radius / 95.0, least_size(camera)) }
 
 // All that the word and its halo pass over.
 fn Word.room(self, camera: Camera) -> Room {
-  half = letter_size(@text) * (@size() / 2.0)
+  half = letter_size(@text) * (@size(camera) / 2.0)
   (along, across) = (@turn().cos(), @turn().sin().abs())
   reach = Point { x: half.x * along + half.y * across, y: half.y * along + half.x * across }
   Room.between(
@@ -206,7 +219,7 @@ fn Words.add(edit self, word: Word) {
 
   claim word.mark.is_on_pan or identical(@showing[..old @showing.size], old @showing)
 
-  if @place(word, nearby) is some(placed) {
+  if @place(word, nearby_in(@camera)) is some(placed) {
     @showing.push(placed)
   } else if word.mark.is_on_pan {
     peers = Words { ..self, showing: @showing.filter(other => other.time == word.time) }
@@ -225,7 +238,7 @@ pub fn Words.draw(self, brush: Brush) {
     brush.at(
       word.home() + up * (drift * faded.sqrt()),
       turn: word.turn(),
-      size: word.size(),
+      size: word.size(@camera),
       () => { brush.letter(word.text, "{word.color}") },
     )
 

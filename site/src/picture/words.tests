@@ -6,7 +6,8 @@ import ./blooms
 
 // These are the sizes of the yard, and not of the window.
 fn any_camera() -> Camera {
-  (width, height) = each((1280.0, 688.0), (390.0, 545.0), (568.0, 224.0), (3440.0, 1200.0))
+  (width, height) =
+    each((1280.0, 688.0), (390.0, 545.0), (320.0, 290.0), (568.0, 224.0), (3440.0, 1200.0))
   Camera(width, height)
 }
 
@@ -42,7 +43,7 @@ fn rim_of(story: Show, camera: Camera) -> List<Point> {
   })
 }
 
-test "through a whole story, words keep their places, stay off the water, and never come back" {
+test "through a whole story, words are large enough, keep their places, stay off the water, and never come back" {
   set_time_limit(120s)
   camera = any_camera()
   var story = story_with(each(0, 11), each(1, 2)), words = Words(camera)
@@ -55,6 +56,7 @@ test "through a whole story, words keep their places, stay off the water, and ne
     for word in words.showing {
       expect before.has(word) or then < word.time <= story.now
       expect story.now - word.time < 0.75
+      expect 24.0 * word.size(camera) * camera.scale >= 9.0
       if story.current().getaway.water == 0 { continue }
       expect rim.all(point => word.room(camera).is_clear_of(Room.between(point, point)))
     }
