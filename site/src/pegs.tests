@@ -155,11 +155,11 @@ test "on a phone, a peg is plain to see in the yard and the strip, and a tap on 
 test "a pegged bottle is seen to shudder as it's knocked, and then lies as it did" {
   set_time_limit(120s)
   tab = open_yard()
-  for step in ["Bottle", slot_at(27), "Peg", slot_at(27)] { tab.click(step) }
+  for step in ["Sweep", "Bottle", "Peg", slot_at(20)] { tab.click(step) }
 
-  // Its foot swings out to here. It's knocked at 7.79 seconds.
-  beside = pixel_of(tab, on_path(27.0, outward: 13.0) + up * 20.0) + Point { x: -12.8, y: 16.7 }
-  is_green = [4s, 3800ms, 2s].map(time => {
+  // Its neck swings out to here. It's knocked at 5.94 seconds.
+  beside = pixel_of(tab, on_path(20.0, outward: 13.0) + up * 20.0) + Point { x: -12.0, y: -14.8 }
+  is_green = [3s, 3s, 2s].map(time => {
     wait(time)
     looks_like(tab.color_at(css("#action"), beside.x, beside.y), "#4cb58a")
   })

@@ -11,7 +11,8 @@ const reach = 32.0
 
 pub type Aim = drop(Spot) | touch(Thing)
 
-// A click on a thing or its peg acts on it. One anywhere else drops on the nearest part of the path.
+// A click on a thing or its peg acts on it. One anywhere else drops on the nearest part of the
+// path.
 pub fn aim_at(pixel: Point, camera: Camera, show: Show) -> Aim {
   point = (pixel - camera.center) / camera.scale
   touched = show.things().last_where(thing => {

@@ -1,5 +1,6 @@
 // The things that lie in the pan's way, and where they go when they're kicked.
 import ./lap { Spot, Tick, beat_of, spot_after }
+import ./layout { Layout, Placing }
 
 // More than this, besides the roots, would bury the rhythm.
 pub const most_things = 16
@@ -32,6 +33,11 @@ pub fn Thing.is_root(self) -> Bool { @kind == :root }
 
 pub fn Thing.is_loose(self) -> Bool { not @is_root() and not @is_pegged }
 
+// A thing in the air counts as landed.
+pub fn Thing.placing(self) -> Placing {
+  Placing { kind: @kind, spot: @spot, is_pegged: @is_pegged }
+}
+
 pub fn Thing.lands_at(self, tick: Tick) -> Bool { @flight?.lands_at == tick }
 
 pub fn Thing.lies_at(self, spot: Spot, tick: Tick) -> Bool {
@@ -51,19 +57,15 @@ pub type Clutter { pub readonly things: List<Thing>, next_id: Int }
   claim every thing in @things { thing.id < @next_id }
   claim every thing in @things { not (thing.is_root() and thing.is_pegged) }
 
-// The yard as the crab finds it, which is the rhythm of the first lap.
-pub fn Clutter.new() -> Clutter {
-  things: List<Thing> = [
-    Thing { id: 0, kind: :root, spot: 0 },
-    Thing { id: 1, kind: :shell, spot: 3 },
-    Thing { id: 2, kind: :shell, spot: 6 },
-    Thing { id: 3, kind: :root, spot: 11 },
-    Thing { id: 4, kind: :spoon, spot: 14 },
-    Thing { id: 5, kind: :root, spot: 16 },
-    Thing { id: 6, kind: :shell, spot: 19 },
-    Thing { id: 7, kind: :root, spot: 24 },
-    Thing { id: 8, kind: :coconut, spot: 27 },
-  ]
+pub fn Clutter.new(placings: Layout = layout.opening) -> Clutter {
+  claim result.things.map(thing => thing.placing()) == placings
+  claim every thing in result.things { thing.flight is none }
+
+  things = List.filled_by(placings.size, id => {
+    Placing { kind, spot, is_pegged } = placings[id]
+    Thing { id, kind, spot, is_pegged }
+  })
+
   Clutter { next_id: things.size, things }
 }
 

@@ -3,6 +3,7 @@ import ./clutter { Clutter, LooseKind, Thing }
 import ./event { Event }
 import ./gait { Leg, Tempo }
 import ./lap { Spot, Tick }
+import ./layout { Layout }
 import ./pan { Water, pitch_at }
 import ./plot { Phase, spot_reached }
 import ./stains { Stain }
@@ -32,7 +33,9 @@ pub type Getaway {
     every earlier in 0..later { @stains[earlier].spilled_at < @stains[later].spilled_at }
   }
 
-pub fn Getaway.new() -> Getaway { Getaway {} }
+pub fn Getaway.new(placings: Layout = layout.opening) -> Getaway {
+  Getaway { clutter: Clutter(placings: placings) }
+}
 
 pub fn Getaway.drop(edit self, kind: LooseKind, spot: Spot, is_pegged: Bool = false) -> Thing? {
   claim identical(self, Getaway { ..old self, clutter: @clutter })

@@ -1,6 +1,5 @@
 // What may be done during a pause, and what it leaves alone.
 import ./clutter { LooseKind, Thing }
-import ./event { Event }
 import ./show { Cue, Show }
 import ./lap
 

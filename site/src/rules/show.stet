@@ -7,6 +7,7 @@ import ./event { Event }
 import ./gait
 import ./getaway { Getaway, has_knock }
 import ./lap { Spot }
+import ./layout { Layout }
 
 // The crab takes a breath before its first step.
 pub const first_cue_time = 0.3
@@ -25,8 +26,6 @@ pub data Cue {
   // This is how the tick left things.
   getaway: Getaway,
   last_knock_time: F64,
-  // If the tick has to be planned again, it has the same luck.
-  luck: u16 = 0,
 }
 
 // A pause can't call back sound that's already on its way out of the speaker, so the picture runs
@@ -39,7 +38,8 @@ pub type Show {
   pub readonly cues: List<Cue>,
   // The next cue is played from this, so it's where things are dropped, picked up and pegged.
   future: Getaway,
-  luck: random.Rng,
+  // A tick's luck comes from this and its number alone, however often it's planned.
+  seed: u32,
   paused: Pause? = none,
   // The tick that the picture last came to rest in. No sound of that tick is still to start.
   rested_in: Int? = none,
@@ -83,17 +83,18 @@ spec fn follows(last: Cue, cue: Cue) -> Bool {
     )
 }
 
-pub fn Show.new(seed: Int) -> Show {
+pub fn Show.new(seed: Int, placings: Layout = layout.opening) -> Show {
+  start = Getaway(placings: placings)
   opening = Cue {
     tick: -1,
     time: 0.0,
     next_time: first_cue_time,
     events: [],
-    getaway: Getaway(),
+    getaway: start,
     last_knock_time: -10.0,
   }
 
-  Show { now: 0.0, cues: [opening], future: Getaway(), luck: random.new(seed) }
+  Show { now: 0.0, cues: [opening], future: start, seed: u32.wrap(seed) }
 }
 
 // The cue that's being seen and heard.
@@ -132,7 +133,7 @@ pub fn Show.is_at_rest(self) -> Bool { @paused is some(pause) and @now >= pause.
 pub fn Show.advance(edit self, seconds: F64, lookahead: F64) {
   @now += seconds
   if @paused is some(pause) { @now = min(@now, pause.rests_at) }
-  while @newest().next_time <= @now + lookahead { @plan_cue(u16.wrap(@luck.next())) }
+  while @newest().next_time <= @now + lookahead { @plan_cue() }
   while @cues.size > 1 and @cues[0].time < @now - seconds_remembered { _ = @cues.remove(0) }
   @settle()
 }
@@ -164,17 +165,17 @@ fn Show.plan_again(edit self) {
   claim clutter.are_same_things(@future.clutter.things, old @future.clutter.things)
 
   index = @current_index()
-  lucks = @cues[index + 1..].map(cue => cue.luck)
+  planned = @cues.size - index - 1
   @future.rewind(@cues[index].getaway, @things())
   @cues.truncate(index + 1)
-  for at, luck in lucks {
+  for at in 0..planned {
     invariant @cues.size == past + at and identical(@cues[..past], (old @cues)[..past])
 
-    @plan_cue(luck)
+    @plan_cue()
   }
 }
 
-fn Show.plan_cue(edit self, luck: u16) {
+fn Show.plan_cue(edit self) {
   claim identical(self, Show { ..old self, cues: @cues, future: @future })
   claim identical(@cues, old @cues + [@newest()])
   claim sounds_only(@newest(), @future.clutter.things)
@@ -182,7 +183,7 @@ fn Show.plan_cue(edit self, luck: u16) {
 
   tick = @future.tick
   (time, earlier_knock_time) = (@newest().next_time, @newest().last_knock_time)
-  events = @future.advance(luck)
+  events = @future.advance(luck_of(@seed_from(tick)))
   prove every thing: Thing {
     if events.has(:knock(thing)) or events.has(:landing(thing)) {
       has_id(@future.clutter.things, thing.id)
@@ -194,7 +195,23 @@ fn Show.plan_cue(edit self, luck: u16) {
   next_time = time + gait.seconds_after(tick, @future.tempo)
   was_knocked = events.any(event => event is :knock(_))
   last_knock_time = if was_knocked { time } else { earlier_knock_time }
-  @cues.push(Cue { tick, time, next_time, events, getaway: @future, last_knock_time, luck })
+  @cues.push(Cue { tick, time, next_time, events, getaway: @future, last_knock_time })
+}
+
+// The seed of a show whose first tick has the luck of this one's `tick`, and so on from there.
+fn Show.seed_from(self, tick: Int) -> u32 { @seed +% u32.wrap(tick) }
+
+// Links that are already out there depend on this.
+fn luck_of(seed: u32) -> u16 {
+  var rng = random.new(seed)
+  u16.wrap(rng.next())
+}
+
+pub fn Show.luck_to_come(self) -> u32 { @seed_from(@current().tick + 1) }
+
+// The yard as it's seen, without anything that has been picked up and is only waiting to be heard.
+pub fn Show.layout(self) -> Layout {
+  @things().filter(thing => has_id(@future.clutter.things, thing.id)).map(thing => thing.placing())
 }
 
 // The first tick that a drop can change. The slower the speaker, the further off that is.

@@ -1,0 +1,99 @@
+import ./event { Event }
+import ./pausing { Session }
+import ./show { Cue, Show }
+
+pub fn roots_and(placings: [Placing]) -> Layout { roots + placings }
+
+pub fn pegged(kind: Kind, spot: Spot) -> Placing { Placing { kind, spot, is_pegged: true } }
+
+pub fn bottles() -> Layout {
+  roots_and([4, 12, 20, 28].map(spot => pegged(:bottle, spot)))
+}
+
+// The cues from tick 0 to the last.
+pub fn played(take show: Show, last: Int, delay: F64 = 0.0) -> List<Cue> {
+  var session = Session { show, delay }
+  session.play_until(last)
+  session.heard
+}
+
+fn ticks_where(cues: [Cue], is_wanted: fn(Event) -> Bool) -> List<Int> {
+  cues.filter(cue => cue.events.any(event => is_wanted(event))).map(cue => cue.tick)
+}
+
+test "four pegged bottles play the same groove on every lap, and outlast a whole story" (
+  seed: Int,
+) {
+  cues = played(Show(seed, placings: bottles()), 560)
+  groove = [0, 8, 22, 24, 32, 40, 48, 56]
+  expect ticks_where(cues[..128], event => event is :knock(_))
+    == groove + groove.map(tick => tick + 64)
+  expect (cues[63].getaway.water, cues[127].getaway.water) == (980, 760)
+  expect ticks_where(cues, event => event is :squelch(patch) and patch.spilled_at == 8)[0] == 70
+  expect cues.find_where(cue => cue.getaway.water == 0) == 344
+  expect ticks_where(cues, event => event == :toss)[0] == 360
+  expect ticks_where(cues[360..], event => event is :knock(thing) and thing.spot == 4)[0] == 380
+  expect cues[380].getaway.phase.is_covered
+  expect cues[380..].any(cue => cue.getaway.water == 1200)
+  expect cues.all(cue => cue.getaway.clutter.things.map(thing => thing.placing()) == bottles())
+  expect ticks_where(cues, event => event is :landing(_)) == []
+}
+
+test "a loose coconut flies off a pegged duck, which is knocked again a lap later" (seed: Int) {
+  pile = roots_and([pegged(:duck, 2), Placing { kind: :coconut, spot: 2 }])
+  cues = played(Show(seed, placings: pile), 68)
+  expect cues[4].events.filter_map(event => event.thing()?.kind) == [:duck, :coconut]
+  expect cues[4].getaway.water == 1155
+  expect ticks_where(cues[..64], event => event is :landing(_))[0] == 10
+  expect cues[10].events.any(event => {
+    event is :landing(thing)
+      and thing.kind == :coconut
+      and lap.beat_of(thing.spot) != lap.beat_of(2)
+  })
+
+  expect ticks_where(cues, event => event.thing()?.kind == :duck) == [4, 68]
+}
+
+test "a yard is impossible with 17 things, or with a root that's missing, added, moved or pegged" {
+  duck = Placing { kind: :duck, spot: 5 }
+  expect is_possible(roots + List.filled(16, duck)) and is_possible([duck] + roots)
+  expect not is_possible(roots + List.filled(17, duck))
+  expect not is_possible(roots[1..]) and not is_possible(roots + roots[..1])
+  expect not is_possible([Placing { kind: :root, spot: 1 }] + roots[1..])
+  expect not is_possible([pegged(:root, 0)] + roots[1..])
+}
+
+test "a layout is the yard that's seen, though a kick is planned or a thing is in the air" (
+  seed: Int,
+) {
+  var show = Show(seed)
+
+  // The shell on spot 3 is knocked at 1.16 seconds.
+  show.advance(1.1, 0.5)
+  expect show.drop(:duck, 20, is_pegged: true)
+  expect show.layout() == opening + [pegged(:duck, 20)]
+  show.advance(0.1, 0.5)
+  expect show.things()[1].flight?.lands_at == 12 and show.layout()[1].spot == show.things()[1].spot
+}
+
+test "a layout leaves out what was swept too late, which would make it a yard of 17" {
+  var show = Show(1)
+  show.advance(1.1, 0.2)
+  show.sweep()
+  for _ in 0..16 { expect show.drop(:duck, 20) }
+  expect show.things().size == 21
+  expect show.layout() == roots_and(List.filled(16, Placing { kind: :duck, spot: 20 }))
+}
+
+test "a show that's opened from the end of a lap has the kicks that were to come" (
+  seed: Int,
+  delay: u8,
+) {
+  var session = Session { show: Show(seed), delay: F64(delay) / 400.0 }
+  session.play_until(63)
+  twin = Show(session.show.luck_to_come(), placings: session.show.layout())
+  session.play_until(127)
+  spots_in = session.heard[64..].map(cue => cue.getaway.clutter.things.map(thing => thing.spot))
+  expect played(twin, 63).map(cue => cue.getaway.clutter.things.map(thing => thing.spot))
+    == spots_in
+}
