@@ -2,6 +2,7 @@ import icons { Icon }
 import widgets/shortcuts { Command, Listener }
 import widgets/toasts { ToastList }
 import widgets/tooltips { Tooltips }
+import ./arrival
 import ./controls { Controls }
 import ./gauges { Gauges }
 import ./hand

@@ -1,6 +1,7 @@
 // The page's state: the show, and whether it's running.
 import ./rules/clutter { LooseKind }
 import ./rules/lap { Spot }
+import ./rules/layout { Layout }
 import ./rules/show { Show }
 
 // Cues are planned this far ahead. It's also the most that one frame can skip.
@@ -9,7 +10,9 @@ const lookahead = 0.2
 pub type Status = waiting | playing | paused
 
 pub var status = Status.waiting
-pub var show = Show(Random.below(1_000_000_000))
+
+// arrival.stet opens the real one as the page loads.
+pub var show = Show(0)
 
 var speaker_delay = 0.0
 
@@ -31,6 +34,20 @@ pub fn allow_for_delay(seconds: F64) { @speaker_delay = seconds }
 pub fn play_or_pause() {
   @status = if @status == :playing { :paused } else { :playing }
   if @status == :paused { @show.pause(@speaker_delay) } else { @show.resume() }
+}
+
+// Pauses, and waits until the causes of any sound that's still leaving the speaker have been shown.
+pub fn come_to_rest() {
+  while @is_visible and @status != :waiting and not @show.is_at_rest() {
+    if @status == :playing { play_or_pause() }
+    await until @status == :playing or @show.is_at_rest() or not @is_visible
+  }
+}
+
+// Puts another yard in this one's place, waiting for Start.
+pub fn open(seed: Int, placings: Layout) {
+  @status = :waiting
+  @show = Show(seed, placings: placings)
 }
 
 // Returns false if the yard is full.

@@ -177,7 +177,8 @@ pub fn Words.follow(edit self, show: Show) {
     for word in words_of(cue) { @add(word) }
   }
 
-  @showing.retain(word => show.now - word.time < seconds_to_read)
+  // A word that's yet to come is left from another show.
+  @showing.retain(word => 0.0 <= show.now - word.time < seconds_to_read)
   @time = show.now
 }
 

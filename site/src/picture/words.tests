@@ -139,3 +139,16 @@ test "in a window of any shape, the words know where the panels are" with test_t
     }
   }
 }
+
+test "a new show has none of the last one's words" {
+  var story = Show(1), words = Words(Camera(1280.0, 688.0))
+  story.advance(1.2, 0.2)
+  words.follow(story)
+  expect words.showing.size == 2
+  story = Show(1)
+  words.follow(story)
+  expect words.showing.is_empty()
+  story.advance(0.4, 0.2)
+  words.follow(story)
+  expect words.showing.map(word => word.text) == ["bong"]
+}
