@@ -1,5 +1,6 @@
-import test_tabs { BrowserTab, css, wait }
-import ./app { bare_yard, color_of, open_yard, read_gauges, read_strip }
+import test_tabs { BrowserTab, css, role, wait }
+import ./app { bare_yard, color_of, open_yard, read_gauges, read_strip, slot_at }
+import ./pegs { pick_from_menu }
 import ./picture/space { on_path }
 import ./rules/link { bottles_link }
 
@@ -44,4 +45,111 @@ test "a damaged link gets a notice and the usual yard, and another kind of fragm
   tab = open_yard(address: "/#{fragment}")
   expect tab.count(css(".toast"), showing: "link is damaged") == notices
   expect tab.count(css(".slot .drawing")) == 9
+}
+
+const only_spoon: List<Text> = ["Bar 2, beat 4: pegged spoon"]
+
+fn peg_the_spoon() -> BrowserTab {
+  tab = open_yard()
+  tab.press("g")
+  tab.click(slot_at(14))
+  tab
+}
+
+test "what's pegged comes back, and a link takes its place only once its pegs are changed" {
+  set_time_limit(120s)
+  tab = peg_the_spoon()
+  tab.reload()
+  expect read_things(tab) == only_spoon and not tab.is_checked("Peg")
+
+  // Loose things come and go without changing what's pegged.
+  tab.visit("/#{bottles_link}")
+  for key in ["1", "p", "s"] { tab.press(key) }
+  expect read_things(tab) == four_bottles and tab.address() == "/#{bottles_link}"
+  tab.visit("/")
+  expect read_things(tab) == only_spoon
+
+  tab.visit("/?from=ann#{bottles_link}")
+  tab.press("g")
+  tab.click(slot_at(4))
+  expect tab.address() == "/?from=ann" and read_things(tab) == four_bottles[1..]
+  tab.reload()
+  expect tab.address() == "/?from=ann" and read_things(tab) == four_bottles[1..]
+}
+
+test "a link that's cut short anywhere, or has 17 things, opens what was remembered" {
+  set_time_limit(120s)
+  tab = peg_the_spoon()
+  cuts = List.filled_by(bottles_link.size - 1, i => "{bottles_link[..bottles_link.size - 1 - i]}")
+  for fragment in cuts + ["yard-7-r00r11r16r24{"D05".repeat(17)}z"] {
+    wait(5s)
+    expect tab.count(css(".toast")) == 0
+    tab.visit("/#{fragment}")
+    expect tab.count(css(".toast"), showing: "link is damaged") == 1
+    expect tab.count(css(".slot .drawing")) == 5 and tab.name_of(slot_at(14)) == only_spoon[0]
+  }
+}
+
+test "once nothing is left pegged, the page opens as it first did" {
+  set_time_limit(120s)
+  tab = peg_the_spoon()
+  tab.reload()
+  pick_from_menu(tab, "Pull pegs")
+  tab.reload()
+  expect tab.count(css(".slot .drawing")) == 9 and tab.count(css(".slot .peg")) == 0
+}
+
+test "what an earlier visit saved is opened, unless it can't be read" {
+  set_time_limit(120s)
+  tab = open_yard()
+  for (saved, things) in [
+    ("r00r11S14r16r24z", 5), ("r00r11S14r16r24", 9), ("S14z", 9), ("é", 9), ("", 9),
+  ] {
+    tab.store(:local, "pegged", saved)
+    tab.reload()
+    expect tab.count(css(".slot .drawing")) == things and tab.count(css(".toast")) == 0
+  }
+}
+
+test "a thing that's pegged too late is remembered where it lands" {
+  set_time_limit(120s)
+  tab = open_yard()
+  tab.press("g")
+  tab.click("Start the getaway")
+  wait(1s)
+  tab.click(slot_at(3))
+  wait(1200ms)
+  landed =
+    read_things(tab).filter(label => label.contains("pegged")).map(label => "{label.cut(':').0}")
+  expect landed.size == 1 and landed != ["Bar 1, beat 2½"]
+  tab.reload()
+  expect read_things(tab) == ["{landed[0]}: pegged shell"]
+}
+
+test "between two tabs the last change wins, and neither disturbs the other" {
+  set_time_limit(120s)
+  first = open_yard(address: "/#{bottles_link}")
+  second = peg_the_spoon()
+  first.click("Start the getaway")
+  second.click(slot_at(27))
+  wait(2s)
+  expect read_gauges(first)[0] == "1145 ml" and first.address() == "/#{bottles_link}"
+  expect read_things(open_yard()) == only_spoon + ["Bar 4, beat 2½: pegged coconut"]
+
+  before = read_strip(second)
+  first.click(slot_at(28))
+  wait(1s)
+  expect read_strip(second) == before and first.is_visible("Pause")
+  first.close()
+  second.reload()
+  expect read_things(second) == four_bottles[..3]
+}
+
+test "if the browser won't save, pegs and links still work" {
+  tab = open_yard(address: "/#{bottles_link}")
+  tab.set_storage_full(true)
+  tab.press("g")
+  tab.click(slot_at(4))
+  expect read_things(tab) == four_bottles[1..] and tab.address() == "/"
+  expect tab.stored(:local, "pegged") is none and tab.count(role(:alert)) == 0
 }

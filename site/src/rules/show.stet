@@ -214,6 +214,11 @@ pub fn Show.layout(self) -> Layout {
   @things().filter(thing => has_id(@future.clutter.things, thing.id)).map(thing => thing.placing())
 }
 
+// The roots, and each pegged thing on the spot where it will stay.
+pub fn Show.pegged_layout(self) -> Layout {
+  @future.clutter.things.filter(thing => not thing.is_loose()).map(thing => thing.placing())
+}
+
 // The first tick that a drop can change. The slower the speaker, the further off that is.
 pub fn Show.drop_tick(self) -> Int { @future.tick }
 
