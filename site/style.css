@@ -109,9 +109,24 @@ h1, .caption { -webkit-text-stroke: 4px #fbf3dfcc; paint-order: stroke }
 }
 
 /* A notice is one line high, so that it doesn't reach up to the Sweep that it asks for. */
-.toasts { --toasts-inset: auto 0.5rem 0.25rem auto; width: max-content; max-width: calc(100vw - 1rem) }
+.toasts, .uncopied { --toasts-inset: auto 0.5rem 0.25rem auto; width: max-content; max-width: calc(100vw - 1rem) }
 .toast { padding-block: 0.25rem }
 .toast ~ .toast { display: none }
+
+.uncopied {
+  position: fixed;
+  inset: var(--toasts-inset);
+  display: flex;
+  align-items: center;
+  gap: 0.3rem;
+  padding: 0.1rem 0.2rem 0.1rem 0.7rem;
+  border: 2px solid var(--ink);
+  border-radius: var(--radius);
+  background: white;
+}
+
+.uncopied label { display: flex; align-items: center; gap: 0.5rem; min-width: 0; white-space: nowrap }
+.uncopied input { width: 14rem; min-width: 0; height: 1.9rem; min-height: 0 }
 
 .strip { display: grid; grid-template-columns: repeat(4, 1fr); gap: 0.3rem 0.5rem }
 
@@ -140,7 +155,7 @@ h1, .caption { -webkit-text-stroke: 4px #fbf3dfcc; paint-order: stroke }
 
 /* Only a wide yard has corners that the crab never reaches. */
 @media (min-width: 1280px) and (min-aspect-ratio: 8 / 5) {
-  .toasts { --toasts-inset: 1rem 1rem auto auto }
+  .toasts, .uncopied { --toasts-inset: 1rem 1rem auto auto }
 
   .gauges {
     grid-area: 1 / 1;
@@ -193,7 +208,7 @@ h1, .caption { -webkit-text-stroke: 4px #fbf3dfcc; paint-order: stroke }
 
 /* There a notice lies over the gauges, since the controls are at the foot of the window. */
 @media (max-height: 480px) and (min-width: 568px) and (max-width: 1279px) {
-  .toasts { --toasts-inset: auto 0.5rem 3.5rem auto }
+  .toasts, .uncopied { --toasts-inset: auto 0.5rem 3.5rem auto }
 }
 
 /* A small one has to fit the controls in one row, so the hint goes below them. */

@@ -2,9 +2,17 @@
 // "Every sound has a visible cause at that instant." This times the built page's stomps, as they
 // reach the speaker, against their marks on the canvas.
 import { setTimeout as sleep } from "node:timers/promises";
-import { assertInStep, beats, press, watchAndPause, withEachSpeaker } from "./support/stomps.mjs";
+import { assertInStep, beats, press, takeNotes, watchAndPause, withEachSpeaker } from "./support/stomps.mjs";
 
-// This runs in the page.
+// These two run in the page.
+async function pasteAfterBeats(count, link) {
+  const { seen } = senses;
+  while (seen.length < count || performance.now() < seen[count - 1].by + 400) {
+    await new Promise(requestAnimationFrame);
+  }
+  location.href = link;
+}
+
 function freeze(milliseconds) {
   const end = performance.now() + milliseconds;
   while (performance.now() < end);
@@ -23,4 +31,12 @@ await withEachSpeaker(async (speaker, inPage) => {
   const { seen, heard } = await watchAndPause(inPage, 2 + beats);
   const recovered = { seen: seen.slice(2), heard: heard.filter((time) => time > seen[1].by + 200) };
   assertInStep(recovered, `With ${speaker}, after a freeze`);
+
+  // A link to a bare yard is pasted in when a beat has been planned, and sets the show's time back.
+  await inPage(press, ".play");
+  await inPage(pasteAfterBeats, 2, "#yard-7-r00r11r16r24z");
+  await sleep(1000);
+  assertInStep(await takeNotes(inPage), `With ${speaker}, as a link was pasted`);
+  await inPage(press, ".start");
+  assertInStep(await watchAndPause(inPage, beats), `With ${speaker}, after a link was pasted`);
 });

@@ -9,6 +9,7 @@ import ./hand
 import ./player
 import ./rules/clutter { LooseKind }
 import ./rules/narrator
+import ./sharing { UncopiedLink }
 import ./stage { Stage }
 import ./strip { Strip }
 
@@ -63,6 +64,7 @@ view Page() {
       <Controls/>
       <Strip/>
     </footer>
+    <UncopiedLink/>
     <ToastList/>
     <Tooltips/>
   </main>

@@ -5,6 +5,7 @@ import ./hand
 import ./picture/props
 import ./player
 import ./rules/clutter { Kind }
+import ./sharing
 import ./speaker
 
 pub view Controls() {
@@ -62,8 +63,9 @@ view PegSwitch() {
 }
 
 view More() {
-  <Menu class="more" aria-label="More">
+  <Menu id="more" class="more" aria-label="More">
     view label() { <Icon name={icons.ellipsis}/> }
+    <MenuItem on.click={sharing.share()}><Icon name={icons.link}/>"Share"</MenuItem>
     <MenuItem on.click={player.pull_pegs()}><Icon name={icons.pin_off}/>"Pull pegs"</MenuItem>
   </Menu>
 }

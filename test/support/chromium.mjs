@@ -41,8 +41,8 @@ function connect(browser) {
 // `prepare` runs in the page before it loads. `steps` is given a function that runs code there, as
 // if a person had just pressed something, one that changes the window's size or state, and one that
 // returns a PNG of it in base64. A `screen` gives the page that width and height, which may be less
-// than any window's.
-export async function withPage(folder, prepare, steps, screen) {
+// than any window's. A `fragment` goes on the end of the page's address.
+export async function withPage(folder, prepare, steps, screen, fragment = "") {
   const server = await serve(folder);
   const profile = await mkdtemp(join(tmpdir(), "saucepan-"));
   const browser = spawn(
@@ -60,7 +60,8 @@ export async function withPage(folder, prepare, steps, screen) {
       await call("Emulation.setDeviceMetricsOverride", metrics, sessionId);
     }
     await call("Page.addScriptToEvaluateOnNewDocument", { source: `(${prepare})()` }, sessionId);
-    await call("Page.navigate", { url: `http://127.0.0.1:${server.address().port}/` }, sessionId);
+    const url = `http://127.0.0.1:${server.address().port}/${fragment}`;
+    await call("Page.navigate", { url }, sessionId);
     const { windowId } = await call("Browser.getWindowForTarget", { targetId });
     const setWindow = (bounds) => call("Browser.setWindowBounds", { windowId, bounds });
     const inPage = async (code, ...values) => {
