@@ -51,13 +51,14 @@ h1, .caption { -webkit-text-stroke: 4px #fbf3dfcc; paint-order: stroke }
 .gauges dt { font-size: 0.8rem; font-style: italic; color: #6b5a55 }
 .gauges dd { margin: 0; font-size: 0.95rem; font-weight: bold }
 
+/* No thing reaches into the top 22% of the yard, and the caption ends before 16rem. */
 .start {
   position: absolute;
-  top: 17%;
-  left: 50%;
-  translate: -50% -50%;
-  height: auto;
-  padding: 0.7em 1.3em;
+  bottom: calc(78% + 4px);
+  left: max(50%, 23.5rem);
+  translate: -50% 0;
+  height: min(2.8em, 22% - 8px);
+  padding: 0 1.3em;
   border: 2px solid var(--ink);
   border-radius: 2em;
   box-shadow: 0 4px 0 var(--ink);
@@ -196,8 +197,12 @@ h1, .caption { -webkit-text-stroke: 4px #fbf3dfcc; paint-order: stroke }
   .volume { grid-column: span 2; width: auto }
   .strip { grid-template-columns: 1fr 1fr }
   .stage header { top: 0.7rem; left: 1rem }
-  .start { top: 33% }
   .gauges dd { font-size: 0.85rem }
+}
+
+/* Here the title leaves Start no room beside it, so it goes below the path. */
+@media (max-width: 567px) {
+  .start { bottom: 0.5rem; left: 50%; height: 2.5rem }
 }
 
 /* A phone on its side needs all of its height for the yard. */

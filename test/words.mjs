@@ -57,13 +57,17 @@ function countFaults({ frames, width, height, panels }) {
   };
 }
 
-// A yard has room for 11 tosses, and a twelfth brings up a notice.
-for (const [width, height, tosses] of [
+// This has things of every kind on spots 9 to 24, along the far side of the path.
+const farSide = "#yard-7-r00r11r16r24H09d10B11c12S13h14D15b16C17s18H19d20B21c22S23h24z";
+
+// The opening yard has room for 11 tosses, and a twelfth brings up a notice.
+for (const [width, height, tosses, link] of [
   [1280, 800, 0],
   [1280, 800, 12],
   [390, 800, 0],
   [390, 800, 12],
   [568, 320, 12],
+  [568, 320, 1, farSide],
   [800, 1080, 12],
   [1920, 1200, 12],
 ]) {
@@ -75,5 +79,5 @@ for (const [width, height, tosses] of [
     const faults = countFaults(story);
     assert(!Object.values(faults).some(Boolean), `${when}: ${JSON.stringify(faults)}`);
   };
-  await withPage(process.env.SITE, prepare, check, { width, height });
+  await withPage(process.env.SITE, prepare, check, { width, height }, link);
 }

@@ -1,4 +1,4 @@
-import test_tabs { BrowserTab, TestColor, becomes_true, css, open_tab, role, wait }
+import test_tabs { BoundingBox, BrowserTab, TestColor, becomes_true, css, open_tab, role, wait }
 import ./picture/space { Camera, Place, Point, on_path, up }
 import ./picture/watching { is_root_at }
 
@@ -421,4 +421,38 @@ test "from 568 by 320 up, Pause, Sweep, Peg and the tray are in sight, even besi
   }
 
   expect tab.count(css(".toast")) == 1
+}
+
+// All that a thing and its peg may cover, wherever it lies in a pile on this spot.
+fn box_of(spot: Int, yard: BoundingBox) -> BoundingBox {
+  camera = Camera(yard.width, yard.height)
+  middle = camera.project(on_path(F64(spot)) + up * 20.0)
+  corner =
+    camera.center + (middle - Point { x: 58.0, y: 49.0 + 26.0 * camera.squash }) * camera.scale
+  BoundingBox {
+    x: corner.x,
+    y: corner.y,
+    width: 122.0 * camera.scale,
+    height: 122.0 * camera.scale,
+  }
+}
+
+fn expect_start_in_the_clear(tab: BrowserTab, width: Int, height: Int) {
+  tab.resize(width, height)
+  (start, yard) = (tab.bounding_box(css(".start")), tab.bounding_box(css("#action")))
+  covered = List.filled_by(32, spot => box_of(spot, yard)) + tab.bounding_boxes(css("header"))
+  expect (width, height, covered.count(box => box.overlaps(start))) == (width, height, 0)
+  expect start.y > 0.0 and start.x + start.width < yard.width and start.height >= 40.0
+}
+
+test "from 568 by 320 up, and on an upright phone, Start covers neither the title nor any thing" {
+  set_time_limit(180s)
+  tab = open_yard()
+  for width in [568, 667, 750, 800, 801, 1000, 1280, 1920, 3440] {
+    for height in [320, 375, 480, 481, 800, 1400] { expect_start_in_the_clear(tab, width, height) }
+  }
+
+  for (width, height) in [(360, 640), (390, 800), (567, 800)] {
+    expect_start_in_the_clear(tab, width, height)
+  }
 }

@@ -1,5 +1,7 @@
 import test_tabs { BrowserTab, css, role, wait }
-import ./app { bare_yard, color_of, open_yard, read_gauges, read_strip, slot_at }
+import ./app {
+  bare_yard, color_of, controls_out_of_sight, open_yard, read_gauges, read_strip, slot_at,
+}
 import ./pegs { pick_from_menu }
 import ./picture/space { on_path }
 import ./rules/link { bottles_link }
@@ -152,4 +154,27 @@ test "if the browser won't save, pegs and links still work" {
   tab.click(slot_at(4))
   expect read_things(tab) == four_bottles[1..] and tab.address() == "/"
   expect tab.stored(:local, "pegged") is none and tab.count(role(:alert)) == 0
+}
+
+test "at 568 by 320, Start covers none of a link's things on spots 9 to 24, and no notice covers a control" {
+  set_time_limit(120s)
+  ducks = List.filled_by(16, i => "D{(9 + i).zero_pad(2)}").join("")
+  tab = open_yard(address: "/#yard-7-r00r11r16r24{ducks}z")
+  tab.resize(568, 320)
+  wait(400ms)
+  start = tab.bounding_box(css(".start"))
+  expect tab.count(css(".slot .peg")) == 16
+    and not start.overlaps(tab.bounding_box(css(".caption")))
+
+  // Nothing is drawn along its foot, where its shadow ends.
+  for step in 0..(start.width / 3.0).to_int_clamped() {
+    expect tab.color_at(css("#action"), start.x + 3.0 * F64(step), start.y + start.height + 4.0).a
+      == 0
+  }
+
+  tab.press("1")
+  pick_from_menu(tab, "Share")
+  wait(400ms)
+  expect tab.count(css(".toast")) == 2 and tab.bounding_boxes(css(".toast")).size == 1
+  expect controls_out_of_sight(tab, 568, 320) == []
 }
