@@ -5,6 +5,7 @@ import ./event { Event }
 import ./getaway { Getaway }
 import ./lap { Spot }
 import ./pan
+import ./show { Show }
 import ./stains { Stain }
 
 // All that can be done to a getaway.
@@ -77,4 +78,52 @@ pub fn the_tune_climbs_and_quickens(take getaway: Getaway, moves: [Move]) -> Boo
 
   pan.pitch_at(getaway.water) >= pan.pitch_at(water)
     and getaway.tempo >= min(tempo + 2 * beats, pace)
+}
+
+// All that can be done to a show.
+pub type Act =
+  | wait(seconds: F64, lookahead: F64)
+  | pause(speaker_delay: F64)
+  | resume
+  | drop(kind: LooseKind, spot: Spot, is_pegged: Bool)
+  | pick_up(id: Int)
+  | sweep
+  | set_peg(id: Int, is_pegged: Bool)
+  | pull_pegs
+
+fn perform(edit show: Show, act: Act) {
+  match act {
+    :wait(seconds, lookahead) => show.advance(seconds, lookahead)
+    :pause(speaker_delay) => show.pause(speaker_delay)
+    :resume => show.resume()
+    :drop(kind, spot, is_pegged) => _ = show.drop(kind, spot, is_pegged: is_pegged)
+    :pick_up(id) => show.pick_up(id)
+    :sweep => show.sweep()
+    :set_peg(id, is_pegged) => show.set_peg(id, is_pegged)
+    :pull_pegs => show.pull_pegs()
+  }
+}
+
+// "Every sound has a visible cause at that instant." From Play until a pause has come to rest, a
+// thing that's being heard is in sight. That leaves out only a tick that was rested in before Play.
+pub fn what_is_heard_in_play_is_in_sight(take show: Show, acts: [Act]) -> Bool {
+  claim result
+
+  silent_tick = show.rested_in
+  show.resume()
+  var has_paused = false
+  for act in acts {
+    invariant show.rested_in == silent_tick and not show.is_at_rest()
+    invariant has_paused or show.paused is none
+
+    if act is :pause(_) { has_paused = true }
+    perform(edit show, act)
+    if has_paused and show.is_at_rest() { return true }
+  }
+
+  in_sight = show.things()
+  show.current().tick == silent_tick or show.current().events.all(event => {
+    heard = event.thing() else return true
+    in_sight.any(thing => thing.id == heard.id)
+  })
 }

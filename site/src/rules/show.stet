@@ -30,7 +30,7 @@ pub data Cue {
 
 // A pause can't call back sound that's already on its way out of the speaker, so the picture runs
 // on until `rests_at`, to show its causes.
-type Pause { rests_at: F64, has_changed: Bool = false }
+pub type Pause { rests_at: F64, has_changed: Bool = false }
 
 pub type Show {
   pub readonly now: F64,
@@ -40,9 +40,9 @@ pub type Show {
   future: Getaway,
   // A tick's luck comes from this and its number alone, however often it's planned.
   seed: u32,
-  paused: Pause? = none,
+  pub readonly paused: Pause? = none,
   // The tick that the picture last came to rest in. No sound of that tick is still to start.
-  rested_in: Int? = none,
+  pub readonly rested_in: Int? = none,
 }
   claim not @cues.is_empty()
   claim every cue in @cues { keeps_the_pulse(cue) and shows_its_causes(cue) }
@@ -84,6 +84,8 @@ spec fn follows(last: Cue, cue: Cue) -> Bool {
 }
 
 pub fn Show.new(seed: Int, placings: Layout = layout.opening) -> Show {
+  claim result.rested_in is none
+
   start = Getaway(placings: placings)
   opening = Cue {
     tick: -1,
@@ -142,6 +144,7 @@ pub fn Show.advance(edit self, seconds: F64, lookahead: F64) {
 // whatever has been picked up, pegged or freed in this pause.
 fn Show.settle(edit self) {
   claim old @is_at_rest() or identical(self, old self)
+  claim if old @is_at_rest() { @rested_in == old @current().tick }
   claim clutter.are_same_things(@future.clutter.things, old @future.clutter.things)
   claim if old @is_at_rest() and old @paused?.has_changed == true {
     every id: Int {
@@ -225,13 +228,19 @@ pub fn Show.drop_tick(self) -> Int { @future.tick }
 // A thing starts to fall at once, and lands on a tick that's still to be planned. Returns false if
 // the yard is full.
 pub fn Show.drop(edit self, kind: LooseKind, spot: Spot, is_pegged: Bool = false) -> Bool {
-  claim identical(@cues, old @cues)
+  claim changes_only_the_future(old self, self)
 
   @future.drop(kind, spot, is_pegged: is_pegged) is not none
 }
 
+// Nothing that's done to the yard changes a planned cue, or counts as the picture's having rested.
+spec fn changes_only_the_future(before: Show, after: Show) -> Bool {
+  identical(after, Show { ..before, future: after.future, paused: after.paused })
+    and identical(after.paused?.rests_at, before.paused?.rests_at)
+}
+
 pub fn Show.pick_up(edit self, id: Int) {
-  claim old @is_at_rest() or identical(@cues, old @cues)
+  claim old @is_at_rest() or changes_only_the_future(old self, self)
   claim if old @is_at_rest() {
     every seen in @things() { seen.id != id or @is_root(id) }
   }
@@ -241,7 +250,7 @@ pub fn Show.pick_up(edit self, id: Int) {
 }
 
 pub fn Show.sweep(edit self) {
-  claim old @is_at_rest() or identical(@cues, old @cues)
+  claim old @is_at_rest() or changes_only_the_future(old self, self)
   claim if old @is_at_rest() {
     every seen in @things() { @is_root(seen.id) or @is_pegged(seen.id) }
   }
@@ -253,14 +262,14 @@ pub fn Show.sweep(edit self) {
 // If a thing's kick is too late to cancel, it's pegged where it lands. If a knock is too late to
 // become a kick, the thing stays for it.
 pub fn Show.set_peg(edit self, id: Int, is_pegged: Bool) {
-  claim old @is_at_rest() or identical(@cues, old @cues)
+  claim old @is_at_rest() or changes_only_the_future(old self, self)
 
   @future.set_peg(id, is_pegged)
   @note_change()
 }
 
 pub fn Show.pull_pegs(edit self) {
-  claim old @is_at_rest() or identical(@cues, old @cues)
+  claim old @is_at_rest() or changes_only_the_future(old self, self)
   claim every seen in @things() { not seen.is_pegged }
 
   @future.pull_pegs()
