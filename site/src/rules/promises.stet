@@ -1,10 +1,11 @@
 // What the claims on a single tick add up to over many. Each function here plays a stretch of any
 // getaway, with any meddling, and is proved to return true. The page never calls them.
-import ./clutter { LooseKind }
+import ./clutter { LooseKind, Thing }
 import ./event { Event }
 import ./getaway { Getaway }
 import ./lap { Spot }
 import ./pan
+import ./plot
 import ./show { Show }
 import ./stains { Stain }
 
@@ -78,6 +79,36 @@ pub fn the_tune_climbs_and_quickens(take getaway: Getaway, moves: [Move]) -> Boo
 
   pan.pitch_at(getaway.water) >= pan.pitch_at(water)
     and getaway.tempo >= min(tempo + 2 * beats, pace)
+}
+
+// "A thing that lies pegged stays on its spot, and sounds whenever that spot is reached, until I
+// free it or take it back." Nor is it heard to land again.
+pub fn a_pegged_thing_stays_and_sounds(
+  take getaway: Getaway,
+  thing: Thing,
+  moves: [Move],
+  last_luck: u16,
+) -> Bool {
+  claim result
+
+  is_down = thing.lies_at(thing.spot, getaway.tick)
+  if not (getaway.clutter.things.has(thing) and thing.is_pegged and is_down) { return true }
+  for move in moves {
+    invariant getaway.clutter.things.has(thing) and thing.lies_at(thing.spot, getaway.tick)
+
+    if move == :pull_pegs or move == :set_peg(thing.id, false) or move == :pick_up(thing.id) {
+      return true
+    }
+
+    make(edit getaway, move)
+  }
+
+  tick = getaway.tick
+  events = getaway.advance(last_luck)
+  is_reached = plot.spot_reached(getaway.phase, tick) == thing.spot
+  getaway.clutter.things.has(thing)
+    and events.has(:knock(thing)) == is_reached
+    and not events.has(:landing(thing))
 }
 
 // All that can be done to a show.

@@ -255,6 +255,8 @@ pub fn Show.sweep(edit self) {
     every seen in @things() { @is_root(seen.id) or @is_pegged(seen.id) }
   }
 
+  claim every thing in old @future.clutter.things { not thing.is_pegged or @is_pegged(thing.id) }
+
   @future.sweep()
   @note_change()
 }
@@ -306,6 +308,9 @@ pub fn Show.things(self) -> List<Thing> {
   claim every thing in result {
     has_id(@future.clutter.things, thing.id) or @is_about_to_sound(thing.id)
   }
+
+  // A thing that's seen to be pegged is still there, and still pegged, after all that's planned.
+  claim every thing in result { not thing.is_pegged or @future.clutter.things.has(thing) }
 
   planned = @future.clutter.things
   cued = @cues[@current_index()..].flat_map(cue => cue.getaway.clutter.things)
