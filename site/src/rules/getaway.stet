@@ -34,6 +34,8 @@ pub type Getaway {
   }
 
 pub fn Getaway.new(placings: Layout = layout.opening) -> Getaway {
+  claim result.tick == 0 and result.water == 1200 and result.stains.is_empty()
+
   Getaway { clutter: Clutter(placings: placings) }
 }
 

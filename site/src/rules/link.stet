@@ -28,9 +28,25 @@ table letter_of(kind: Kind, is_pegged: Bool) -> u8 {
   :duck    | true  => 'D'
 }
 
+spec fn placing_at(text: [u8], i: Int) -> Placing? {
+  read_placing(text[3 * i], text[3 * i + 1], text[3 * i + 2])
+}
+
+spec fn spells(text: [u8], placings: [Placing]) -> Bool {
+  text.size == 3 * placings.size + 1
+    and text[text.size - 1] == last_letter
+    and not text[..text.size - 1].has(last_letter)
+    and every i in 0..placings.size { placing_at(text, i) == placings[i] }
+}
+
 pub fn write_layout(placings: Layout) -> Text {
+  claim spells(result, placings)
+
   var text = ""
-  for placing in placings {
+  for at, placing in placings {
+    invariant text.size == 3 * at and not text.has(last_letter)
+    invariant every i in 0..at { placing_at(text, i) == placings[i] }
+
     text.push(letter_of(placing.kind, placing.is_pegged))
     text.push('0' + u8(placing.spot / 10))
     text.push('0' + u8(placing.spot % 10))
@@ -48,9 +64,16 @@ fn read_placing(letter: u8, tens: u8, units: u8) -> Placing? {
 }
 
 pub fn read_layout(text: Str) -> Layout? {
+  claim result is none or text.has(last_letter)
+  claim every wanted: Layout {
+    if spells(text, wanted) { result == wanted }
+  }
+
   if text.size % 3 != 1 or text[text.size - 1] != last_letter { return none }
   var placings = List<Placing>()
   for i in 0..text.size / 3 {
+    invariant placings.size == i and every j in 0..i { placing_at(text, j) == placings[j] }
+
     placings.push(try read_placing(text[3 * i], text[3 * i + 1], text[3 * i + 2]))
   }
 
@@ -76,4 +99,18 @@ pub fn read(fragment: Str) -> Reading {
 fn read_link(text: Str) -> Link? {
   (luck, things) = text.cut('-')
   Link { luck: try u32.of(try luck.to_int()), layout: try read_layout(try things) }
+}
+
+pub proof fn a_link_opens_the_yard_that_was_shared(link: Link) {
+  claim read(link.fragment()) == :yard(link)
+  claim 1 + link.fragment().size <= 120
+}
+
+pub proof fn a_link_that_is_cut_short_is_damaged(link: Link, start: Str) {
+  require link.fragment().starts_with(start) and 0 < start.size < link.fragment().size
+  claim read(start) == :damaged
+
+  spec whole = link.fragment()
+  prove not whole.bytes[..whole.size - 1].has(last_letter)
+  prove not start.has(last_letter)
 }

@@ -86,6 +86,11 @@ spec fn follows(last: Cue, cue: Cue) -> Bool {
 pub fn Show.new(seed: Int, placings: Layout = layout.opening) -> Show {
   claim result.rested_in is none
 
+  // It has just those things and that luck, on lap 1, with a full pan and no stains.
+  claim result.future.clutter.things.map(thing => thing.placing()) == placings
+  claim identical(result.future, Getaway(placings: placings)) and result.seed == u32.wrap(seed)
+  claim result.cues.size == 1 and identical(result.cues[0].getaway, result.future)
+
   start = Getaway(placings: placings)
   opening = Cue {
     tick: -1,
