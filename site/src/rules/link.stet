@@ -110,7 +110,5 @@ pub proof fn a_link_that_is_cut_short_is_damaged(link: Link, start: Str) {
   require link.fragment().starts_with(start) and 0 < start.size < link.fragment().size
   claim read(start) == :damaged
 
-  spec whole = link.fragment()
-  prove not whole.bytes[..whole.size - 1].has(last_letter)
   prove not start.has(last_letter)
 }
