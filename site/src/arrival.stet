@@ -50,5 +50,6 @@ task remember {
 
   // If the browser won't save, the pegs last as long as the tab.
   _ = Storage.set(:local, storage_key, link.write_layout(@pegged))
-  window.history.replace_state(none, "", url: Window.address().cut('#').0)
+  (page, fragment) = Window.address().cut('#')
+  if fragment is not none { window.history.replace_state(none, "", url: page) }
 }
