@@ -61,6 +61,14 @@ for (const [width, height, hasClipboard] of [[568, 320, true], [320, 640, false]
     assert(await inPage(() => found("#more:focus").then(Boolean)), "the focus goes back");
     assert(await inPage(() => !find(".uncopied")), "the link is put away");
 
+    // This is a paste of the link that's already in the address, which loads nothing.
+    await inPage(async () => {
+      const hasMoved = new Promise((resolve) => addEventListener("popstate", resolve));
+      location.assign(location.href);
+      await hasMoved;
+    });
+    assert.equal(await inPage(waterAfter, 2), "1200 ml", "the same link starts afresh");
+
     await inPage(() => find("[aria-label$='pegged bottle']").click());
     await inPage(waterAfter, 1);
     const after = await inPage(() => [document.querySelectorAll(".slot .peg").length, location.hash]);
