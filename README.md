@@ -7,7 +7,7 @@ A coconut crab drags a stolen saucepan round a yard, and each lap is four bars o
 - The strip at the bottom is the same lap, unrolled. You can drop things there too, by mouse or keyboard. **Shift+Enter** piles a thing on a slot that already has one.
 - Turn on **Peg**, and what you drop stays where it lands, lap after lap. It's still there when you come back.
 - **1** to **5** toss a thing just ahead of the crab, **G** turns Peg on or off, **S** sweeps, and **P** plays or pauses.
-- **Share** copies a link to the yard, and **Pull pegs** frees everything. Both are under **More**.
+- **Share** copies a link to the yard, and **Pull pegs** frees everything. Both are in the **⋯** menu.
 
 It's written in Stet, whose pages are experimental. It has only been tried in Chromium. Its sound needs https or localhost, and elsewhere the page says that the sound couldn't start, and goes on in silence.
 
@@ -21,7 +21,7 @@ It's written in Stet, whose pages are experimental. It has only been tried in Ch
 1. **A flip may skip ten spots,** for the sake of its hush. "Next time around" means the next time that a spot is reached, so a patch or a thing that the pan flies over waits for another lap.
 2. **A freeze stays as it is.** The sound plays on for 0.2 seconds with no picture, and then waits.
 3. **The pitch is stepped.** Being in tune matters more than an even rise, so most knocks raise it by 5 to 10 cents, and about one in three steps to the next note.
-4. **Sweep clears everything during a pause,** once the picture is at rest.
+4. **Sweep clears everything that's loose during a pause,** once the picture is at rest.
 
 ## Pegs, links and coming back
 
@@ -41,8 +41,14 @@ It's written in Stet, whose pages are experimental. It has only been tried in Ch
 ## The rules that it keeps
 
 **A thing that lies pegged stays on its spot, and sounds whenever that spot is reached,** until it's freed or taken back.
+- Proved of the ticks: whatever else is dropped, swept, pegged or freed, it stays, is knocked exactly when its spot is reached, and isn't heard to land. A thing that's drawn with a peg has no kick still to come among the planned ticks.
+- Only tested: that still holds when a pause plans the ticks again. So are what's too late, the clicks, the shudder and the drawing of the peg.
 
 **A link opens exactly the yard that was shared.** Left alone, it plays the same getaway every time.
+- Proved: the link of any possible yard reads back as the same kinds, spots, pegs, order and luck. It adds at most 120 characters, and reads as damaged wherever it's cut short. A show that's opened from a yard starts with just those things, on tick 0, with a full pan and no stains.
+- Checked on every call: a yard that's read or shared has the four roots, and at most 16 other things.
+- Only tested: Share writes down the yard that's seen and the luck that's to come, and the page opens what's in its address. A link has the same events with a slow speaker. One link is written out in a test, with where its things end up, so that later versions have to play it the same. All of coming back is only tested.
+- Not kept: a link has no checksum, so one with a letter changed may open another possible yard.
 
 **Every sound has a visible cause at that instant.** Each sixteenth note, or tick, has one list of events, from which both the sound and the picture are made.
 - Proved of the events: each happens exactly when its cause does.
@@ -51,14 +57,15 @@ It's written in Stet, whose pages are experimental. It has only been tried in Ch
   - Drizzle is heard while it's raining, and big drops only then.
   - The legs, the claw, the tail and the handle sound on their own ticks.
 - Proved of the sound: a tick's sounds are those of its events, at its time, and no others. It asks for the pan to be struck exactly when there's a knock, a rebound, a crash or a big drop, and the pan is struck as hard as it asks. By its own clock, the synthesizer never starts a sound early, or over 60 ms late.
-- Proved of the picture: every event of the ticks that the show still holds has a mark, from its instant and not before. A frame asks for as many sets of rays as there are marks, after the crab, the pan and the things. A thing, a stain or a shower that's heard is in the state that's drawn. A thing stays in sight while it has a sound that's planned or being heard, even if it has been picked up.
+- Proved of the picture: every event of the ticks that the show still holds has a mark, from its instant and not before. A frame asks for as many sets of rays as there are marks, after the crab, the pan and the things. A thing, a stain or a shower that's heard is in the state that's drawn. From Play until a pause comes to rest, a thing stays in sight while it has a sound that's planned or being heard, whatever is picked up, swept, pegged or freed. That leaves out only the tick that the picture last rested in, and during play nothing counts as a rest.
 - Those proofs stop short of samples, pixels and real time. Only tested:
   - The show holds each tick for long enough, and shows the one whose time it is.
   - Every kind of event is audible, at its instant. Each kind of blow leaves the pan ringing.
+  - A paused picture runs on for as long as the speaker takes. A thing that's heard is seen on that spot, or leaving it, whenever it was pegged or freed.
   - Each part of the crab meets the ground as it's heard, and the pan or the tail is touching what's knocked. Each mark is on its cause and inside the canvas, and its rays outlast the longest frame. In 70 sizes of window, none is under the gauges, the controls or a notice.
   - Through a lap at 568 by 320, where the crab crosses the title and the caption, the screen shows every solid pixel of the crab and the marks.
   - Through one whole story, the canvas has the mark and the cause of each kind of event, in the frame that it sounds in. That includes the falling rain, and whatever is knocked. Settled stains never cover a root.
-  - In real time, each stomp of the built page is heard within 90 ms of its picture, and most within 50 ms, apart from the wait for a frame. That's from the start, across a pause, after a freeze and after being hidden, by Chromium's own clocks, and again with a simulated wireless speaker.
+  - In real time, each stomp of the built page is heard within 90 ms of its picture, and most within 50 ms, apart from the wait for a frame. That's from the start, across a pause, after a freeze, across a pasted link and after being hidden, by Chromium's own clocks, and again with a simulated wireless speaker.
   - Hiding the tab calls back the sound that's planned.
 - Not kept: if the page freezes, the 0.2 seconds of sound that are planned still play. Nothing can call back what's on its way out of the speaker, and a note that has begun rings on.
 
@@ -71,12 +78,12 @@ It's written in Stet, whose pages are experimental. It has only been tried in Ch
 - Only tested: the beats are evenly spaced in seconds, and each has more bass than anything between them, in a bare yard, in a crammed one and under a pile of 16 things. The built page keeps its tempo while it's being resized.
 
 **A pause skips no tick and plays none twice, and at rest it lets you clear the yard.**
-- Proved: once a paused picture is at rest, a thing that's swept or picked up is out of sight at once, unless it's a root. Nothing that's out of sight is knocked or lands in a tick that's still to come. Planning those ticks again leaves the ones that have happened as they were, with their water and stains. Unless the picture is at rest, the act of picking up changes no planned tick.
-- Only tested: the getaway then goes on just as if nothing had been planned early, and the other things stay where they were. What's removed while the picture is running on is gone once it rests. A story with a pause in every tick has the same events as one with none. These tests follow the events and the gauges. That the synthesizer drops its plan in a pause, and is sent it afresh on Play, is only listened to for the stomps.
+- Proved: once a paused picture is at rest, a thing that's picked up is out of sight at once, unless it's a root, and a sweep leaves only the roots and what's pegged. Nothing that's out of sight is knocked or lands in a tick that's still to come. Planning those ticks again leaves the ones that have happened as they were, with their water and stains. Unless the picture is at rest, the act of picking up, pegging or freeing changes no planned tick.
+- Only tested: the getaway then goes on just as if nothing had been planned early, whether a thing was removed, pegged or freed, and the other things stay where they were. What's removed while the picture is running on is gone once it rests. A story with a pause in every tick has the same events as one with none. These tests follow the events and the gauges. That the synthesizer drops its plan in a pause, and is sent it afresh on Play, is only listened to for the stomps.
 
 **The comic words can be read.** Each is given a room as it's heard, which allows for its floating up, and for wherever the pan may be dragged in the meantime.
 - Proved: the rooms of the words that are showing are inside the picture, and clear of each other and of the room that's kept for the pan's water. A word of the pan's is always added, and only such a word sends another away to make room. The color that's worked out for a word has a contrast of at least 3 to 1 with its halo. That the yard has a room for the pan's word is checked on every call.
-- Only tested: the letters and the water really keep to those rooms, through whole stories in five sizes of window, and no word is under the gauges or a notice. The pan's newest word shows from its instant, and through a resize. No word jumps or comes back. In an untouched story, nine in ten are shown until they fade.
+- Only tested: the letters and the water really keep to those rooms, through whole stories in five sizes of window, and no word is under the gauges or a notice, or in type of under 9 pixels. The pan's newest word shows from its instant, and through a resize. No word jumps or comes back. In the untouched story that's tested, nine in ten are shown until they fade. With other luck it can be slightly fewer.
 
 **Each lap rewrites the next.**
 - Proved: all the water that a knock loses becomes a stain, one spot behind that knock, and there are no other stains. However you meddle, that very stain squelches next time around: 62 ticks later if the pan is being dragged then, and 50 if the crab is wearing it. Reaching a wet patch squelches, and nothing else does. Whatever is kicked goes to a different beat of the bar, and the crab moves nothing else.
@@ -93,19 +100,25 @@ The controls, the gauges and the strip are only tested. Indexes and sums that th
 - The scale is D major pentatonic, from D3 to D6, over the chords D, B minor, G and A. Each knock sharpens the pan by a few cents, and every 80 ml it steps to the next note.
 - A stain has the color of the note that spilled it, and squelches that note. It's wet for two laps, and has faded after fourteen.
 - A word moves a little from its cause to find room. If there's none nearby, the pan's word sends older ones away, and any other is left out. A pile has one word for the pan. A pale "squelch" is darkened.
+- Where small words are enlarged to 9 pixels, all may move further to find room. In a yard that's under about 220 pixels wide or 145 high, they shrink with it.
 - Words keep off the title, except in a low yard. When the window is resized, a word that no longer fits goes, but the pan's newest moves.
 - A light pan rattles after a knock. The rattle spills no more water.
 - The crab hauls backward, so under the pan it meets things tail first.
-- Roots never move. The yard holds 16 loose things, and several on one spot spill as one knock. Things that sound together are no louder than three of them.
-- During play, a thing that's picked up too late to cancel its sound stays until it has been heard. A pause alone doesn't change that, but it goes with anything that's swept or picked up in the pause.
+- Roots never move. The yard holds 16 other things, and several on one spot spill as one knock. Things that sound together are no louder than three of them.
+- During play, a thing that's picked up too late to cancel its sound stays until it has been heard. A pause alone doesn't change that, but it goes with anything that's swept, picked up, pegged or freed in the pause. In the same way, such a change pegs in place a thing that was pegged too late and hasn't yet been kicked.
+- A peg goes at once when its thing is freed, even too late. One that comes too late shows once the thing has been kicked. A thing in the air has its peg waiting where it will land.
+- A link is the yard as it's seen, without anything that was taken back and is only waiting to be heard. Its first tick has the luck of the sharer's next. A fragment that doesn't start like a link is ignored.
+- A link that's pasted in during play first lets the picture come to rest, as a pause does. Back and Forward open their address's yard in the same way.
+- If the browser won't save, the page doesn't say so.
+- Only the newest notice shows.
 - A pause can't call back sound that's on its way out of the speaker, so the picture runs on for that long, and 40 ms more. When play resumes, it's silent for as long as the speaker takes.
 - The getaway waits while its tab is hidden, since nobody could see the causes.
 - The gauges are in the yard's corner only if the window is wide enough that they hide nothing.
-- From 568 by 320 up, Pause, Sweep and the tray are in sight without scrolling, and no notice covers them. That's tested in 46 sizes of window. A small phone on its side has no hint, its strip needs a scroll, and a notice lies over the gauges.
+- From 568 by 320 up, Pause, Sweep, Peg, the menu and the tray are in sight without scrolling, and no notice covers them. That's tested in 66 sizes of window. On a small phone that's on its side, the hint and the strip need a scroll, and a notice lies over the gauges. In a narrower window, Start is below the path.
 - The backdrop is slow to paint, so it's stretched while the window is resized. Painting it afterward is one short freeze.
 
 ## The code
 
-In site/src, `rules/` is the getaway itself, with no sound or pixels. Start at `getaway.stet`, and then `show.stet`. `promises.stet` proves what the ticks add up to over a lap. `music/` turns events into samples, and `picture/` turns them into drawings. The files beside those folders are the page's state and views. test/listen.mjs listens to the built page in real time, test/timing.mjs times its sound against its picture, test/window.mjs hides and resizes it, test/words.mjs reads its words, and test/title.mjs looks for anything that covers the crab.
+In site/src, `rules/` is the getaway itself, with no sound or pixels. Start at `getaway.stet`, and then `show.stet`. `promises.stet` proves what the ticks add up to over a lap, and `link.stet` has the form of a link. `music/` turns events into samples, and `picture/` turns them into drawings. The files beside those folders are the page's state and views. test/listen.mjs listens to the built page in real time, test/timing.mjs times its sound against its picture, test/window.mjs hides and resizes it, test/words.mjs reads its words, test/sharing.mjs uses it in a browser that won't copy or save, and test/title.mjs looks for anything that covers the crab.
 
-The page uses Stet's look, icons, shortcuts, toasts and tooltips. It leaves extra/sortable, since the strip's slots are fixed places in time, and not a list to put in order.
+The page uses Stet's look, icons, menus, shortcuts, toasts and tooltips. It leaves extra/sortable, since the strip's slots are fixed places in time, and not a list to put in order. It leaves the dialog for a link that couldn't be copied, since that would cover the getaway.
