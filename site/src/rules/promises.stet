@@ -123,6 +123,10 @@ pub type Act =
   | pull_pegs
 
 fn perform(edit show: Show, act: Act) {
+  // Only a pause leads to a rest, and only a rest can excuse a tick.
+  claim if old show.paused is none and act is not :pause(_) { show.paused is none }
+  claim old show.is_at_rest() or show.is_at_rest() or show.rested_in == old show.rested_in
+
   match act {
     :wait(seconds, lookahead) => show.advance(seconds, lookahead)
     :pause(speaker_delay) => show.pause(speaker_delay)

@@ -138,6 +138,9 @@ pub fn Show.is_at_rest(self) -> Bool { @paused is some(pause) and @now >= pause.
 // Lets time pass, as far as a pause allows, and plans every cue that's due within `lookahead`
 // seconds after that.
 pub fn Show.advance(edit self, seconds: F64, lookahead: F64) {
+  claim @is_at_rest() or @rested_in == old @rested_in
+  claim (@paused is none) == (old @paused is none)
+
   @now += seconds
   if @paused is some(pause) { @now = min(@now, pause.rests_at) }
   while @newest().next_time <= @now + lookahead { @plan_cue() }
