@@ -34,7 +34,7 @@ await withEachSpeaker(async (speaker, inPage) => {
 
   // A link to a bare yard is pasted in when a beat has been planned, and sets the show's time back.
   await inPage(press, ".play");
-  await inPage(pasteAfterBeats, 2, "#yard-7-r00r11r16r24z");
+  await inPage(pasteAfterBeats, beats, "#yard-7-r00r11r16r24z");
   await sleep(1000);
   assertInStep(await takeNotes(inPage), `With ${speaker}, as a link was pasted`);
   await inPage(press, ".start");
