@@ -7,7 +7,8 @@ A coconut crab drags a stolen saucepan round a yard, and each lap is four bars o
 - The strip at the bottom is the same lap, unrolled. You can drop things there too, by mouse or keyboard. **Shift+Enter** piles a thing on a slot that already has one.
 - Turn on **Peg**, and what you drop stays where it lands, lap after lap. It's still there when you come back.
 - **1** to **5** toss a thing just ahead of the crab, **G** turns Peg on or off, **S** sweeps, and **P** plays or pauses.
-- **Share** copies a link to the yard, and **Pull pegs** frees everything. Both are in the **⋯** menu.
+- **Earlier** and **Later**, or **E** and **L**, shift everything that's pegged by one spot.
+- **Share** copies a link to the yard, and **Pull pegs** frees everything. All four are in the **⋯** menu.
 
 It's written in Stet, whose pages are experimental. It has only been tried in Chromium. Its sound needs https or localhost, and elsewhere the page says that the sound couldn't start, and goes on in silence.
 
@@ -22,6 +23,7 @@ It's written in Stet, whose pages are experimental. It has only been tried in Ch
 2. **A freeze stays as it is.** The sound plays on for 0.2 seconds with no picture, and then waits.
 3. **The pitch is stepped.** Being in tune matters more than an even rise, so most knocks raise it by 5 to 10 cents, and about one in three steps to the next note.
 4. **Sweep clears everything that's loose during a pause,** once the picture is at rest.
+5. **A link needs no checksum,** and nine words in ten needn't last in every story.
 
 ## Pegs, links and coming back
 
@@ -37,10 +39,19 @@ It's written in Stet, whose pages are experimental. It has only been tried in Ch
 - Without a link, the page opens with the roots and what was last left pegged. If that's nothing, or can't be read, it has the opening yard.
 - Opening a link forgets nothing. A change to what's pegged is remembered, and takes the link out of the address. Between two tabs, the last change wins.
 - From 568 by 320 up, Peg is in sight, and Start covers neither the caption nor any thing. Each comic word is in type of at least 9 pixels.
+- On an upright phone, a peg in the strip is plain to see, and leaves at least three quarters of its thing showing.
+
+## Shifting the groove
+
+- Each press slides every pegged thing one spot, even one that's in the air, and it's knocked there from then on. The lap wraps. Holding the key down is one press.
+- Shifted things keep their pegs and their order, and go on top of whatever is on the new spot. Roots, loose things and stains stay put. The slide is silent, and spills nothing.
+- Before Start, or once a paused picture is at rest, it shows at once and starts nothing. During play it takes effect within a second, on the first tick that isn't planned yet.
+- It's a change to what's pegged, so it's remembered and Share has the new spots, both from the press.
+- If nothing is pegged, nothing changes, and a notice says "Nothing is pegged."
 
 ## The rules that it keeps
 
-**A thing that lies pegged stays on its spot, and sounds whenever that spot is reached,** until it's freed or taken back.
+**A thing that lies pegged stays on its spot, and sounds whenever that spot is reached,** until it's freed, taken back or shifted.
 - Proved of the ticks: whatever else is dropped, swept, pegged or freed, it stays, is knocked exactly when its spot is reached, and isn't heard to land. A thing that's drawn with a peg has no kick still to come among the planned ticks.
 - Only tested: that still holds when a pause plans the ticks again. So are what's too late, the clicks, the shudder and the drawing of the peg.
 
