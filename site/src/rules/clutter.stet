@@ -27,7 +27,20 @@ pub type LooseKind = Kind where it != :root
 pub data Flight { from: Spot?, lands_at: Int }
 
 // A thing that's in the air has the spot that it will land on, and any peg holds it from then.
-pub data Thing { id: Int, kind: Kind, spot: Spot, flight: Flight? = none, is_pegged: Bool = false }
+pub data Thing {
+  id: Int,
+  kind: Kind,
+  spot: Spot,
+  flight: Flight? = none,
+  is_pegged: Bool = false,
+  // How far round the lap all of its shifts have taken it, which tells them from its kicks.
+  shifted_by: Spot = 0,
+}
+
+pub table Shift | spots: Int {
+  earlier       | -1
+  later         | 1
+}
 
 pub fn Thing.is_root(self) -> Bool { @kind == :root }
 
@@ -36,6 +49,10 @@ pub fn Thing.is_loose(self) -> Bool { not @is_root() and not @is_pegged }
 // A thing in the air counts as landed.
 pub fn Thing.placing(self) -> Placing {
   Placing { kind: @kind, spot: @spot, is_pegged: @is_pegged }
+}
+
+pub fn Thing.slid(self, spots: Int) -> Thing {
+  Thing { ..self, spot: spot_after(@spot, spots), shifted_by: spot_after(@shifted_by, spots) }
 }
 
 pub fn Thing.lands_at(self, tick: Tick) -> Bool { @flight?.lands_at == tick }
@@ -129,6 +146,20 @@ pub fn Clutter.pull_pegs(edit self) {
   claim @things == (old @things).map(thing => Thing { ..thing, is_pegged: false })
 
   for edit thing in @things { thing.is_pegged = false }
+}
+
+// Slides each pegged thing one spot, to the top of whatever is there.
+pub fn Clutter.shift(edit self, shift: Shift) {
+  claim @things == after_shift(old @things, shift)
+
+  pegged = @things.filter(thing => thing.is_pegged).map(thing => thing.slid(shift.spots))
+  @things = @things.filter(thing => not thing.is_pegged) + pegged
+}
+
+// Piles are in order from the bottom, so what's shifted comes last.
+pub spec fn after_shift(things: [Thing], shift: Shift) -> [Thing] {
+  things.filter(thing => not thing.is_pegged)
+    + things.filter(thing => thing.is_pegged).map(thing => thing.slid(shift.spots))
 }
 
 // Whether two lists have the same things and pegs, wherever those are.

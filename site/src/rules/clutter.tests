@@ -58,3 +58,29 @@ test "a root takes no peg, and a thing that's freed is as it was" {
   clutter.set_peg(1, false)
   expect clutter.things == Clutter().things
 }
+
+fn ids_on(clutter: Clutter, spot: Spot) -> List<Int> {
+  clutter.things.filter(thing => thing.spot == spot).map(thing => thing.id)
+}
+
+test "a shift puts a pegged pile on top of the next in its order, and leaves what's loose" {
+  var clutter = Clutter()
+  for is_pegged in [true, false, true] { _ = clutter.drop(:duck, 13, 0, is_pegged: is_pegged) }
+  _ = clutter.drop(:shell, 14, 0)
+  clutter.set_peg(4, true)
+  clutter.shift(:later)
+  expect ids_on(clutter, 13) == [10] and ids_on(clutter, 14) == [12, 9, 11]
+  expect ids_on(clutter, 15) == [4]
+  clutter.shift(:later)
+  expect ids_on(clutter, 14) == [12] and ids_on(clutter, 16) == [5, 4]
+}
+
+test "a shift wraps round the lap, and a falling thing lands when it would have" {
+  var clutter = Clutter()
+  _ = clutter.drop(:duck, 31, 0, is_pegged: true)
+  before = copy clutter.things
+  clutter.shift(:later)
+  expect ids_on(clutter, 0) == [0, 9] and clutter.things[9].lands_at(2)
+  clutter.shift(:earlier)
+  expect clutter.things == before
+}

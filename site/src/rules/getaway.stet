@@ -1,5 +1,5 @@
 // The whole getaway, a tick at a time. It knows nothing of seconds, speakers or pixels.
-import ./clutter { Clutter, LooseKind, Thing }
+import ./clutter { Clutter, LooseKind, Shift, Thing }
 import ./event { Event }
 import ./gait { Leg, Tempo }
 import ./lap { Spot, Tick }
@@ -67,6 +67,12 @@ pub fn Getaway.pull_pegs(edit self) {
   claim identical(self, Getaway { ..old self, clutter: @clutter })
 
   @clutter.pull_pegs()
+}
+
+pub fn Getaway.shift(edit self, shift: Shift) {
+  claim identical(self, Getaway { ..old self, clutter: @clutter })
+
+  @clutter.shift(shift)
 }
 
 // Goes back to an earlier moment, but for what has been dropped, picked up, pegged and freed since.

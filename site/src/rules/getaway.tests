@@ -65,6 +65,7 @@ type Meddling =
   | drop_at(LooseKind, Spot)
   | peg_at(LooseKind, Spot)
   | pull_pegs
+  | shift(Shift)
 
 fn meddle(edit getaway: Getaway, meddling: Meddling) {
   match meddling {
@@ -74,6 +75,7 @@ fn meddle(edit getaway: Getaway, meddling: Meddling) {
     :drop_at(kind, spot) => _ = getaway.drop(kind, spot)
     :peg_at(kind, spot) => _ = getaway.drop(kind, spot, is_pegged: true)
     :pull_pegs => getaway.pull_pegs()
+    :shift(shift) => getaway.shift(shift)
   }
 }
 
