@@ -55,6 +55,13 @@ pub fn Thing.slid(self, spots: Int) -> Thing {
   Thing { ..self, spot: spot_after(@spot, spots), shifted_by: spot_after(@shifted_by, spots) }
 }
 
+// Where this would be with just the shifts that it has had among `others`, or with none if it
+// hasn't been dropped there yet.
+pub fn Thing.shifted_as_in(self, others: [Thing]) -> Thing {
+  wanted = others.first_where(other => other.id == @id)?.shifted_by else 0
+  @slid(wanted - @shifted_by)
+}
+
 pub fn Thing.lands_at(self, tick: Tick) -> Bool { @flight?.lands_at == tick }
 
 pub fn Thing.lies_at(self, spot: Spot, tick: Tick) -> Bool {
@@ -171,13 +178,13 @@ pub spec fn are_same_things(these: [Thing], those: [Thing]) -> Bool {
   }
 }
 
-// Puts each thing back where it first is among `earlier`, if it's there.
+// Puts each thing back where it first is among `earlier`, if it's there, but for any shifts since.
 pub fn Clutter.put_back(edit self, earlier: [Thing]) {
   claim are_same_things(@things, old @things)
 
   for i in 0..@things.size {
     was = earlier.first_where(thing => thing.id == @things[i].id) else continue
-    @things[i] = Thing { ..@things[i], spot: was.spot, flight: was.flight }
+    @things[i] = Thing { ..@things[i], spot: was.shifted_as_in(@things).spot, flight: was.flight }
   }
 }
 

@@ -75,8 +75,8 @@ pub fn Getaway.shift(edit self, shift: Shift) {
   @clutter.shift(shift)
 }
 
-// Goes back to an earlier moment, but for what has been dropped, picked up, pegged and freed since.
-// `seen` says where the things were then.
+// Goes back to an earlier moment, but for what has been dropped, picked up, pegged, freed and
+// shifted since. `seen` says where the things were then.
 pub fn Getaway.rewind(edit self, earlier: Getaway, seen: [Thing]) {
   claim identical(self, Getaway { ..earlier, clutter: @clutter })
   claim clutter.are_same_things(@clutter.things, old @clutter.things)

@@ -17,7 +17,7 @@ pub fn played(take show: Show, last: Int, delay: F64 = 0.0) -> List<Cue> {
   session.heard
 }
 
-fn ticks_where(cues: [Cue], is_wanted: fn(Event) -> Bool) -> List<Int> {
+pub fn ticks_where(cues: [Cue], is_wanted: fn(Event) -> Bool) -> List<Int> {
   cues.filter(cue => cue.events.any(event => is_wanted(event))).map(cue => cue.tick)
 }
 

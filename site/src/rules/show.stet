@@ -2,7 +2,7 @@
 // are played a little early and wait here as cues. The music and the picture then take up each cue
 // at the same time.
 import random
-import ./clutter { LooseKind, Thing }
+import ./clutter { LooseKind, Shift, Thing }
 import ./event { Event }
 import ./gait
 import ./getaway { Getaway, has_knock }
@@ -36,7 +36,8 @@ pub type Show {
   pub readonly now: F64,
   // The speaker may already have a cue that's planned, so one changes only in a pause, at rest.
   pub readonly cues: List<Cue>,
-  // The next cue is played from this, so it's where things are dropped, picked up and pegged.
+  // The next cue is played from this, so it's where things are dropped, picked up, pegged and
+  // shifted.
   future: Getaway,
   // A tick's luck comes from this and its number alone, however often it's planned.
   seed: u32,
@@ -149,7 +150,7 @@ pub fn Show.advance(edit self, seconds: F64, lookahead: F64) {
 }
 
 // Once the picture is at rest, the speaker has nothing left to play. So the plan can take in
-// whatever has been picked up, pegged or freed in this pause.
+// whatever has been picked up, pegged or freed in this pause, and any shift that's still to show.
 fn Show.settle(edit self) {
   claim old @is_at_rest() or identical(self, old self)
   claim if old @is_at_rest() { @rested_in == old @current().tick }
@@ -163,7 +164,7 @@ fn Show.settle(edit self) {
   pause = @paused else return
   if not @is_at_rest() { return }
   @rested_in = @current().tick
-  if pause.has_changed { @plan_again() }
+  if pause.has_changed or @has_shift_to_show() { @plan_again() }
   @paused = Pause { rests_at: pause.rests_at }
 }
 
@@ -220,9 +221,17 @@ fn luck_of(seed: u32) -> u16 {
 
 pub fn Show.luck_to_come(self) -> u32 { @seed_from(@current().tick + 1) }
 
-// The yard as it's seen, without anything that has been picked up and is only waiting to be heard.
+// The yard as it's seen, but with the pegged things' new spots if a shift is still to show.
 pub fn Show.layout(self) -> Layout {
-  @things().filter(thing => has_id(@future.clutter.things, thing.id)).map(thing => thing.placing())
+  planned = @future.clutter.things
+  piled_as_in(planned, @kept_things())
+    .map(thing => if thing.is_pegged { thing.shifted_as_in(planned) } else { thing })
+    .map(thing => thing.placing())
+}
+
+// What's in sight, without anything that has been picked up and is only waiting to be heard.
+fn Show.kept_things(self) -> List<Thing> {
+  @things().filter(thing => has_id(@future.clutter.things, thing.id))
 }
 
 // The roots, and each pegged thing on the spot where it will stay.
@@ -286,6 +295,32 @@ pub fn Show.pull_pegs(edit self) {
   @note_change()
 }
 
+// A shift is heard and seen from the first tick that's still to be planned, so that no planned
+// knock loses its cause. Returns false if nothing is pegged.
+pub fn Show.shift(edit self, shift: Shift) -> Bool {
+  claim old @is_at_rest() or changes_only_the_future(old self, self)
+  claim result == (old @future.clutter.things).any(thing => thing.is_pegged)
+  claim result or identical(self, old self)
+
+  if not @future.clutter.things.any(thing => thing.is_pegged) { return false }
+  @future.shift(shift)
+  @note_change()
+  true
+}
+
+// The yard whose shifts are showing. If the present tick has nothing left to be heard, as before
+// Start or after a rest, that's the next one's.
+fn Show.shifts_in_sight(self) -> [Thing] {
+  tick = @current().tick
+  index = @current_index() + if tick < 0 or @rested_in == tick { 1 } else { 0 }
+  if index < @cues.size { @cues[index].getaway.clutter.things } else { @future.clutter.things }
+}
+
+fn Show.has_shift_to_show(self) -> Bool {
+  kept = @kept_things()
+  kept != arranged_as_in(@future.clutter.things, kept)
+}
+
 // Whether a sweep would make any room.
 pub fn Show.has_loose_things(self) -> Bool { @future.clutter.things.any(thing => thing.is_loose()) }
 
@@ -317,8 +352,11 @@ pub fn Show.things(self) -> List<Thing> {
     has_id(@future.clutter.things, thing.id) or @is_about_to_sound(thing.id)
   }
 
-  // A thing that's seen to be pegged is still there, and still pegged, after all that's planned.
-  claim every thing in result { not thing.is_pegged or @future.clutter.things.has(thing) }
+  // A thing that's seen to be pegged is still pegged after all that's planned, and only a shift
+  // moves it.
+  claim every thing in result {
+    not thing.is_pegged or @future.clutter.things.has(thing.shifted_as_in(@future.clutter.things))
+  }
 
   planned = @future.clutter.things
   cued = @cues[@current_index()..].flat_map(cue => cue.getaway.clutter.things)
@@ -344,14 +382,27 @@ pub fn Show.things(self) -> List<Thing> {
     }
   }
 
-  seen
-    .filter(thing => has_id(planned, thing.id) or @is_about_to_sound(thing.id))
-    .map(thing => with_peg_from(planned, thing))
+  in_sight = seen.filter(thing => has_id(planned, thing.id) or @is_about_to_sound(thing.id))
+  arranged_as_in(@shifts_in_sight(), in_sight).map(thing => with_peg_from(planned, thing))
+}
+
+// Gives the things a yard's shifts, all at once, so that one that's just been dropped doesn't slide
+// ahead of the rest.
+fn arranged_as_in(yard: [Thing], things: [Thing]) -> List<Thing> {
+  piled_as_in(yard, things).map(thing => thing.shifted_as_in(yard))
+}
+
+// Whatever the yard doesn't have goes on top, in the order that it was dropped.
+fn piled_as_in(yard: [Thing], things: [Thing]) -> List<Thing> {
+  things.sorted_by(thing => (yard.find_where(it => it.id == thing.id) else yard.size, thing.id))
 }
 
 // A peg comes and goes at once, but doesn't show on a thing that still has a kick to come.
 fn with_peg_from(planned: [Thing], thing: Thing) -> Thing {
-  Thing { ..thing, is_pegged: planned.has(Thing { ..thing, is_pegged: true }) }
+  Thing {
+    ..thing,
+    is_pegged: planned.has(Thing { ..thing, is_pegged: true }.shifted_as_in(planned)),
+  }
 }
 
 // Whether all that a cue knocks or lands is among these things.

@@ -1,0 +1,124 @@
+// Shifting what's pegged: before Start, during play and in a pause.
+import ./clutter { Shift }
+import ./layout { Layout, Placing, bottles, pegged, played, roots_and, ticks_where }
+import ./pausing { Session, opening }
+import ./show { Cue, Show }
+
+fn shift_by(edit show: Show, spots: Int) {
+  for _ in 0..spots.abs() {
+    expect show.shift(if spots < 0 { :earlier } else { :later })
+  }
+}
+
+fn pegged_spots(show: Show) -> List<Int> {
+  show.things().filter(thing => thing.is_pegged).map(thing => thing.spot)
+}
+
+fn knocks_in(cues: [Cue]) -> List<Int> { ticks_where(cues, event => event is :knock(_)) }
+
+fn playing_bottles(delay: F64 = 0.0) -> Session {
+  Session { show: Show(7, placings: bottles()), delay }
+}
+
+test "before Start a shift shows at once, and the first lap is knocked on the new spots" {
+  var show = Show(7, placings: bottles())
+  shift_by(edit show, 1)
+  expect pegged_spots(show) == [5, 13, 21, 29]
+  cues = played(show, 63)
+  expect knocks_in(cues) == [0, 10, 22, 26, 32, 42, 48, 58] and cues[63].getaway.water == 980
+  expect ticks_where(cues, event => event is :landing(_)) == []
+}
+
+test "four shifts earlier put three bottles on top of roots, which spill for them" {
+  var show = Show(7, placings: bottles())
+  shift_by(edit show, -4)
+  expect show.layout() == roots_and([0, 8, 16, 24].map(spot => pegged(:bottle, spot)))
+  cues = played(show, 63)
+  expect knocks_in(cues) == [0, 16, 22, 32, 48] and cues[63].getaway.water == 1055
+}
+
+test "five shifts earlier wrap round the lap, and five later come back" {
+  var show = Show(7, placings: bottles())
+  shift_by(edit show, -5)
+  expect pegged_spots(show) == [31, 7, 15, 23]
+  shift_by(edit show, 5)
+  expect show.layout() == bottles()
+}
+
+test "a pegged duck and spoon leave a loose shell, and go on top of a coconut" {
+  (shell, coconut) = (Placing { kind: :shell, spot: 2 }, Placing { kind: :coconut, spot: 3 })
+  var show = Show(7, placings: roots_and([pegged(:duck, 2), pegged(:spoon, 2), shell, coconut]))
+  shift_by(edit show, 1)
+  expect show.layout() == roots_and([shell, coconut, pegged(:duck, 3), pegged(:spoon, 3)])
+  cues = played(show, 6)
+  expect (cues[4].getaway.water, cues[6].getaway.water) == (1155, 1120)
+}
+
+test "a shift in tick 12 shows within a second, moves the knocks and leaves the stains" {
+  var session = playing_bottles(delay: each(0.0, 0.3, 0.6))
+  session.play_until(12)
+  shift_by(edit session.show, 1)
+  expect session.show.layout() == roots_and([5, 13, 21, 29].map(spot => pegged(:bottle, spot)))
+  expect session.show.pegged_layout() == session.show.layout()
+  for _ in 0..50 { session.wait(0.02) }
+  expect pegged_spots(session.show) == [5, 13, 21, 29]
+  session.play_until(74)
+  expect knocks_in(session.heard[12..]) == [22, 26, 32, 42, 48, 58, 64, 74]
+  expect ticks_where(session.heard, event => event is :squelch(patch) and patch.spilled_at == 8)
+    == [70]
+}
+
+test "a shift at rest in tick 14 shows at once, and a root and a bottle then spill as one" {
+  var session = playing_bottles()
+  session.rest_in(14)
+  shift_by(edit session.show, -1)
+  expect pegged_spots(session.show) == [3, 11, 19, 27] and session.show.is_at_rest()
+  session.play_until(63)
+  cues = session.heard
+  expect knocks_in(cues[14..]) == [22, 32, 38, 48, 54] and cues[63].getaway.water == 1005
+  expect cues[22].events.filter_map(event => event.thing()?.kind) == [:root, :bottle]
+  expect cues[21].getaway.water - cues[22].getaway.water == 30
+}
+
+test "a bottle whose knock is too late to cancel is seen pegged on its old spot for it" {
+  var session = playing_bottles()
+  session.play_until(7)
+  shift_by(edit session.show, -1)
+  session.play_until(8)
+  expect knocks_in(session.heard) == [0, 8] and pegged_spots(session.show) == [4, 12, 20, 28]
+  session.play_until(9)
+  expect pegged_spots(session.show) == [3, 11, 19, 27]
+}
+
+test "a shift that a pause overtakes shows once the picture is at rest" {
+  var session = playing_bottles()
+  session.play_until(7)
+  shift_by(edit session.show, 1)
+  session.rest_in(7)
+  expect pegged_spots(session.show) == [5, 13, 21, 29]
+  session.play_until(12)
+  expect knocks_in(session.heard) == [0, 10]
+}
+
+test "a pegged duck that's still falling is shifted with the rest, and lands on its tick" {
+  var session = playing_bottles()
+  session.play_until(12)
+  lands_at = session.show.drop_tick() + 2
+  expect session.show.drop(:duck, 31, is_pegged: true)
+  shift_by(edit session.show, 1)
+  expect pegged_spots(session.show) == [4, 12, 20, 28, 31]
+  session.play_until(lands_at)
+  expect pegged_spots(session.show) == [5, 13, 21, 29, 0]
+  expect ticks_where(session.heard, event => event is :landing(duck) and duck.spot == 0)
+    == [lands_at]
+}
+
+test "with nothing pegged a shift changes nothing, even for a thing that was swept too late" {
+  var session = opening(1)
+  session.play_until(5)
+  session.show.sweep()
+  session.rest_in(5)
+  before = copy session.show
+  expect not session.show.shift(each(Shift.earlier, Shift.later))
+  expect session.show == before
+}
