@@ -120,14 +120,14 @@ type Move =
   | sweep
   | pull_pegs
 
-fn choose(session: Session, choice: u8) -> Int {
+pub fn choose(session: Session, choice: u8) -> Int {
   pan = lap.spot_at(max(session.show.current().tick, 0))
   ahead = session.show.things().sorted_by(thing => lap.spot_after(thing.spot, -pan))
   ahead[Int(choice) % 3].id
 }
 
 // Lets a frame pass, in which `held` has to stay as it is and sound if it's reached.
-fn watch_frame(edit session: Session, held: [Thing]) {
+pub fn watch_frame(edit session: Session, held: [Thing]) {
   ticks_heard = session.heard.size
   session.wait(0.04)
   in_sight = session.show.things()

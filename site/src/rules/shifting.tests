@@ -1,8 +1,11 @@
 // Shifting what's pegged: before Start, during play and in a pause.
-import ./clutter { Shift }
+import ./clutter { Shift, Thing }
+import ./lap
 import ./layout { Layout, Placing, bottles, pegged, played, roots_and, ticks_where }
 import ./pausing { Session, opening }
+import ./pegging { choose, watch_frame }
 import ./show { Cue, Show }
+import ./plot
 
 fn shift_by(edit show: Show, spots: Int) {
   for _ in 0..spots.abs() {
@@ -113,6 +116,32 @@ test "a pegged duck that's still falling is shifted with the rest, and lands on 
     == [lands_at]
 }
 
+test "a shell that's pegged too late is shifted where it lands, or where it lay after a pause" {
+  var unshifted = opening(1)
+  unshifted.play_until(5)
+  unshifted.show.set_peg(1, true)
+  var session = copy unshifted
+  shift_by(edit session.show, 1)
+  expect session.show.layout().has(Placing { kind: :shell, spot: 3 })
+  is_paused = each(true, false)
+  if is_paused { session.rest_in(5) }
+  session.play_until(12)
+  unshifted.play_until(12)
+  expect pegged_spots(session.show)
+    == [if is_paused { 4 } else { lap.spot_after(pegged_spots(unshifted.show)[0], 1) }]
+}
+
+test "a shift moves what was pegged at the press, whatever is pegged or freed before it shows" {
+  var session = opening(1)
+  session.show.set_peg(6, true)
+  session.play_until(14)
+  shift_by(edit session.show, 1)
+  session.show.set_peg(6, false)
+  session.show.set_peg(8, true)
+  if each(true, false) { session.rest_in(14) } else { session.play_until(18) }
+  expect session.show.layout()[7..] == [pegged(:coconut, 27), Placing { kind: :shell, spot: 20 }]
+}
+
 test "with nothing pegged a shift changes nothing, even for a thing that was swept too late" {
   var session = opening(1)
   session.play_until(5)
@@ -121,4 +150,120 @@ test "with nothing pegged a shift changes nothing, even for a thing that was swe
   before = copy session.show
   expect not session.show.shift(each(Shift.earlier, Shift.later))
   expect session.show == before
+}
+
+// The plain show plans nothing early, so it has nothing to take back.
+test "whenever a pause takes in a shift, the getaway goes on as if nothing had been planned" {
+  set_time_limit(120s)
+  (delay, is_pressed_at_rest) = (each(0.0, 0.3, 0.9), each(true, false))
+  var story = opening(1, delay: delay), plain_story = Show(1)
+  for id in [2, 6, 8] {
+    story.show.set_peg(id, true)
+    plain_story.set_peg(id, true)
+  }
+
+  while story.show.now < 90.0 {
+    story.wait(0.19)
+    spots = [1, -1, 3, -2, 5][story.show.current().tick.floor_mod(5)]
+    var session = Session { show: story.show, delay }
+    if not is_pressed_at_rest { shift_by(edit session.show, spots) }
+    session.show.pause(delay)
+    session.come_to_rest()
+    if is_pressed_at_rest { shift_by(edit session.show, spots) }
+
+    plain_story.advance(session.show.now - plain_story.now, 0.0)
+    var plain = copy plain_story
+    before = plain.things()
+    shift_by(edit plain, spots)
+    expect session.show.things().filter(thing => not thing.is_pegged)
+      == before.filter(thing => not thing.is_pegged)
+    expect pegged_spots(session.show) == [6, 19, 27].map(spot => (spot + spots) % 32)
+    expect session.show.current() == plain.current()
+    session.show.advance(0.0, 2.0)
+    plain.advance(0.0, 2.0)
+    expect session.show.cues_after(plain.now)[..8] == plain.cues_after(plain.now)[..8]
+  }
+}
+
+type Move =
+  | wait(frames: u8)
+  | play_or_pause
+  | shift(Shift)
+  | drop_ahead(is_pegged: Bool)
+  | set_peg(choice: u8, is_pegged: Bool)
+  | pick_up(choice: u8)
+  | sweep
+
+// The bottles are the groove, and only shifts are done to them.
+fn meddle(edit session: Session, move: Move) {
+  id = choose(session, if move is :set_peg(choice, _) | :pick_up(choice) { choice } else { 0 })
+  edit show = session.show
+  match move {
+    :play_or_pause => if show.paused is none { show.pause(session.delay) } else { show.resume() }
+    :drop_ahead(is_pegged) => {
+      _ = show.drop(:duck, lap.spot_at(show.drop_tick() + 4), is_pegged: is_pegged)
+    }
+    :set_peg(_, _) | :pick_up(_) => {
+      if show.things().any(thing => thing.id == id and thing.kind == :bottle) { return }
+      if move is :set_peg(_, is_pegged) { show.set_peg(id, is_pegged) } else { show.pick_up(id) }
+    }
+    :sweep => show.sweep()
+    :wait(_) | :shift(_) => {}
+  }
+}
+
+fn groove_in(placings: [Placing]) -> List<Placing> { placings.filter(it => it.kind == :bottle) }
+
+fn groove_after(presses: [(F64, Int)]) -> List<Placing> {
+  [4, 12, 20, 28].map(spot => pegged(:bottle, (spot + presses.sum(it => it.1)).floor_mod(32)))
+}
+
+// Each press has its time and its distance. The groove shows some of them, which leave out none
+// that's a second old, and a link and what's remembered have them all.
+fn check_groove(show: Show, presses: [(F64, Int)]) {
+  due = presses.count(press => show.is_at_rest() or press.0 <= show.now - 1.0)
+  seen = groove_in(show.things().map(thing => thing.placing()))
+  expect List
+    .filled_by(presses.size - due + 1, more => groove_after(presses[..due + more]))
+    .has(seen)
+  expect groove_in(show.layout()) == groove_after(presses)
+  expect groove_in(show.pegged_layout()) == groove_after(presses)
+}
+
+// What's seen pegged is knocked exactly when the spot that it's seen on is reached.
+fn check_knocks(show: Show) {
+  cue = show.current()
+  if cue.tick < 0 or show.rested_in == cue.tick { return }
+  reached = plot.spot_reached(cue.getaway.phase, cue.tick)
+  for thing in show.things().filter(it => it.kind == :bottle) {
+    expect cue.events.has(:knock(thing)) == (reached == thing.spot)
+  }
+}
+
+test "whatever is done and whenever, the groove shifts as one, and what sounds is seen there" (
+  moves: List<Move>,
+  start: u8,
+  delay: u8,
+) {
+  set_time_limit(120s)
+  var session = playing_bottles(delay: F64(delay) / 400.0), presses = List<(F64, Int)>()
+  session.play_until(start / 4 - 1)
+  for move in moves + [:wait(15), :wait(15)] {
+    meddle(edit session, move)
+    if move is :shift(shift) {
+      before = session.show.things()
+      expect session.show.shift(shift)
+      presses.push((session.show.now, if shift == :later { 1 } else { -1 }))
+      if not session.show.is_at_rest() and session.show.drop_tick() > 0 {
+        expect session.show.things() == before
+      }
+    }
+
+    check_groove(session.show, presses)
+    for _ in 0..(if move is :wait(frames) { frames % 16 } else { 0 }) {
+      watch_frame(edit session, [])
+      check_groove(session.show, presses)
+      check_knocks(session.show)
+    }
+  }
 }
