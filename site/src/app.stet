@@ -7,18 +7,20 @@ import ./controls { Controls }
 import ./gauges { Gauges }
 import ./hand
 import ./player
-import ./rules/clutter { LooseKind }
+import ./rules/clutter { LooseKind, Shift }
 import ./rules/narrator
 import ./sharing { UncopiedLink }
 import ./stage { Stage }
 import ./strip { Strip }
 
-type Shortcut = play_or_pause | switch_pegging | sweep | toss(LooseKind)
+type Shortcut = play_or_pause | switch_pegging | sweep | shift(Shift) | toss(LooseKind)
 
 const commands: List<Command<Shortcut>> = [
   Command { id: :play_or_pause, label: "Play or pause", keys: "p" },
   Command { id: :switch_pegging, label: "Turn Peg on or off", keys: "g" },
   Command { id: :sweep, label: "Sweep", keys: "s" },
+  Command { id: :shift(:earlier), label: "Earlier", keys: "e" },
+  Command { id: :shift(:later), label: "Later", keys: "l" },
   Command { id: :toss(:duck), label: "Toss a duck", keys: "1" },
   Command { id: :toss(:bottle), label: "Toss a bottle", keys: "2" },
   Command { id: :toss(:coconut), label: "Toss a coconut", keys: "3" },
@@ -35,6 +37,7 @@ fn press_key(event: KeyEvent) {
     :play_or_pause => hand.play_or_pause()
     :switch_pegging => hand.switch_pegging()
     :sweep => player.sweep()
+    :shift(way) => hand.shift(way)
     :toss(kind) => hand.toss(kind)
   }
 }

@@ -49,9 +49,9 @@ test "a damaged link gets a notice and the usual yard, and another kind of fragm
   expect tab.count(css(".slot .drawing")) == 9
 }
 
-const only_spoon: List<Text> = ["Bar 2, beat 4: pegged spoon"]
+pub const only_spoon: List<Text> = ["Bar 2, beat 4: pegged spoon"]
 
-fn peg_the_spoon() -> BrowserTab {
+pub fn peg_the_spoon() -> BrowserTab {
   tab = open_yard()
   tab.press("g")
   tab.click(slot_at(14))

@@ -67,6 +67,12 @@ view More() {
     view label() { <Icon name={icons.ellipsis}/> }
     <MenuItem on.click={sharing.share()}><Icon name={icons.link}/>"Share"</MenuItem>
     <MenuItem on.click={player.pull_pegs()}><Icon name={icons.pin_off}/>"Pull pegs"</MenuItem>
+    <MenuItem aria-keyshortcuts="E" on.click={hand.shift(:earlier)}>
+      <Icon name={icons.arrow_left}/>"Earlier" <kbd aria-hidden="true">"E"</kbd>
+    </MenuItem>
+    <MenuItem aria-keyshortcuts="L" on.click={hand.shift(:later)}>
+      <Icon name={icons.arrow_right}/>"Later" <kbd aria-hidden="true">"L"</kbd>
+    </MenuItem>
   </Menu>
 }
 

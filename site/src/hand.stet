@@ -2,7 +2,7 @@
 import ./notice
 import ./picture/aim { Aim }
 import ./player
-import ./rules/clutter { LooseKind, Thing }
+import ./rules/clutter { LooseKind, Shift, Thing }
 import ./rules/lap { Spot }
 import ./speaker
 
@@ -35,6 +35,10 @@ fn touch(thing: Thing) {
   } else {
     player.set_peg(thing.id, @is_pegging)
   }
+}
+
+pub fn shift(way: Shift) {
+  if not player.shift(way) { notice.say_once("Nothing is pegged.") }
 }
 
 // Drops a thing just ahead of the crab.

@@ -1,5 +1,5 @@
 // The page's state: the show, and whether it's running.
-import ./rules/clutter { LooseKind }
+import ./rules/clutter { LooseKind, Shift }
 import ./rules/lap { Spot }
 import ./rules/layout { Layout }
 import ./rules/show { Show }
@@ -62,6 +62,9 @@ pub fn sweep() { @show.sweep() }
 pub fn set_peg(id: Int, is_pegged: Bool) { @show.set_peg(id, is_pegged) }
 
 pub fn pull_pegs() { @show.pull_pegs() }
+
+// Returns false if nothing is pegged.
+pub fn shift(way: Shift) -> Bool { @show.shift(way) }
 
 task watch_visibility {
   loop {

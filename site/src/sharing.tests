@@ -7,7 +7,7 @@ import ./rules/link { bottles_link, pile_link }
 with test_tabs
 
 // What a copied link has after the page's own address.
-fn share_from(tab: BrowserTab) -> Text {
+pub fn share_from(tab: BrowserTab) -> Text {
   pick_from_menu(tab, "Share")
   expect tab.has_text(css(".toast"), "has been copied")
   copied = tab.copied() else panic("nothing was copied")
