@@ -132,6 +132,7 @@ h1, .caption { -webkit-text-stroke: 4px #fbf3dfcc; paint-order: stroke }
 .strip { display: grid; grid-template-columns: repeat(4, 1fr); gap: 0.3rem 0.5rem }
 
 .bar {
+  container-type: inline-size;
   display: grid;
   grid-template-columns: repeat(8, minmax(0, 1fr));
   overflow: hidden;
@@ -146,6 +147,13 @@ h1, .caption { -webkit-text-stroke: 4px #fbf3dfcc; paint-order: stroke }
 .slot .drawing { position: absolute; inset: 10%; width: 80%; height: 80% }
 .slot .drawing + .drawing { translate: 10% -8%; rotate: 15deg }
 .slot .peg { position: absolute; top: 0; right: 0; height: 70%; stroke: var(--ink); stroke-width: 3; stroke-linejoin: round }
+
+/* A narrow slot has no room for a peg beside its thing, so a short one stands above it. */
+@container (max-width: 15rem) {
+  .slot:has(.peg) .drawing { top: 24% }
+  .slot .peg { right: 8% }
+  .slot .peg path:first-child { transform: scaleY(0.42); transform-box: fill-box }
+}
 
 .patch {
   position: absolute;
