@@ -159,14 +159,30 @@ pub fn Clutter.pull_pegs(edit self) {
 pub fn Clutter.shift(edit self, shift: Shift) {
   claim @things == after_shift(old @things, shift)
 
+  // Nothing is added, removed or freed, and only what's pegged moves.
+  claim @things.size == old @things.size
+  claim every thing in old @things {
+    @things.has(if thing.is_pegged { one_spot_on(thing, shift) } else { thing })
+  }
+
   pegged = @things.filter(thing => thing.is_pegged).map(thing => thing.slid(shift.spots))
-  @things = @things.filter(thing => not thing.is_pegged) + pegged
+  unmoved = @things.filter(thing => not thing.is_pegged)
+  prove pegged.count(thing => not thing.is_root()) == @things.count(thing => thing.is_pegged)
+  prove unmoved.count(thing => not thing.is_root()) == @things.count(thing => thing.is_loose())
+  prove @things.count(thing => not thing.is_root())
+    == @things.count(thing => thing.is_pegged) + @things.count(thing => thing.is_loose())
+  @things = unmoved + pegged
 }
 
 // Piles are in order from the bottom, so what's shifted comes last.
 pub spec fn after_shift(things: [Thing], shift: Shift) -> [Thing] {
   things.filter(thing => not thing.is_pegged)
-    + things.filter(thing => thing.is_pegged).map(thing => thing.slid(shift.spots))
+    + things.filter(thing => thing.is_pegged).map(thing => one_spot_on(thing, shift))
+}
+
+pub spec fn one_spot_on(thing: Thing, shift: Shift) -> Thing {
+  steps = if shift == :later { 1 } else { 31 }
+  Thing { ..thing, spot: (thing.spot + steps) % 32, shifted_by: (thing.shifted_by + steps) % 32 }
 }
 
 // Whether two lists have the same things and pegs, wherever those are.

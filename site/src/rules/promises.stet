@@ -1,6 +1,6 @@
 // What the claims on a single tick add up to over many. Each function here plays a stretch of any
 // getaway, with any meddling, and is proved to return true. The page never calls them.
-import ./clutter { LooseKind, Thing }
+import ./clutter { LooseKind, Shift, Thing }
 import ./event { Event }
 import ./getaway { Getaway }
 import ./lap { Spot }
@@ -17,6 +17,7 @@ pub type Move =
   | sweep
   | set_peg(id: Int, is_pegged: Bool)
   | pull_pegs
+  | shift(Shift)
 
 fn make(edit getaway: Getaway, move: Move) {
   match move {
@@ -26,6 +27,7 @@ fn make(edit getaway: Getaway, move: Move) {
     :sweep => getaway.sweep()
     :set_peg(id, is_pegged) => getaway.set_peg(id, is_pegged)
     :pull_pegs => getaway.pull_pegs()
+    :shift(shift) => getaway.shift(shift)
   }
 }
 
@@ -82,10 +84,11 @@ pub fn the_tune_climbs_and_quickens(take getaway: Getaway, moves: [Move]) -> Boo
 }
 
 // "A thing that lies pegged stays on its spot, and sounds whenever that spot is reached, until I
-// free it or take it back." Nor is it heard to land again.
+// free it or take it back." Nor is it heard to land again. Each shift moves it just one spot, and
+// "from then on, it's knocked there".
 pub fn a_pegged_thing_stays_and_sounds(
   take getaway: Getaway,
-  thing: Thing,
+  take thing: Thing,
   moves: [Move],
   last_luck: u16,
 ) -> Bool {
@@ -95,12 +98,14 @@ pub fn a_pegged_thing_stays_and_sounds(
   if not (getaway.clutter.things.has(thing) and thing.is_pegged and is_down) { return true }
   for move in moves {
     invariant getaway.clutter.things.has(thing) and thing.lies_at(thing.spot, getaway.tick)
+    invariant thing.is_pegged
 
     if move == :pull_pegs or move == :set_peg(thing.id, false) or move == :pick_up(thing.id) {
       return true
     }
 
     make(edit getaway, move)
+    if move is :shift(shift) { thing = thing.slid(shift.spots) }
   }
 
   tick = getaway.tick
@@ -109,6 +114,31 @@ pub fn a_pegged_thing_stays_and_sounds(
   getaway.clutter.things.has(thing)
     and events.has(:knock(thing)) == is_reached
     and not events.has(:landing(thing))
+}
+
+// "The pegged things all shift together, once for each press, so my groove keeps its shape." Any
+// thing that stays pegged, in the air or not, ends up as many spots on as the presses add up to.
+pub fn a_groove_keeps_its_shape(take getaway: Getaway, first: Thing, moves: [Move]) -> Bool {
+  claim result
+
+  if not (getaway.clutter.things.has(first) and first.is_pegged) { return true }
+  var presses = 0
+  for move in moves {
+    invariant getaway.clutter.things.has(first.slid(presses))
+
+    if move == :pull_pegs or move == :set_peg(first.id, false) or move == :pick_up(first.id) {
+      return true
+    }
+
+    make(edit getaway, move)
+    if move == :shift(:later) { presses += 1 }
+    if move == :shift(:earlier) { presses -= 1 }
+  }
+
+  spot = (first.spot + presses).floor_mod(32)
+  getaway.clutter.things.any(
+    thing => thing.id == first.id and thing.is_pegged and thing.spot == spot
+  )
 }
 
 // All that can be done to a show.
@@ -121,6 +151,7 @@ pub type Act =
   | sweep
   | set_peg(id: Int, is_pegged: Bool)
   | pull_pegs
+  | shift(Shift)
 
 fn perform(edit show: Show, act: Act) {
   // Only a pause leads to a rest, and only a rest can excuse a tick.
@@ -136,6 +167,7 @@ fn perform(edit show: Show, act: Act) {
     :sweep => show.sweep()
     :set_peg(id, is_pegged) => show.set_peg(id, is_pegged)
     :pull_pegs => show.pull_pegs()
+    :shift(shift) => _ = show.shift(shift)
   }
 }
 

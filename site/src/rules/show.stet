@@ -301,6 +301,17 @@ pub fn Show.shift(edit self, shift: Shift) -> Bool {
   claim old @is_at_rest() or changes_only_the_future(old self, self)
   claim result == (old @future.clutter.things).any(thing => thing.is_pegged)
   claim result or identical(self, old self)
+  claim if result and not old @is_at_rest() {
+    @future.clutter.things == clutter.after_shift(old @future.clutter.things, shift)
+  }
+
+  // At rest too, what's in the yard and what's pegged stay the same.
+  claim @future.clutter.things.size == old @future.clutter.things.size
+  claim every was in old @future.clutter.things {
+    @future.clutter.things.any(
+      thing => thing.id == was.id and thing.kind == was.kind and thing.is_pegged == was.is_pegged
+    )
+  }
 
   if not @future.clutter.things.any(thing => thing.is_pegged) { return false }
   @future.shift(shift)
@@ -383,12 +394,20 @@ pub fn Show.things(self) -> List<Thing> {
   }
 
   in_sight = seen.filter(thing => has_id(planned, thing.id) or @is_about_to_sound(thing.id))
-  arranged_as_in(@shifts_in_sight(), in_sight).map(thing => with_peg_from(planned, thing))
+  prove every id: Int {
+    has_id(in_sight, id) == (has_id(seen, id) and (has_id(planned, id) or @is_about_to_sound(id)))
+  }
+
+  shown = arranged_as_in(@shifts_in_sight(), in_sight).map(thing => with_peg_from(planned, thing))
+  prove every id: Int { has_id(shown, id) == has_id(in_sight, id) }
+  shown
 }
 
 // Gives the things a yard's shifts, all at once, so that one that's just been dropped doesn't slide
 // ahead of the rest.
 fn arranged_as_in(yard: [Thing], things: [Thing]) -> List<Thing> {
+  claim every id: Int { has_id(result, id) == has_id(things, id) }
+
   piled_as_in(yard, things).map(thing => thing.shifted_as_in(yard))
 }
 
