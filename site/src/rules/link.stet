@@ -110,5 +110,6 @@ pub proof fn a_link_that_is_cut_short_is_damaged(link: Link, start: Str) {
   require link.fragment().starts_with(start) and 0 < start.size < link.fragment().size
   claim read(start) == :damaged
 
+  // A link has that letter only at its very end.
   prove not start.has(last_letter)
 }
