@@ -52,8 +52,14 @@ It's written in Stet, whose pages are experimental. It has only been tried in Ch
 ## The rules that it keeps
 
 **A thing that lies pegged stays on its spot, and sounds whenever that spot is reached,** until it's freed, taken back or shifted.
-- Proved of the ticks: whatever else is dropped, swept, pegged or freed, it stays, is knocked exactly when its spot is reached, and isn't heard to land. A thing that's drawn with a peg has no kick still to come among the planned ticks.
+- Proved of the ticks: whatever else is dropped, swept, pegged or freed, it stays, is knocked exactly when its spot is reached, and isn't heard to land. After a shift, the same holds of its new spot. A thing that's drawn with a peg has no kick still to come among the planned ticks.
 - Only tested: that still holds when a pause plans the ticks again. So are what's too late, the clicks, the shudder and the drawing of the peg.
+
+**The pegged things all shift together, once for each press.** A shift adds, removes and frees nothing, and moves only what's pegged.
+- Proved of the ticks: whatever else is done, each thing that stays pegged ends up as many spots on as the shifts add up to, even if it's in the air. A shift leaves the same things and pegs, and puts the pegged ones on top, in their order. It changes no root, loose thing, stain or water, and no time of landing.
+- Proved of the show: a shift is refused exactly when nothing is pegged, and then changes nothing. Unless the picture is at rest, it shifts the ticks that are still to be planned, and changes none that is. At rest, it keeps the same things and pegs.
+- Only tested: the things are seen to move in the same frame, at once or within a second. Planning the ticks again in a pause keeps each shift, and moves nothing else. The keys, the menu, the notice, Share and remembering are only tested too.
+- Not kept: with a speaker that takes over about 0.65 seconds, a shift during play can take over a second, since a sound that's planned has to keep its cause.
 
 **A link opens exactly the yard that was shared.** Left alone, it plays the same getaway every time.
 - Proved: the link of any possible yard reads back as the same kinds, spots, pegs, order and luck. It adds at most 120 characters, and reads as damaged wherever it's cut short. A show that's opened from a yard starts with just those things, on tick 0, with a full pan and no stains.
@@ -68,11 +74,11 @@ It's written in Stet, whose pages are experimental. It has only been tried in Ch
   - Drizzle is heard while it's raining, and big drops only then.
   - The legs, the claw, the tail and the handle sound on their own ticks.
 - Proved of the sound: a tick's sounds are those of its events, at its time, and no others. It asks for the pan to be struck exactly when there's a knock, a rebound, a crash or a big drop, and the pan is struck as hard as it asks. By its own clock, the synthesizer never starts a sound early, or over 60 ms late.
-- Proved of the picture: every event of the ticks that the show still holds has a mark, from its instant and not before. A frame asks for as many sets of rays as there are marks, after the crab, the pan and the things. A thing, a stain or a shower that's heard is in the state that's drawn. From Play until a pause comes to rest, a thing stays in sight while it has a sound that's planned or being heard, whatever is picked up, swept, pegged or freed. That leaves out only the tick that the picture last rested in, and during play nothing counts as a rest.
+- Proved of the picture: every event of the ticks that the show still holds has a mark, from its instant and not before. A frame asks for as many sets of rays as there are marks, after the crab, the pan and the things. A thing, a stain or a shower that's heard is in the state that's drawn. From Play until a pause comes to rest, a thing stays in sight while it has a sound that's planned or being heard, whatever is picked up, swept, pegged, freed or shifted. That leaves out only the tick that the picture last rested in, and during play nothing counts as a rest.
 - Those proofs stop short of samples, pixels and real time. Only tested:
   - The show holds each tick for long enough, and shows the one whose time it is.
   - Every kind of event is audible, at its instant. Each kind of blow leaves the pan ringing.
-  - A paused picture runs on for as long as the speaker takes. A thing that's heard is seen on that spot, or leaving it, whenever it was pegged or freed.
+  - A paused picture runs on for as long as the speaker takes. A thing that's heard is seen on that spot, or leaving it, whenever it was pegged, freed or shifted.
   - Each part of the crab meets the ground as it's heard, and the pan or the tail is touching what's knocked. Each mark is on its cause and inside the canvas, and its rays outlast the longest frame. In 70 sizes of window, none is under the gauges, the controls or a notice.
   - Through a lap at 568 by 320, where the crab crosses the title and the caption, the screen shows every solid pixel of the crab and the marks.
   - Through one whole story, the canvas has the mark and the cause of each kind of event, in the frame that it sounds in. That includes the falling rain, and whatever is knocked. Settled stains never cover a root.
@@ -89,8 +95,8 @@ It's written in Stet, whose pages are experimental. It has only been tried in Ch
 - Only tested: the beats are evenly spaced in seconds, and each has more bass than anything between them, in a bare yard, in a crammed one and under a pile of 16 things. The built page keeps its tempo while it's being resized.
 
 **A pause skips no tick and plays none twice, and at rest it lets you clear the yard.**
-- Proved: once a paused picture is at rest, a thing that's picked up is out of sight at once, unless it's a root, and a sweep leaves only the roots and what's pegged. Nothing that's out of sight is knocked or lands in a tick that's still to come. Planning those ticks again leaves the ones that have happened as they were, with their water and stains. Unless the picture is at rest, the act of picking up, pegging or freeing changes no planned tick.
-- Only tested: the getaway then goes on just as if nothing had been planned early, whether a thing was removed, pegged or freed, and the other things stay where they were. What's removed while the picture is running on is gone once it rests. A story with a pause in every tick has the same events as one with none. These tests follow the events and the gauges. That the synthesizer drops its plan in a pause, and is sent it afresh on Play, is only listened to for the stomps.
+- Proved: once a paused picture is at rest, a thing that's picked up is out of sight at once, unless it's a root, and a sweep leaves only the roots and what's pegged. Nothing that's out of sight is knocked or lands in a tick that's still to come. Planning those ticks again leaves the ones that have happened as they were, with their water and stains. Unless the picture is at rest, the act of picking up, pegging, freeing or shifting changes no planned tick.
+- Only tested: the getaway then goes on just as if nothing had been planned early, whether a thing was removed, pegged, freed or shifted, and the other things stay where they were. What's removed while the picture is running on is gone once it rests. A story with a pause in every tick has the same events as one with none. These tests follow the events and the gauges. That the synthesizer drops its plan in a pause, and is sent it afresh on Play, is only listened to for the stomps.
 
 **The comic words can be read.** Each is given a room as it's heard, which allows for its floating up, and for wherever the pan may be dragged in the meantime.
 - Proved: the rooms of the words that are showing are inside the picture, and clear of each other and of the room that's kept for the pan's water. A word of the pan's is always added, and only such a word sends another away to make room. The color that's worked out for a word has a contrast of at least 3 to 1 with its halo. That the yard has a room for the pan's word is checked on every call.
@@ -116,9 +122,12 @@ The controls, the gauges and the strip are only tested. Indexes and sums that th
 - A light pan rattles after a knock. The rattle spills no more water.
 - The crab hauls backward, so under the pan it meets things tail first.
 - Roots never move. The yard holds 16 other things, and several on one spot spill as one knock. Things that sound together are no louder than three of them.
-- During play, a thing that's picked up too late to cancel its sound stays until it has been heard. A pause alone doesn't change that, but it goes with anything that's swept, picked up, pegged or freed in the pause. In the same way, such a change pegs in place a thing that was pegged too late and hasn't yet been kicked.
+- During play, a thing that's picked up too late to cancel its sound stays until it has been heard. A pause alone doesn't change that, but it goes with anything that's swept, picked up, pegged, freed or shifted in the pause. In the same way, such a change pegs in place a thing that was pegged too late and hasn't yet been kicked.
 - A peg goes at once when its thing is freed, even too late. One that comes too late shows once the thing has been kicked. A thing in the air has its peg waiting where it will land.
-- A link is the yard as it's seen, without anything that was taken back and is only waiting to be heard. Its first tick has the luck of the sharer's next. A fragment that doesn't start like a link is ignored.
+- A shift moves what was pegged at the press, whatever is pegged or freed before it shows. A thing that was pegged too late is shifted where it lands. If a pause comes first, the shift shows once the picture is at rest, and counts as a change in that pause.
+- Things jump to their new spots between one tick and the next. So during play, one that's shifted just as the pan passes may be knocked on both spots, or wait a lap.
+- A short peg stands above its thing wherever the strip's slots are under 30 pixels wide, which includes a large phone on its side.
+- A link is the yard as it's seen, without anything that was taken back and is only waiting to be heard, and with any shift of its pegged things that's still to show. Its first tick has the luck of the sharer's next. A fragment that doesn't start like a link is ignored.
 - A link that's pasted in during play first lets the picture come to rest, as a pause does. Back and Forward open their address's yard in the same way.
 - If the browser won't save, the page doesn't say so.
 - Only the newest notice shows.
@@ -130,6 +139,6 @@ The controls, the gauges and the strip are only tested. Indexes and sums that th
 
 ## The code
 
-In site/src, `rules/` is the getaway itself, with no sound or pixels. Start at `getaway.stet`, and then `show.stet`. `promises.stet` proves what the ticks add up to over a lap, and `link.stet` has the form of a link. `music/` turns events into samples, and `picture/` turns them into drawings. The files beside those folders are the page's state and views. test/listen.mjs listens to the built page in real time, test/timing.mjs times its sound against its picture, test/window.mjs hides and resizes it, test/words.mjs reads its words, test/sharing.mjs uses it in a browser that won't copy or save, and test/title.mjs looks for anything that covers the crab.
+In site/src, `rules/` is the getaway itself, with no sound or pixels. Start at `getaway.stet`, and then `show.stet`. `promises.stet` proves what the ticks add up to over a lap, and `link.stet` has the form of a link. `music/` turns events into samples, and `picture/` turns them into drawings. The files beside those folders are the page's state and views. test/listen.mjs listens to the built page in real time, test/timing.mjs times its sound against its picture, test/window.mjs hides and resizes it, test/words.mjs reads its words, test/sharing.mjs uses it in a browser that won't copy or save, test/strip.mjs measures how much of a thing its peg hides, and test/title.mjs looks for anything that covers the crab.
 
 The page uses Stet's look, icons, menus, shortcuts, toasts and tooltips. It leaves extra/sortable, since the strip's slots are fixed places in time, and not a list to put in order. It leaves the dialog for a link that couldn't be copied, since that would cover the getaway.
