@@ -51,32 +51,44 @@ It's written in Stet, whose pages are experimental. It has only been tried in Ch
 
 ## The rules that it keeps
 
+A *tick* is a sixteenth note, and a lap has 64 ticks and 32 *spots*. Each tick has one list of *events*, such as a knock, from which both the sound and the picture are made. Ticks are *planned* about 0.2 seconds early, plus the time that the speaker takes. After Pause, the picture runs on briefly and is then *at rest*. If you then remove, peg, free or shift anything, the next ticks are planned again.
+
+These gaps are shared by all of the rules:
+- The proofs stop short of samples, pixels and real time. A thing that's *in sight* is among those to be drawn, though the crab or a pile may cover it.
+- That the page plays each tick with all of its events, and plans ticks again correctly, is only tested, unless a rule says more.
+- The controls, the gauges and the strip are only tested. So no proof says that a click or a key does what you meant, to the thing that you meant.
+- The proofs are about calls that return. Indexes and sums that the compiler couldn't prove safe are checked at run time, and so is that there's a tick for the present moment.
+- The sound has been checked by measuring its samples, and nobody has judged it by ear.
+
 **A thing that lies pegged stays on its spot, and sounds whenever that spot is reached,** until it's freed, taken back or shifted.
-- Proved of the ticks: whatever else is dropped, swept, pegged or freed, it stays, is knocked exactly when its spot is reached, and isn't heard to land. After a shift, the same holds of its new spot. A thing that's drawn with a peg has no kick still to come among the planned ticks.
-- Only tested: that still holds when a pause plans the ticks again. So are what's too late, the clicks, the shudder and the drawing of the peg.
+- Proved: whatever else is dropped, swept, pegged or freed, it stays, is knocked exactly when its spot is reached, and isn't heard to land. After a shift, the same holds of its new spot. A thing that shows a peg is still pegged after the planned ticks, and has moved only by shifts.
+- Only tested: what happens if it's pegged or freed too late, its shudder, and the drawing of its peg.
 
 **The pegged things all shift together, once for each press.** A shift adds, removes and frees nothing, and moves only what's pegged.
-- Proved of the ticks: whatever else is done, each thing that stays pegged ends up as many spots on as the shifts add up to, even if it's in the air. A shift leaves the same things and pegs, and puts the pegged ones on top, in their order. It changes no root, loose thing, stain or water, and no time of landing.
-- Proved of the show: a shift is refused exactly when nothing is pegged, and then changes nothing. Unless the picture is at rest, it shifts the ticks that are still to be planned, and changes none that is. At rest, it keeps the same things and pegs.
-- Only tested: the things are seen to move in the same frame, at once or within a second. Planning the ticks again in a pause keeps each shift, and moves nothing else. The keys, the menu, the notice, Share and remembering are only tested too.
-- Not kept: with a speaker that takes over about 0.65 seconds, a shift during play can take over a second, since a sound that's planned has to keep its cause.
+- Proved: each thing that stays pegged moves one spot for each shift, even in the air. A shift leaves the same things and pegs, and puts the pegged ones on top, in their order. It changes no root, loose thing, stain or water, and no time of landing.
+- Proved of Earlier and Later: a press is refused exactly when nothing is pegged, and then changes nothing. Before Start or during play, it's one shift, which comes after the planned ticks. At rest, it's only proved to keep the same things and pegs.
+- Only tested: a press at rest moves the pegged things by one spot, and nothing else. They're all seen to move in the same frame, at once or within a second. Share and what's remembered have the new spots.
+- Not kept: with a speaker that takes over about 0.65 seconds, a shift during play can take over a second, since a sound that's planned has to keep its cause. A shift in a pause also clears away any thing that had already been taken back too late.
 
 **A link opens exactly the yard that was shared.** Left alone, it plays the same getaway every time.
-- Proved: the link of any possible yard reads back as the same kinds, spots, pegs, order and luck. It adds at most 120 characters, and reads as damaged wherever it's cut short. A show that's opened from a yard starts with just those things, on tick 0, with a full pan and no stains.
+- Proved: the link of any possible yard reads back as the same kinds, spots, pegs, order and luck. It adds at most 120 characters, and reads as damaged wherever it's cut short. A getaway that's opened from a yard starts with just those things, on tick 0, with a full pan and no stains.
 - Checked on every call: a yard that's read or shared has the four roots, and at most 16 other things.
 - Only tested: Share writes down the yard that's seen and the luck that's to come, and the page opens what's in its address. A link has the same events with a slow speaker. One link is written out in a test, with where its things end up, so that later versions have to play it the same. All of coming back is only tested.
 - Not kept: a link has no checksum, so one with a letter changed may open another possible yard.
 
-**Every sound has a visible cause at that instant.** Each sixteenth note, or tick, has one list of events, from which both the sound and the picture are made.
+**Every sound has a visible cause at that instant.**
 - Proved of the events: each happens exactly when its cause does.
   - A thing is knocked when it's lying on the spot that's reached. It lands, and a spill splashes, when its flight ends.
   - The pan whooshes as it takes off, crashes as it comes down, and rattles only while it's bouncing from a knock.
   - Drizzle is heard while it's raining, and big drops only then.
   - The legs, the claw, the tail and the handle sound on their own ticks.
-- Proved of the sound: a tick's sounds are those of its events, at its time, and no others. It asks for the pan to be struck exactly when there's a knock, a rebound, a crash or a big drop, and the pan is struck as hard as it asks. By its own clock, the synthesizer never starts a sound early, or over 60 ms late.
-- Proved of the picture: every event of the ticks that the show still holds has a mark, from its instant and not before. A frame asks for as many sets of rays as there are marks, after the crab, the pan and the things. A thing, a stain or a shower that's heard is in the state that's drawn. From Play until a pause comes to rest, a thing stays in sight while it has a sound that's planned or being heard, whatever is picked up, swept, pegged, freed or shifted. That leaves out only the tick that the picture last rested in, and during play nothing counts as a rest.
-- Those proofs stop short of samples, pixels and real time. Only tested:
-  - The show holds each tick for long enough, and shows the one whose time it is.
+- Proved of the sound: a tick asks for the sounds of its events, at its time, and no others. It asks for the pan to be struck exactly when there's a knock, a rattle, a crash or a big drop. By its own clock, the synthesizer never starts a sound early, and skips one that's over 60 ms late. That a sound is played at all is only tested.
+- Proved of the picture:
+  - Each event of a recent tick has a comic-strip mark, from its instant and not before. A frame draws as many sets of rays as there are marks, after the crab, the pan and the things.
+  - A thing, a stain or a shower that's heard on a tick is in that tick's yard.
+  - From Play until a pause is at rest, a thing stays in sight while it has a sound that's planned or being heard, whatever you do. That leaves out only the tick that the picture last rested in. Where the thing is seen is only tested.
+- Only tested:
+  - The picture shows the tick whose time it is, and keeps each one for long enough to draw its marks.
   - Every kind of event is audible, at its instant. Each kind of blow leaves the pan ringing.
   - A paused picture runs on for as long as the speaker takes. A thing that's heard is seen on that spot, or leaving it, whenever it was pegged, freed or shifted.
   - Each part of the crab meets the ground as it's heard, and the pan or the tail is touching what's knocked. Each mark is on its cause and inside the canvas, and its rays outlast the longest frame. In 70 sizes of window, none is under the gauges, the controls or a notice.
@@ -87,19 +99,22 @@ It's written in Stet, whose pages are experimental. It has only been tried in Ch
 - Not kept: if the page freezes, the 0.2 seconds of sound that are planned still play. Nothing can call back what's on its way out of the speaker, and a note that has begun rings on.
 
 **The pan's pitch always follows its water level, wobbling as it sloshes.**
-- Proved: each milliliter that's lost raises the pitch by at least 0.3 cents, and it stays within 12 cents of the note that it's named for. Every knock of a pan that has water raises it, nothing else does, and only rain lowers it. The synthesizer takes its water and its last knock from each tick that it plays, and any water that's drawn takes its level and its slosh from the tick that's shown.
+- Proved, apart from the wobble: each milliliter that's lost raises the pitch by at least 0.3 cents, and it stays within 12 cents of the note that it's named for. Every knock of a pan that has water raises it, nothing else does, and only rain lowers it.
+- Proved of the water: the synthesizer is given the level and the last knock of each tick that it plays. Any water that's drawn is given those of the tick that's shown.
 - Only tested: the samples really have that pitch, even in a note that's already ringing, and the slosh both bends it and tilts the water.
 
 **There's always a pulse you could dance to.**
-- Proved: the claw stomps on every beat and at no other time, whatever else is going on. No tick is skipped or comes twice, and each starts when the last one ends. The tempo stays from 104 to 156 beats a minute, and moves by at most 2 a beat.
+- Proved: every beat has a stomp and no other tick does, whatever else is going on. The plan skips no tick and has none twice, and each starts when the last one ends. The tempo stays from 104 to 156 beats a minute, and moves by at most 2 a beat.
 - Only tested: the beats are evenly spaced in seconds, and each has more bass than anything between them, in a bare yard, in a crammed one and under a pile of 16 things. The built page keeps its tempo while it's being resized.
+- Not kept: after a pause, Play is silent for as long as the speaker takes, so a stomp or a knock can be seen and never heard.
 
 **A pause skips no tick and plays none twice, and at rest it lets you clear the yard.**
-- Proved: once a paused picture is at rest, a thing that's picked up is out of sight at once, unless it's a root, and a sweep leaves only the roots and what's pegged. Nothing that's out of sight is knocked or lands in a tick that's still to come. Planning those ticks again leaves the ones that have happened as they were, with their water and stains. Unless the picture is at rest, the act of picking up, pegging, freeing or shifting changes no planned tick.
+- Proved: at rest, a thing that's picked up is out of sight at once, unless it's a root, and a sweep leaves only the roots and what's pegged. No tick that's still to come knocks or lands a thing that's out of sight. Planning again leaves the ticks that have happened as they were, with their water and stains. Picking up, pegging, freeing or shifting changes a planned tick only at rest.
 - Only tested: the getaway then goes on just as if nothing had been planned early, whether a thing was removed, pegged, freed or shifted, and the other things stay where they were. What's removed while the picture is running on is gone once it rests. A story with a pause in every tick has the same events as one with none. These tests follow the events and the gauges. That the synthesizer drops its plan in a pause, and is sent it afresh on Play, is only listened to for the stomps.
 
-**The comic words can be read.** Each is given a room as it's heard, which allows for its floating up, and for wherever the pan may be dragged in the meantime.
-- Proved: the rooms of the words that are showing are inside the picture, and clear of each other and of the room that's kept for the pan's water. A word of the pan's is always added, and only such a word sends another away to make room. The color that's worked out for a word has a contrast of at least 3 to 1 with its halo. That the yard has a room for the pan's word is checked on every call.
+**The comic words can be read.** Each is given a *room*, a rectangle that allows for its floating up. Other rooms are kept for the pan's water, wherever it may be dragged in the meantime.
+- Proved: the words' rooms are inside the picture, and clear of each other and of the water's. The pan's word is always given a room, and only the pan's sends another word away to make room. The color that's worked out for a word has a contrast of at least 3 to 1 with its halo.
+- Checked on every call: the yard has somewhere to put the pan's word.
 - Only tested: the letters and the water really keep to those rooms, through whole stories in five sizes of window, and no word is under the gauges or a notice, or in type of under 9 pixels. The pan's newest word shows from its instant, and through a resize. No word jumps or comes back. In the untouched story that's tested, nine in ten are shown until they fade. With other luck it can be slightly fewer.
 
 **Each lap rewrites the next.**
@@ -107,10 +122,9 @@ It's written in Stet, whose pages are experimental. It has only been tried in Ch
 - A flip reaches no spot, so the things and patches on the ten that it skips wait for another lap.
 
 **The tune climbs and grows more frantic, until the empty pan flips.**
-- Proved: while the pan is hauled, the pitch never falls, and the tempo moves by 2 a beat until it's at the pace for the water that's left. That pace rises evenly from 104 for a full pan to 156 for an empty one. The pan flips within a bar of emptying and never before, and stays on the crab until it rains. The hauling starts again only when the pan is full.
+- Proved, from a full pan until its flip: the pitch never falls, apart from the wobble. The tempo moves by 2 a beat toward a pace that rises evenly, from 104 for a full pan to 156 for an empty one.
+- Proved of the flip: it comes within a bar of the pan's emptying, and never before. The pan stays on the crab until it rains, and the climb starts again only when it's full.
 - Only tested: the pan does empty, the rain does come and fill it, however you meddle, and the samples are muffled in between.
-
-The controls, the gauges and the strip are only tested. Indexes and sums that the compiler couldn't prove safe are checked at run time, and so is that the show has a tick for the present moment. The proofs are about calls that return. The sound has been checked by measuring its samples, and nobody has judged it by ear.
 
 ## What the brief left open
 
