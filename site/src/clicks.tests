@@ -1,0 +1,41 @@
+// Which thing a click on the yard acts on, where things overlap.
+import test_tabs { BrowserTab, css }
+import ./app { open_yard }
+import ./arrival { read_things }
+
+with test_tabs
+
+fn click_pixel(tab: BrowserTab, x: F64, y: F64) {
+  tab.point_at(css("#action"), x, y)
+  tab.pointer_down()
+  tab.pointer_up()
+}
+
+test "with a coconut in front of a duck, a click takes back the one whose drawing or peg it's on" {
+  set_time_limit(120s)
+  (duck, coconut) = ("Bar 4, beat 1½: pegged duck", "Bar 4, beat 2: pegged coconut")
+
+  // These are the coconut's upper part, its peg, the duck's tail and the duck's peg.
+  (x, y, left) = each(
+    (944.0, 446.0, duck),
+    (969.0, 428.0, duck),
+    (918.0, 428.0, coconut),
+    (951.0, 391.0, coconut),
+  )
+
+  tab = open_yard(address: "/#yard-7-r00r11r16r24C26D25z")
+  tab.press("g")
+  click_pixel(tab, x, y)
+  expect read_things(tab) == [left]
+  tab.reload()
+  expect read_things(tab) == [left]
+}
+
+test "in a pile, a click acts on the thing that's in front there, and not on the top one" {
+  set_time_limit(120s)
+  (x, y, left) = each((514.0, 232.0, "pegged duck"), (520.0, 256.0, "coconut, duck"))
+  tab = open_yard(address: "/#yard-7-r00r11r16r24c14D13z")
+  tab.press("l")
+  click_pixel(tab, x, y)
+  expect read_things(tab) == ["Bar 2, beat 4: {left}"]
+}
