@@ -47,7 +47,14 @@ export async function withPage(folder, prepare, steps, screen, fragment = "") {
   const profile = await mkdtemp(join(tmpdir(), "saucepan-"));
   const browser = spawn(
     process.env.CHROME_PATH ?? process.env.CHROME ?? "chromium",
-    ["--headless", "--no-sandbox", "--remote-debugging-pipe", `--user-data-dir=${profile}`],
+    [
+      "--headless",
+      "--no-sandbox",
+      "--remote-debugging-pipe",
+      `--user-data-dir=${profile}`,
+      // Without this, a page may change its address only 200 times in ten seconds.
+      "--disable-ipc-flooding-protection",
+    ],
     { stdio: ["ignore", "ignore", "ignore", "pipe", "pipe"], timeout: 180_000 },
   );
   const call = connect(browser);
