@@ -32,6 +32,7 @@ It's written in Stet, whose pages are experimental. It has only been tried in Ch
 | Loose | pegs it | takes it back |
 | Pegged | takes it back | frees it |
 
+- A click or a tap on the yard acts on the thing whose drawing or peg is in front at that point, and passes through the crab and the pan. A near miss acts on the nearest thing.
 - A slot acts on its top thing. A pegged thing is knocked, plays its note and spills, but shudders in place. Sweep leaves it, even as it falls, and it counts toward the 16.
 - A thing that's in the air, or whose kick is too late to cancel, is pegged only where it lands. One that's freed too late stays for that knock. Once a paused picture is at rest, nothing is too late.
 - A link holds each thing's kind, spot, peg and place in its pile, and the luck of the kicks to come, in at most 120 characters. A thing in the air counts as landed. It opens that yard, waiting for Start, even in a tab that's playing.
@@ -56,9 +57,13 @@ A *tick* is a sixteenth note, and a lap has 64 ticks and 32 *spots*. Each tick h
 These gaps are shared by all of the rules:
 - The proofs stop short of samples, pixels and real time. A thing that's *in sight* is among those to be drawn, though the crab or a pile may cover it.
 - That the page plays each tick with all of its events, and plans ticks again correctly, is only tested, unless a rule says more.
-- The controls, the gauges and the strip are only tested. So no proof says that a click or a key does what you meant, to the thing that you meant.
+- The controls, the gauges and the strip are only tested. So no proof says that a click or a key does what you meant.
 - The proofs are about calls that return. Indexes and sums that the compiler couldn't prove safe are checked at run time, and so is that there's a tick for the present moment.
 - The sound has been checked by measuring its samples, and nobody has judged it by ear.
+
+**A click on a thing that you can see acts on that thing, and on no other.**
+- Proved of the choice, given how far the click is from each drawing and peg, and their order: it's the frontmost one that the click is on, or else a nearest one. Nothing is chosen exactly when the click is on none and in reach of none.
+- Only tested: those distances and that order are the picture's, and the reach is right. That's for every two kinds, loose and pegged, on one spot or on neighboring ones, in a large window and on a phone, and for a spoon in the air.
 
 **A thing that lies pegged stays on its spot, and sounds whenever that spot is reached,** until it's freed, taken back or shifted.
 - Proved: whatever else is dropped, swept, pegged or freed, it stays, is knocked exactly when its spot is reached, and isn't heard to land. After a shift, the same holds of its new spot. A thing that shows a peg is still pegged after the planned ticks, and has moved only by shifts.
@@ -133,6 +138,7 @@ These gaps are shared by all of the rules:
 - A word moves a little from its cause to find room. If there's none nearby, the pan's word sends older ones away, and any other is left out. A pile has one word for the pan. A pale "squelch" is darkened.
 - Where small words are enlarged to 9 pixels, all may move further to find room. In a yard that's under about 220 pixels wide or 145 high, they shrink with it.
 - Words keep off the title, except in a low yard. When the window is resized, a word that no longer fits goes, but the pan's newest moves.
+- A miss is near if it's inside a circle that would just hold a thing, or a peg's head. The nearest thing is then the one whose outline or peg is closest.
 - A light pan rattles after a knock. The rattle spills no more water.
 - The crab hauls backward, so under the pan it meets things tail first.
 - Roots never move. The yard holds 16 other things, and several on one spot spill as one knock. Things that sound together are no louder than three of them.
@@ -153,6 +159,6 @@ These gaps are shared by all of the rules:
 
 ## The code
 
-In site/src, `rules/` is the getaway itself, with no sound or pixels. Start at `getaway.stet`, and then `show.stet`. `promises.stet` proves what the ticks add up to over a lap, and `link.stet` has the form of a link. `music/` turns events into samples, and `picture/` turns them into drawings. The files beside those folders are the page's state and views. test/listen.mjs listens to the built page in real time, test/timing.mjs times its sound against its picture, test/window.mjs hides and resizes it, test/words.mjs reads its words, test/sharing.mjs uses it in a browser that won't copy or save, test/strip.mjs measures how much of a thing its peg hides, and test/title.mjs looks for anything that covers the crab.
+In site/src, `rules/` is the getaway itself, with no sound or pixels. Start at `getaway.stet`, and then `show.stet`. `promises.stet` proves what the ticks add up to over a lap, and `link.stet` has the form of a link. `music/` turns events into samples, and `picture/` turns them into drawings. The files beside those folders are the page's state and views. test/listen.mjs listens to the built page in real time, test/timing.mjs times its sound against its picture, test/window.mjs hides and resizes it, test/words.mjs reads its words, test/sharing.mjs uses it in a browser that won't copy or save, test/clicks.mjs clicks on things that overlap, test/strip.mjs measures how much of a thing its peg hides, and test/title.mjs looks for anything that covers the crab.
 
 The page uses Stet's look, icons, menus, shortcuts, toasts and tooltips. It leaves extra/sortable, since the strip's slots are fixed places in time, and not a list to put in order. It leaves the dialog for a link that couldn't be copied, since that would cover the getaway.

@@ -46,21 +46,24 @@ async function open(link) {
 
 // Finds a pixel on each thing, a near miss and one that's clear of both. Each is the hardest that it
 // sees of its sort, short of being too close to call.
-function findTargets(kinds, luck) {
-  const { middles, scale, beyondReach, ownerAt } = readSprites(kinds);
+function findTargets(things, luck) {
+  const kinds = things.map(({ kind }) => kind);
+  const { middles, scale, beyondReach, shows } = readSprites(things);
   const random = () => (luck = (luck * 48271) % 2147483647) / 2147483647;
   const far = Math.ceil(30 * scale);
   const targets = {};
   const offer = (where, margin, target) => {
     if (margin < (targets[where]?.margin ?? Infinity)) targets[where] = { ...target, margin };
   };
-  for (let tries = 0; tries < 100; tries++) {
+  for (let tries = 0; tries < 80 / scale ** 2; tries++) {
     const middle = middles[tries % middles.length];
     const [x, y] = [middle.x, middle.y].map((at) => Math.round(at + (110 * random() - 55) * scale));
     const distances = { [kinds[0]]: far, [kinds[1]]: far, nothing: far };
     for (let dx = -far; dx < far; dx++) for (let dy = -far; dy < far; dy++) {
-      const owner = ownerAt(x + dx, y + dy);
-      distances[owner] = Math.min(distances[owner], Math.sqrt((dx + 0.5) ** 2 + (dy + 0.5) ** 2));
+      const distance = Math.sqrt((dx + 0.5) ** 2 + (dy + 0.5) ** 2);
+      for (const what in distances) {
+        if (distance < distances[what] && shows(x + dx, y + dy, what)) distances[what] = distance;
+      }
     }
     const [kind, other] = kinds.toSorted((a, b) => distances[a] - distances[b]);
     const [gap, otherGap, beyond] = [distances[kind], distances[other], beyondReach(x, y)];
@@ -97,7 +100,7 @@ for (const [width, height] of [[1280, 800], [390, 844]]) {
     const faults = [], counts = { on: 0, near: 0, clear: 0 };
     for (const { things, link } of pairs()) {
       await inPage(open, link);
-      const targets = await inPage(findTargets, things.map(({ kind }) => kind), seed);
+      const targets = await inPage(findTargets, things, seed);
       for (const [where, target] of Object.entries(targets)) {
         counts[where.split(" ")[0]]++;
         const left = await inPage(clickAndReadStrip, target);

@@ -1,7 +1,9 @@
 // Which thing a click on the yard acts on, where things overlap.
-import test_tabs { BrowserTab, css }
-import ./app { open_yard }
+import test_tabs { BrowserTab, css, wait }
+import ./app { open_yard, pixel_of }
 import ./arrival { read_things }
+import ./picture/space { on_path, up }
+import ./picture/watching { looks_like }
 
 with test_tabs
 
@@ -38,4 +40,17 @@ test "in a pile, a click acts on the thing that's in front there, and not on the
   tab.press("l")
   click_pixel(tab, x, y)
   expect read_things(tab) == ["Bar 2, beat 4: {left}"]
+}
+
+test "on a phone, a tap acts on the thing that's in front" {
+  set_time_limit(120s)
+  tab = open_yard(address: "/#yard-7-r00r11r16r24C26D25z")
+  tab.resize(390, 844)
+  wait(400ms)
+  tab.press("g")
+  pixel = pixel_of(tab, on_path(26.0, outward: 13.0) + up * 40.0)
+  expect looks_like(tab.color_at(css("#action"), pixel.x, pixel.y), "#8a5636")
+  tab.finger_down(css("#action"), pixel.x, pixel.y)
+  tab.finger_up()
+  expect read_things(tab) == ["Bar 4, beat 1½: pegged duck"]
 }

@@ -25,13 +25,15 @@ export function installSprites() {
   });
 
   // Paints them again in the same order, without the crab and the pan. A pixel is red if it belongs
-  // to the first of the two kinds, and green if it belongs to the second.
-  function paintOwners(drawn, kinds, left, top, size) {
+  // to the first of the two things, and green if it belongs to the second.
+  function paintOwners(drawn, things, left, top, size) {
     const copy = new OffscreenCanvas(size, size).getContext("2d", { willReadFrequently: true });
     Object.assign(copy, { lineWidth: 2, lineCap: "round", lineJoin: "round" });
     const apart = (a, b) => Math.hypot(a.transform.e - b.transform.e, a.transform.f - b.transform.f);
+    const kinds = things.map(({ kind }) => kind);
+    const pegged = drawn.filter(({ name }) => things.some((it) => it.kind === name && it.isPegged));
     for (const sprite of drawn) {
-      const owner = drawn.find((other) => other.name !== "peg" && apart(other, sprite) < 0.01);
+      const owner = sprite.name === "peg" ? pegged.findLast((it) => apart(it, sprite) < 0.01) : sprite;
       copy.fillStyle = copy.strokeStyle = owner.name === kinds[0] ? "#f00" : "#0f0";
       copy.setTransform(new DOMMatrix().translate(-left, -top).multiply(sprite.transform));
       for (const { path, isFilled } of sprite.layers) {
@@ -40,16 +42,18 @@ export function installSprites() {
       }
     }
     const { data } = copy.getImageData(0, 0, size, size);
-    return (x, y) => {
+
+    // A pixel on an edge shows a little of each side.
+    return (x, y, what) => {
       const at = 4 * ((y - top) * size + x - left);
-      return data[at + 3] < 128 ? "nothing" : kinds[data[at] > data[at + 1] ? 0 : 1];
+      return what === "nothing" ? data[at + 3] < 255 : data[at + kinds.indexOf(what)] > 0;
     };
   }
 
   // Describes the picture round two things of different kinds. A point's `beyondReach` is how many
   // pixels too far it is for a near miss, which reaches 32 units from a thing's middle and 16 from
   // that of a peg's head.
-  window.readSprites = (kinds) => {
+  window.readSprites = (things) => {
     const drawn = sprites.filter(({ name }) => name);
     const { a, b, e, f } = drawn[0].transform;
     const scale = Math.hypot(a, b);
@@ -62,6 +66,6 @@ export function installSprites() {
         return Math.hypot(pixel.x - x, pixel.y - y) - reach * scale;
       }));
     const middles = drawn.map(({ transform }) => ({ x: transform.e, y: transform.f }));
-    return { middles, scale, beyondReach, ownerAt: paintOwners(drawn, kinds, left, top, size) };
+    return { middles, scale, beyondReach, shows: paintOwners(drawn, things, left, top, size) };
   };
 }

@@ -5,9 +5,7 @@ import ../rules/lap { Spot }
 import ../rules/show { Show }
 import ./brush { Brush, ink }
 import ./props { Perch, perch_of }
-import ./space { Camera, Point, on_path, up }
-
-const reach = 32.0
+import ./space { Camera, Point, on_path }
 
 pub type Aim = drop(Spot) | touch(Thing)
 
@@ -15,14 +13,39 @@ pub type Aim = drop(Spot) | touch(Thing)
 // path.
 pub fn aim_at(pixel: Point, camera: Camera, show: Show) -> Aim {
   point = (pixel - camera.center) / camera.scale
-  touched = show.things().last_where(thing => {
-    middle = perch_of(thing, show.playhead()).place + up * props.height_of_middle
-    head = camera.project(props.peg_place(thing)) + props.peg_head
-    is_on_peg = thing.is_pegged and (head - point).length() < reach / 2.0
-    is_on_peg or (not thing.is_root() and (camera.project(middle) - point).length() < reach)
+  candidates = props.sprites(show, camera).map(sprite => Candidate {
+    thing: sprite.thing,
+    gap: (100.0 * sprite.gap_to(point, camera)).to_int_clamped(0),
+    is_in_reach: sprite.is_in_reach(point, camera),
   })
 
-  if touched is some(thing) { :touch(thing) } else { :drop(camera.spot_nearest(point)) }
+  if choose(candidates) is some(thing) { :touch(thing) } else { :drop(camera.spot_nearest(point)) }
+}
+
+// How a click lies to a thing's drawing or its peg. The gap is in hundredths of the picture's unit.
+data Candidate { thing: Thing, gap: Int, is_in_reach: Bool } where gap >= 0
+
+// The candidates are in order from the back.
+fn choose(candidates: [Candidate]) -> Thing? {
+  // A click on what can be seen of a thing acts on that thing, whatever else is near or behind it.
+  claim every i in 0..candidates.size {
+    if candidates[i].gap == 0
+        and every later in i + 1..candidates.size { candidates[later].gap > 0 } {
+      result == candidates[i].thing
+    }
+  }
+
+  // A miss acts on the nearest thing, unless nothing is in reach.
+  claim (result is none) == candidates.all(it => it.gap > 0 and not it.is_in_reach)
+  claim if result is some(thing) {
+    any chosen in candidates {
+      chosen.thing == thing and every other in candidates { chosen.gap <= other.gap }
+    }
+  }
+
+  if not candidates.any(it => it.gap == 0 or it.is_in_reach) { return none }
+  least = try candidates.map(it => it.gap).min()
+  candidates.last_where(it => it.gap == least)?.thing
 }
 
 // The first free spot that the crab's tail won't have reached by the time that a thing has fallen.
@@ -43,7 +66,10 @@ pub fn Aim.draw(self, brush: Brush, held: Kind, playhead: F64) {
 
   brush.pen.save()
   brush.pen.global_alpha = 0.55
-  if self is :drop(_) { props.draw(brush, held, Perch { place, turn: 0.0 }) }
+  if self is :drop(_) {
+    props.draw(brush, props.layers(held), Perch { place, turn: 0.0 })
+  }
+
   brush.pen.set_line_dash([7, 8])
   brush.trace_ring(place, 44.0)
   brush.stroke(ink, 2.5)

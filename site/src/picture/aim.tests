@@ -29,3 +29,21 @@ test "at any moment and with any speaker, a toss is hit on this lap, unless the 
     expect cues_after_toss(story).any(cue => hits_duck(cue) or cue.getaway.phase == :flipping)
   }
 }
+
+test "a click follows a spoon's handle as it spins through the air, and passes beside it" {
+  var story = Show(1)
+  camera = Camera(1280.0, 688.0)
+  while story.things()[4].flight is none { story.advance(0.01, 0.2) }
+  story.advance(each(0.1, 0.2, 0.3, 0.5), 0.2)
+  spoon = story.things()[4]
+  perch = perch_of(spoon, story.playhead())
+  middle = camera.project(perch.place + space.up * props.height_of_middle)
+
+  // The handle's end is further out than a near miss reaches.
+  is_touched = [-0.7, 0.7].map(angle => {
+    point = middle + space.on_picture(perch.turn + angle, 34.0)
+    aim_at(camera.center + point * camera.scale, camera, story) == :touch(spoon)
+  })
+
+  expect is_touched == [true, false]
+}

@@ -7,6 +7,8 @@ pub const ink = "#2c2447"
 pub const paper = "#fbf3df"
 pub const water_blue = "#45b4dc"
 
+pub const ink_width = 2.0
+
 pub data Brush { pen: CanvasRenderingContext2D, camera: Camera }
 
 // Gives a canvas enough pixels for its size on the page, which also wipes it.
@@ -43,7 +45,7 @@ pub fn Brush.stroke(self, color: Str, width: F64) {
 
 pub fn Brush.fill_and_ink(self, color: Str) {
   @fill(color)
-  @stroke(ink, 2.0)
+  @stroke(ink, ink_width)
 }
 
 // Fills and inks a path that's written as in SVG.
@@ -52,7 +54,7 @@ pub fn Brush.paint_path(self, path: Str, color: Str) {
   @pen.fill_style = color
   @pen.fill(shape)
   @pen.stroke_style = ink
-  @pen.line_width = 2
+  @pen.line_width = ink_width
   @pen.stroke(shape)
 }
 

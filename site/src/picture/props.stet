@@ -5,9 +5,12 @@ import math { tau }
 import ../rules/clutter { Kind, Thing }
 import ../rules/show { Show }
 import ./brush { Brush }
-import ./space { Place, Point, arch, on_path, up }
+import ./outline { Outline }
+import ./space { Camera, Place, Point, arch, on_path, up }
 
 pub const height_of_middle = 20.0
+
+const reach = 32.0
 
 const seconds_to_shudder = 0.5
 const shudders_per_second = 8.0
@@ -64,7 +67,14 @@ pub const peg_layers: List<Layer> = [
 ]
 
 // This is measured from the middle of the thing, on the picture.
-pub const peg_head = Point { x: 22.0, y: -33.0 }
+const peg_head = Point { x: 22.0, y: -33.0 }
+
+fn outlines_of(drawing: [Layer]) -> List<Outline> {
+  drawing.flat_map(layer => outline.trace(layer.path))
+}
+
+const kind_outlines: List<List<Outline>> = Kind.all.map(kind => outlines_of(layers(kind)))
+const peg_outlines: List<Outline> = outlines_of(peg_layers)
 
 pub data Perch { place: Place, turn: F64 }
 
@@ -89,7 +99,7 @@ pub fn perch_of(thing: Thing, playhead: F64) -> Perch {
 }
 
 // How far a thing is rocking from a knock that its peg held it for, as an angle.
-pub fn shudder_of(thing: Thing, show: Show) -> F64 {
+fn shudder_of(thing: Thing, show: Show) -> F64 {
   knock = show.cues.last_where(cue => {
     cue.time <= show.now
       and cue.events.any(
@@ -101,18 +111,59 @@ pub fn shudder_of(thing: Thing, show: Show) -> F64 {
   0.55 * max(1.0 - age / seconds_to_shudder, 0.0) * (tau * shudders_per_second * age).cos()
 }
 
-// A thing that's still in the air has its peg waiting where it will land.
-pub fn peg_place(thing: Thing) -> Place { resting_place(thing, thing.spot) + up * height_of_middle }
+// A thing's drawing or its peg, as one frame has it. Both the picture and a click go by these.
+pub data Sprite { thing: Thing, is_peg: Bool, perch: Perch }
 
-pub fn draw_peg(brush: Brush, place: Place) {
-  brush.at(place, () => {
-    for layer in peg_layers { brush.paint_path(layer.path, layer.fill) }
+// These are in order from the back. Roots are left out, since they're part of the backdrop.
+pub fn sprites(show: Show, camera: Camera) -> List<Sprite> {
+  things = show.things().filter(thing => not thing.is_root())
+  drawings = things.map(thing => {
+    perch = perch_of(thing, show.playhead())
+    turn = perch.turn + shudder_of(thing, show)
+    Sprite { thing, is_peg: false, perch: Perch { ..perch, turn } }
   })
+
+  // A thing that's still in the air has its peg waiting where it will land.
+  pegs = things.filter(thing => thing.is_pegged).map(thing => {
+    perch = Perch { place: resting_place(thing, thing.spot), turn: 0.0 }
+    Sprite { thing, is_peg: true, perch }
+  })
+
+  (drawings + pegs).sorted_by(sprite => camera.layer_of(sprite.footing()))
 }
 
-pub fn draw(brush: Brush, kind: Kind, perch: Perch) {
+// The place that decides what it's in front of. A peg counts as nearer than all of its pile.
+pub fn Sprite.footing(self) -> Place {
+  if @is_peg { on_path(F64(@thing.spot)) + Place { y: 30.0 } } else { @perch.place }
+}
+
+// Where a point of the picture is on the sprite's own drawing.
+fn Sprite.locate(self, point: Point, camera: Camera) -> Point {
+  offset = point - camera.project(@perch.place + up * height_of_middle)
+  space.on_picture(offset.y.atan2(offset.x) - @perch.turn, offset.length())
+}
+
+// This is 0 for a point that it covers, with its color or its ink.
+pub fn Sprite.gap_to(self, point: Point, camera: Camera) -> F64 {
+  located = @locate(point, camera)
+  outlines = if @is_peg { peg_outlines[..] } else { kind_outlines[Int(@thing.kind)][..] }
+  distance = outlines.map(it => it.distance_to(located)).min() else panic("a drawing is empty")
+  max(distance - brush.ink_width / 2.0, 0.0)
+}
+
+// Whether a click there is near enough to count, even if it misses.
+pub fn Sprite.is_in_reach(self, point: Point, camera: Camera) -> Bool {
+  located = @locate(point, camera)
+  if @is_peg { (located - peg_head).length() < reach / 2.0 } else { located.length() < reach }
+}
+
+pub fn Sprite.draw(self, brush: Brush) {
+  if @is_peg { draw(brush, peg_layers, @perch) } else { draw(brush, layers(@thing.kind), @perch) }
+}
+
+pub fn draw(brush: Brush, drawing: [Layer], perch: Perch) {
   brush.at(perch.place + up * height_of_middle, turn: perch.turn, () => {
-    for layer in layers(kind) { brush.paint_path(layer.path, layer.fill) }
+    for layer in drawing { brush.paint_path(layer.path, layer.fill) }
   })
 }
 
