@@ -39,9 +39,9 @@ function connect(browser) {
 }
 
 // `prepare` runs in the page before it loads. `steps` is given a function that runs code there, as
-// if a person had just pressed something, one that changes the window's size or state, and one that
-// returns a PNG of it in base64. A `screen` gives the page that width and height, which may be less
-// than any window's. A `fragment` goes on the end of the page's address.
+// if a person had just pressed something, one that changes the window's size or state, one that
+// returns a PNG of it in base64, and one that makes any DevTools call. A `screen` gives the page that
+// width and height, which may be less than any window's. A `fragment` goes on the end of its address.
 export async function withPage(folder, prepare, steps, screen, fragment = "") {
   const server = await serve(folder);
   const profile = await mkdtemp(join(tmpdir(), "saucepan-"));
@@ -79,7 +79,7 @@ export async function withPage(folder, prepare, steps, screen, fragment = "") {
       return result.value;
     };
     const screenshot = async () => (await call("Page.captureScreenshot", {}, sessionId)).data;
-    await steps(inPage, setWindow, screenshot);
+    await steps(inPage, setWindow, screenshot, (method, params) => call(method, params, sessionId));
   } finally {
     call("Browser.close");
     await once(browser, "exit");
