@@ -1,5 +1,6 @@
 #!/usr/bin/env node
-// Listens to the built page in real time, while its window is hidden and while it's resized.
+// Listens to the built page in real time, while its window is hidden, while its graphics restart and
+// while it's resized.
 import assert from "node:assert/strict";
 import { setTimeout as sleep } from "node:timers/promises";
 import {
@@ -21,6 +22,23 @@ async function waitForPlannedBeat() {
   addEventListener("visibilitychange", () => (senses.hiddenAt ??= performance.now()));
 }
 
+// This runs in the page, until just after a beat, so that the next falls due while the picture is lost.
+async function watchForLoss() {
+  for (const name of ["contextlost", "contextrestored"]) {
+    addEventListener(name, () => (senses[name] = performance.now()), { capture: true });
+  }
+  const { seen } = senses;
+  while (seen.length < 2 || performance.now() < seen[1].by + 80) await new Promise(requestAnimationFrame);
+}
+
+// This runs in the page, and leaves only the stomps that were seen once the picture was back.
+async function waitForPicture() {
+  while (!senses.contextrestored) await new Promise(requestAnimationFrame);
+  const { contextlost, contextrestored, speakerDelay, seen, heard } = senses;
+  seen.splice(0);
+  return { silentFrom: contextlost + speakerDelay(), backAt: contextrestored, heard: heard.splice(0) };
+}
+
 // This runs in the page, and changes its width on every frame, as dragging the window's edge does.
 async function resizeAndPause(milliseconds) {
   const { style } = document.querySelector("main");
@@ -31,7 +49,7 @@ async function resizeAndPause(milliseconds) {
   document.querySelector(".play").click();
 }
 
-await withEachSpeaker(async (speaker, inPage, setWindow) => {
+await withEachSpeaker(async (speaker, inPage, setWindow, devTools) => {
   await inPage(waitForPlannedBeat);
   await setWindow({ windowState: "minimized" });
   await sleep(1000);
@@ -43,6 +61,16 @@ await withEachSpeaker(async (speaker, inPage, setWindow) => {
 
   await setWindow({ windowState: "normal" });
   assertInStep(await watchAndPause(inPage, beats), `With ${speaker}, after being hidden`);
+
+  await inPage(press, ".play");
+  await inPage(watchForLoss);
+  await devTools("Browser.crashGpuProcess");
+  const lost = await inPage(waitForPicture);
+  const unseen = Math.round(lost.heard.at(-1) - lost.silentFrom);
+  assert(unseen <= mostAdrift, `With ${speaker}, a stomp began ${unseen} ms into a lost picture`);
+  const back = await watchAndPause(inPage, beats);
+  assertInStep(back, `With ${speaker}, after the graphics restarted`);
+  assert(back.seen[0].by - lost.backAt < 2000, `With ${speaker}, the getaway was slow to go on`);
 
   // The tempo is never under 104 beats a minute.
   await setWindow({ width: 1440, height: 1000 });

@@ -59,12 +59,12 @@ export async function watchAndPause(inPage, count) {
 export async function withEachSpeaker(check) {
   for (const [speaker, extraDelay] of [["a wired speaker", 0], ["a wireless speaker", 0.22]]) {
     const prepare = `() => (${installSenses})(${extraDelay})`;
-    await withPage(process.env.SITE, prepare, async (inPage, setWindow) => {
+    await withPage(process.env.SITE, prepare, async (inPage, setWindow, _, devTools) => {
       await inPage(waitUntilReady);
       await inPage(press, ".sweep");
       await sleep(1000);
       await inPage(press, ".start");
-      await check(speaker, inPage, setWindow);
+      await check(speaker, inPage, setWindow, devTools);
     });
   }
 }
