@@ -81,7 +81,7 @@ These gaps are shared by all of the rules:
 - Only tested: Share writes down the yard that's seen and the luck that's to come, and the page opens what's in its address. A link has the same events with a slow speaker. One link is written out in a test, with where its things end up, so that later versions have to play it the same. All of coming back is only tested.
 - Not kept: a link has no checksum, so one with a letter changed may open another possible yard.
 
-**Every sound has a visible cause at that instant.**
+**Every sound has a visible cause at that instant,** even when the graphics restart.
 - Proved of the events: each happens exactly when its cause does.
   - A thing is knocked when it's lying on the spot that's reached. It lands, and a spill splashes, when its flight ends.
   - The pan whooshes as it takes off, crashes as it comes down, and rattles only while it's bouncing from a knock.
@@ -100,7 +100,8 @@ These gaps are shared by all of the rules:
   - Through a lap at 568 by 320, where the crab crosses the title and the caption, the screen shows every solid pixel of the crab and the marks.
   - Through one whole story, the canvas has the mark and the cause of each kind of event, in the frame that it sounds in. That includes the falling rain, and whatever is knocked. Settled stains never cover a root.
   - In real time, each stomp of the built page is heard within 90 ms of its picture, and most within 50 ms, apart from the wait for a frame. That's from the start, across a pause, after a freeze, across a pasted link and after being hidden, by Chromium's own clocks, and again with a simulated wireless speaker.
-  - Hiding the tab calls back the sound that's planned.
+  - Hiding the tab, or losing the picture, calls back the sound that's planned.
+  - After Chromium's graphics restart, the yard has the very pixels that it would have had, and the getaway is playing, paused or waiting as before. In real time, it goes on in step within two seconds.
 - Not kept: if the page freezes, the 0.2 seconds of sound that are planned still play. Nothing can call back what's on its way out of the speaker, and a note that has begun rings on.
 
 **The pan's pitch always follows its water level, wobbling as it sloshes.**
@@ -152,13 +153,13 @@ These gaps are shared by all of the rules:
 - If the browser won't save, the page doesn't say so.
 - Only the newest notice shows.
 - A pause can't call back sound that's on its way out of the speaker, so the picture runs on for that long, and 40 ms more. When play resumes, it's silent for as long as the speaker takes.
-- The getaway waits while its tab is hidden, since nobody could see the causes.
+- The getaway waits while its tab is hidden, or the browser has lost its picture, since nobody could see the causes. When the graphics return, the whole picture does, with the dry stains too.
 - The gauges are in the yard's corner only if the window is wide enough that they hide nothing.
 - From 568 by 320 up, Pause, Sweep, Peg, the menu and the tray are in sight without scrolling, and no notice covers them. That's tested in 66 sizes of window. On a small phone that's on its side, the hint and the strip need a scroll, and a notice lies over the gauges. In a narrower window, Start is below the path.
 - The backdrop is slow to paint, so it's stretched while the window is resized. Painting it afterward is one short freeze.
 
 ## The code
 
-In site/src, `rules/` is the getaway itself, with no sound or pixels. Start at `getaway.stet`, and then `show.stet`. `promises.stet` proves what the ticks add up to over a lap, and `link.stet` has the form of a link. `music/` turns events into samples, and `picture/` turns them into drawings. The files beside those folders are the page's state and views. test/listen.mjs listens to the built page in real time, test/timing.mjs times its sound against its picture, test/window.mjs hides and resizes it, test/words.mjs reads its words, test/sharing.mjs uses it in a browser that won't copy or save, test/clicks.mjs clicks on things that overlap, test/strip.mjs measures how much of a thing its peg hides, and test/title.mjs looks for anything that covers the crab.
+In site/src, `rules/` is the getaway itself, with no sound or pixels. Start at `getaway.stet`, and then `show.stet`. `promises.stet` proves what the ticks add up to over a lap, and `link.stet` has the form of a link. `music/` turns events into samples, and `picture/` turns them into drawings. The files beside those folders are the page's state and views. test/listen.mjs listens to the built page in real time, test/timing.mjs times its sound against its picture, test/window.mjs hides and resizes it, test/graphics.mjs restarts the graphics under it, test/words.mjs reads its words, test/sharing.mjs uses it in a browser that won't copy or save, test/clicks.mjs clicks on things that overlap, test/strip.mjs measures how much of a thing its peg hides, and test/title.mjs looks for anything that covers the crab.
 
 The page uses Stet's look, icons, menus, shortcuts, toasts and tooltips. It leaves extra/sortable, since the strip's slots are fixed places in time, and not a list to put in order. It leaves the dialog for a link that couldn't be copied, since that would cover the getaway.

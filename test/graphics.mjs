@@ -3,7 +3,7 @@
 // getaway whose graphics were left alone.
 import assert from "node:assert/strict";
 import { setPriority } from "node:os";
-import { setTimeout as sleep } from "node:timers/promises";
+import { isDeepStrictEqual } from "node:util";
 import { withPage } from "./support/chromium.mjs";
 import { installFrames } from "./support/frames.mjs";
 
@@ -12,10 +12,22 @@ setPriority(19);
 
 const bottles = "#yard-7-r00r11r16r24B04B12B20B28z";
 
-// The next five functions run in the page.
+// The next six functions run in the page.
 async function play(frames, milliseconds = 200) {
   for (let i = 0; i < frames; i++) await nextFrame(milliseconds);
-  return find(".gauges dd").textContent;
+  return find("main").textContent;
+}
+
+async function startAfresh() {
+  while (!find(".play")) await new Promise(setTimeout);
+  const hasMoved = new Promise((resolve) => addEventListener("popstate", resolve));
+  location.assign(location.href);
+  await hasMoved;
+  do await nextFrame(200); while (!find(".start"));
+
+  // The rest of the page fades by the real clock, and the browser doesn't always paint it alike.
+  find("main").style.visibility = "hidden";
+  for (const canvas of document.querySelectorAll("canvas")) canvas.style.visibility = "visible";
 }
 
 function setMargin(margin) {
@@ -39,35 +51,26 @@ function watchForLoss(meanwhile) {
 
 const press = (selector) => find(selector).click();
 
-// Plays the bottles, and returns what the screen shows after the interruption and from then on.
-async function watch({ before, meanwhile = () => {}, restarts = 1 }, shouldRestart) {
-  const sights = [];
-  const steps = async (inPage, _, screenshot, devTools) => {
-    const look = async (water) => sights.push({ water, png: await screenshot() });
-    while (!(await inPage(() => window.find?.("#backdrop")?.width === innerWidth))) await sleep(50);
-    await before(inPage);
+// Plays the bottles, and returns what the page shows after the interruption and from then on.
+async function watch(inPage, screenshot, { before }, interrupt) {
+  await inPage(startAfresh);
+  await before(inPage);
 
-    // Settled stains are painted once a bar, so they're a little paler when they're painted afresh.
-    // A resize does that for both getaways alike.
-    for (const margin of ["1px", ""]) {
-      await inPage(setMargin, margin);
-      await inPage(backdropFits);
-    }
-
-    if (!shouldRestart) await inPage(meanwhile);
-    for (let i = 0; shouldRestart && i < restarts; i++) {
-      await inPage(`() => (${watchForLoss})(${meanwhile})`);
-      await devTools("Browser.crashGpuProcess");
-      await inPage(() => restored);
-    }
-    await inPage(play, 5, 0);
+  // Settled stains are painted once a bar, so they're a little paler when they're painted afresh.
+  // A resize does that for both getaways alike.
+  for (const margin of ["1px", ""]) {
+    await inPage(setMargin, margin);
     await inPage(backdropFits);
-    await look(await inPage(play, 0));
-    await look(await inPage(play, 13));
-    await look(await inPage(play, 7));
-    await look(await inPage(play, 25));
-  };
-  await withPage(process.env.SITE, installFrames, steps, { width: 1280, height: 800 }, bottles);
+  }
+
+  await interrupt();
+  await inPage(play, 5, 0);
+  await inPage(backdropFits);
+
+  // From six seconds in, these are just before the lap's end, as the spill of tick 8 squelches, and
+  // once new spills have settled.
+  const sights = [];
+  for (const frames of [0, 13, 7, 15]) sights.push({ text: await inPage(play, frames), png: await screenshot() });
   return sights;
 }
 
@@ -77,8 +80,7 @@ async function playSixSeconds(inPage) {
 }
 
 const stories = {
-  // The first lap ends 2.6 seconds later, and the spill of tick 8 squelches in the next look.
-  "during play": { before: playSixSeconds, waterAfterLap: "980 ml" },
+  "during play": { before: playSixSeconds, waterAfterLap: "980 ml", screen: { width: 1280, height: 800 } },
   "before Start": { before: () => {}, waterAfterLap: "1200 ml" },
   "in a pause": {
     async before(inPage) {
@@ -91,7 +93,7 @@ const stories = {
   "in the rain, with dry stains": {
     async before(inPage) {
       await inPage(press, ".start");
-      while (!(await inPage(() => find(".caption").textContent.includes("Free water")))) await inPage(play, 5);
+      while (!(await inPage(play, 5)).includes("Free water"));
     },
   },
   "and another at once": { before: playSixSeconds, restarts: 2 },
@@ -104,8 +106,19 @@ const stories = {
 };
 
 for (const [when, story] of Object.entries(stories)) {
-  const [wanted, seen] = [await watch(story, false), await watch(story, true)];
-  const differing = [...seen.keys()].filter((i) => seen[i].png !== wanted[i].png);
-  assert.deepEqual(differing, [], `After a restart ${when}, these pictures differ: ${differing}`);
-  if (story.waterAfterLap) assert.equal(seen[1].water, story.waterAfterLap, when);
+  const { meanwhile = () => {}, restarts = 1, screen = { width: 667, height: 375 } } = story;
+  const check = async (inPage, _, screenshot, devTools) => {
+    const wanted = await watch(inPage, screenshot, story, () => inPage(meanwhile));
+    const seen = await watch(inPage, screenshot, story, async () => {
+      for (let i = 0; i < restarts; i++) {
+        await inPage(`() => (${watchForLoss})(${meanwhile})`);
+        await devTools("Browser.crashGpuProcess");
+        await inPage(() => restored);
+      }
+    });
+    const differing = [...seen.keys()].filter((i) => !isDeepStrictEqual(seen[i], wanted[i]));
+    assert.deepEqual(differing, [], `After a restart ${when}, these pictures differ: ${differing}`);
+    if (story.waterAfterLap) assert(seen[1].text.includes(`Water${story.waterAfterLap}`), when);
+  };
+  await withPage(process.env.SITE, installFrames, check, screen, bottles);
 }

@@ -16,8 +16,11 @@ pub var show = Show(0)
 
 var speaker_delay = 0.0
 
-// The getaway waits while its tab is hidden, since nobody could see the causes.
-var is_visible = true
+// The getaway waits while its tab is hidden or its picture is lost, since nobody could see the
+// causes.
+var is_tab_visible = true
+pub var has_picture = true
+live is_visible = @is_tab_visible and @has_picture
 pub live is_running = @status == :playing and @is_visible
 
 // These describe the moment that's being seen and heard.
@@ -30,6 +33,8 @@ pub live stains = @show.current().getaway.stains
 
 // A slow speaker, such as a wireless one, needs its cues earlier.
 pub fn allow_for_delay(seconds: F64) { @speaker_delay = seconds }
+
+pub fn set_has_picture(is_whole: Bool) { @has_picture = is_whole }
 
 pub fn play_or_pause() {
   @status = if @status == :playing { :paused } else { :playing }
@@ -68,7 +73,7 @@ pub fn shift(way: Shift) -> Bool { @show.shift(way) }
 
 task watch_visibility {
   loop {
-    @is_visible = Window.is_visible()
+    @is_tab_visible = Window.is_visible()
     await Window.wait_for(["visibilitychange"])
   }
 }

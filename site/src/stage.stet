@@ -1,5 +1,5 @@
 // Four canvases lie on top of each other. The backdrop and the roots are painted once, the stains
-// once a bar, and the action on every frame.
+// once a bar, and the action on every frame. All are painted afresh if the browser loses them.
 import browser
 import ./hand
 import ./picture/aim { aim_at }
@@ -11,6 +11,13 @@ import ./picture/space { Camera, Point }
 import ./picture/words { Words }
 import ./player
 import ./rules/lap
+
+type Layer = backdrop | stains | roots | action
+
+var canvases = Map<Layer, HTMLCanvasElement>()
+
+// When its graphics restart, the browser takes each canvas away, and later gives it back blank.
+var lost_layers = Set<Layer>()
 
 var has_backdrop = false
 var stain_brush: Brush? = none
@@ -82,31 +89,56 @@ task redraw_action {
   draw_action()
 }
 
+fn paint(layer: Layer, canvas: HTMLCanvasElement) {
+  match layer {
+    :backdrop => paint_backdrop(canvas)
+    :stains => fit_stains(canvas)
+    :roots => paint_roots(canvas)
+    :action => fit_action(canvas)
+  }
+}
+
+fn keep_painted(layer: Layer, canvas: HTMLCanvasElement) {
+  @canvases[layer] = canvas
+  ResizeObserver(_ => paint(layer, canvas)).observe(canvas)
+  canvas.on_contextlost(_ => {
+    _ = @lost_layers.add(layer)
+    player.set_has_picture(false)
+  })
+
+  canvas.on_contextrestored(_ => { _ = @lost_layers.swap_remove(layer) })
+}
+
+task restore_picture {
+  run while not player.has_picture and @lost_layers.is_empty()
+
+  // The swatches are canvases too.
+  @swatches = Swatches()
+  @has_backdrop = false
+  for layer, canvas in @canvases { paint(layer, canvas) }
+
+  // The frame that shows all this is a slow one, so the sound waits until it's over.
+  for _ in 0..2 { _ = await Window.next_frame() }
+  player.set_has_picture(true)
+}
+
 pub view Stage() {
   <canvas
     id="backdrop"
     role="img"
     aria-label="A coconut crab drags a saucepan round and round a sandy yard"
-    on.mount={ResizeObserver(_ => paint_backdrop(element)).observe(element)}
+    on.mount={keep_painted(:backdrop, element)}
   ></canvas>
-  <canvas
-    id="stains"
-    role="presentation"
-    on.mount={ResizeObserver(_ => fit_stains(element)).observe(element)}
-  ></canvas>
+  <canvas id="stains" role="presentation" on.mount={keep_painted(:stains, element)}></canvas>
 
   // The pan rings on the roots, so the stains can't be allowed to bury them.
-  <canvas
-    id="roots"
-    role="presentation"
-    on.mount={ResizeObserver(_ => paint_roots(element)).observe(element)}
-  ></canvas>
+  <canvas id="roots" role="presentation" on.mount={keep_painted(:roots, element)}></canvas>
 
   // The strip offers the same drops to a keyboard or a screen reader.
   <canvas
     id="action"
     role="presentation"
-    on.mount={ResizeObserver(_ => fit_action(element)).observe(element)}
+    on.mount={keep_painted(:action, element)}
     on.click={click_yard(event)}
     on.pointermove={if not event.touch { @pointer = Point { x: event.x, y: event.y } }}
     on.pointerleave={@pointer = none}
