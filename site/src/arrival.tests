@@ -178,3 +178,54 @@ test "at 568 by 320, Start covers none of a link's things on spots 9 to 24, and 
   expect tab.count(css(".toast")) == 2 and tab.bounding_boxes(css(".toast")).size == 1
   expect controls_out_of_sight(tab, 568, 320) == []
 }
+
+// All that can be read of the yard and the getaway.
+fn read_all(tab: BrowserTab) -> List<Text> {
+  read_strip(tab) + read_gauges(tab) + tab.texts(css(".play, .start, .caption"))
+}
+
+test "#top, a damaged link and Back from either leave three loose ducks and their pause alone" {
+  set_time_limit(120s)
+  tab = open_yard()
+  for step in ["Sweep", slot_at(5), slot_at(9), slot_at(21)] { tab.click(step) }
+  wait(3s)
+  tab.click("Pause")
+  wait(1s)
+  before = (read_all(tab), color_of(tab, on_path(-1.0)))
+  expect before.0.count(text => text.contains("duck")) == 3 and before.1.a > 0
+  for (fragment, notices) in [("top", 0), ("yard-7-r00r1", 1)] {
+    tab.visit("/#{fragment}")
+    expect tab.count(css(".toast"), showing: "link is damaged") == notices
+    wait(5s)
+    expect (read_all(tab), color_of(tab, on_path(-1.0))) == before
+    tab.back()
+    wait(1s)
+    expect (read_all(tab), color_of(tab, on_path(-1.0))) == before
+    expect tab.address() == "/" and tab.count(css(".toast")) == 0
+  }
+}
+
+test "the bottles play on through #top, a damaged link and Back, and a good link still opens" {
+  set_time_limit(120s)
+  tab = open_yard(address: "/#{bottles_link}")
+  tab.click("Start the getaway")
+
+  // The knocks come at 0.3, 1.4, 3.4, 3.7, 4.8, 5.9, 7.0 and 8.0 seconds, and each reading is 0.2
+  // short of a whole second, which the first frame takes.
+  levels = List.filled_by(9, second => {
+    match second {
+      1 => tab.visit("/#top")
+      3 => tab.visit("/#yard-7-r00r1")
+      2 | 4 => tab.back()
+      else => {}
+    }
+
+    wait(1s)
+    read_gauges(tab)[0]
+  })
+
+  expect levels == [1170, 1145, 1145, 1090, 1060, 1060, 1035, 1005, 980].map(it => "{it} ml")
+  tab.visit("/#yard-7-r00r11r16r24d05z")
+  wait(1s)
+  expect read_things(tab) == ["Bar 1, beat 3½: duck"] and tab.is_visible("Start the getaway")
+}
