@@ -1,3 +1,4 @@
+import random
 import test_tabs { BrowserTab, css, role, wait }
 import ./app {
   bare_yard, color_of, controls_out_of_sight, open_yard, read_gauges, read_strip, slot_at,
@@ -228,4 +229,47 @@ test "the bottles play on through #top, a damaged link and Back, and a good link
   tab.visit("/#yard-7-r00r11r16r24d05z")
   wait(1s)
   expect read_things(tab) == ["Bar 1, beat 3½: duck"] and tab.is_visible("Start the getaway")
+}
+
+// Each has the number of loose things that it opens with, if it can be opened.
+const addresses: List<(Text, Int?)> = [
+  ("/#yard-7-r00r11r16r24d05z", 1),
+  ("/#yard-7-r00r11r16r24h09h10z", 2),
+  ("/#top", none),
+  ("/#", none),
+  ("/#notes", none),
+  ("/#ya", none),
+  ("/#yard-7-r00r11r16r24d05z.", none),
+  ("/#yard-7-r00r11r16r24d32z", none),
+]
+
+test "in any walk through the history, only an address that can be opened replaces the yard" {
+  set_time_limit(180s)
+  first = each(("/", some(5)), addresses[0], addresses[5])
+  var rng = random.new(first.0.size), history: List<(Text, Int?)> = [first], at = 0
+  tab = open_yard(address: first.0)
+  for step in 0..40 {
+    // A yard that's kept stays bare, and one that's opened has its loose things.
+    tab.press("s")
+    from = at
+    choice = rng.below(5)
+    if choice < 2 and at > 0 {
+      at -= 1
+      tab.back()
+    } else if choice == 2 and at + 1 < history.size {
+      at += 1
+      tab.forward()
+    } else {
+      others = addresses.filter(address => address.0 != history[at].0)
+      at += 1
+      history.truncate(at)
+      history.push(others[rng.below(if choice == 3 { 2 } else { others.size })])
+      tab.visit(history[at].0)
+    }
+
+    is_back_from_slip = at < from and history[from].1 is none
+    wanted = if is_back_from_slip { 0 } else { history[at].1 else 0 }
+    move = "step {step}, from {history[from].0} to {history[at].0}"
+    expect (move, tab.count(css(".slot .drawing")) - 4) == (move, wanted)
+  }
 }
