@@ -36,7 +36,7 @@ It's written in Stet, whose pages are experimental. It has only been tried in Ch
 - A slot acts on its top thing. A pegged thing is knocked, plays its note and spills, but shudders in place. Sweep leaves it, even as it falls, and it counts toward the 16.
 - A thing that's in the air, or whose kick is too late to cancel, is pegged only where it lands. One that's freed too late stays for that knock. Once a paused picture is at rest, nothing is too late.
 - A link holds each thing's kind, spot, peg and place in its pile, and the luck of the kicks to come, in at most 120 characters. A thing in the air counts as landed. It opens that yard, waiting for Start, even in a tab that's playing.
-- A link that's cut short or impossible gets a notice, and the page opens as if there were no link.
+- A link that's cut short or impossible gets a notice, and any other fragment, such as `#top`, is ignored. In a tab that's already open, neither changes the yard or the getaway, and nor does going Back from either. A page that's loaded with one opens as if there were no link.
 - Without a link, the page opens with the roots and what was last left pegged. If that's nothing, or can't be read, it has the opening yard.
 - Opening a link forgets nothing. A change to what's pegged is remembered, and takes the link out of the address. Between two tabs, the last change wins.
 - From 568 by 320 up, Peg is in sight, and Start covers neither the caption nor any thing. Each comic word is in type of at least 9 pixels.
@@ -80,6 +80,9 @@ These gaps are shared by all of the rules:
 - Checked on every call: a yard that's read or shared has the four roots, and at most 16 other things.
 - Only tested: Share writes down the yard that's seen and the luck that's to come, and the page opens what's in its address. A link has the same events with a slow speaker. One link is written out in a test, with where its things end up, so that later versions have to play it the same. All of coming back is only tested.
 - Not kept: a link has no checksum, so one with a letter changed may open another possible yard.
+
+**An address that can't be opened never costs you the yard that you have.**
+- Only tested: in a pause, during play, and through drawn walks of Back, Forward, good links, damaged links and other fragments.
 
 **Every sound has a visible cause at that instant,** even when the graphics restart.
 - Proved of the events: each happens exactly when its cause does.
@@ -148,8 +151,8 @@ These gaps are shared by all of the rules:
 - A shift moves what was pegged at the press, whatever is pegged or freed before it shows. A thing that was pegged too late is shifted where it lands. If a pause comes first, the shift shows once the picture is at rest, and counts as a change in that pause.
 - Things jump to their new spots between one tick and the next. So during play, one that's shifted just as the pan passes may be knocked on both spots, or wait a lap.
 - A short peg stands above its thing wherever the strip's slots are under 30 pixels wide, which includes a large phone on its side.
-- A link is the yard as it's seen, without anything that was taken back and is only waiting to be heard, and with any shift of its pegged things that's still to show. Its first tick has the luck of the sharer's next. A fragment that doesn't start like a link is ignored.
-- A link that's pasted in during play first lets the picture come to rest, as a pause does. Back and Forward open their address's yard in the same way.
+- A link is the yard as it's seen, without anything that was taken back and is only waiting to be heard, and with any shift of its pegged things that's still to show. Its first tick has the luck of the sharer's next.
+- A link that's pasted in during play first lets the picture come to rest, as a pause does. Back and Forward open their address's yard in the same way. Back from an address that can't be opened never does, even if another link has been opened since, so the address may then be of a different yard.
 - If the browser won't save, the page doesn't say so.
 - Only the newest notice shows.
 - A pause can't call back sound that's on its way out of the speaker, so the picture runs on for that long, and 40 ms more. When play resumes, it's silent for as long as the speaker takes.

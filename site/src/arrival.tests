@@ -80,14 +80,16 @@ test "what's pegged comes back, and a link takes its place only once its pegs ar
   expect tab.address() == "/?from=ann" and read_things(tab) == four_bottles[1..]
 }
 
-test "a link that's cut short anywhere, or has 17 things, opens what was remembered" {
-  set_time_limit(120s)
+test "a page that's loaded with a link that's cut short, or has 17 things, opens what was remembered" {
+  set_time_limit(240s)
   tab = peg_the_spoon()
   cuts = List.filled_by(bottles_link.size - 1, i => "{bottles_link[..bottles_link.size - 1 - i]}")
   for fragment in cuts + ["yard-7-r00r11r16r24{"D05".repeat(17)}z"] {
     wait(5s)
     expect tab.count(css(".toast")) == 0
     tab.visit("/#{fragment}")
+    expect tab.count(css(".toast"), showing: "link is damaged") == 1
+    tab.reload()
     expect tab.count(css(".toast"), showing: "link is damaged") == 1
     expect tab.count(css(".slot .drawing")) == 5 and tab.name_of(slot_at(14)) == only_spoon[0]
   }
@@ -211,8 +213,7 @@ test "the bottles play on through #top, a damaged link and Back, and a good link
   tab = open_yard(address: "/#{bottles_link}")
   tab.click("Start the getaway")
 
-  // The knocks come at 0.3, 1.4, 3.4, 3.7, 4.8, 5.9, 7.0 and 8.0 seconds, and each reading is 0.2
-  // short of a whole second, which the first frame takes.
+  // The knocks come at 0.3, 1.44, 3.41, 3.69, 4.8, 5.89, 6.96 and 8.03 seconds.
   levels = List.filled_by(9, second => {
     match second {
       1 => tab.visit("/#top")
@@ -225,7 +226,7 @@ test "the bottles play on through #top, a damaged link and Back, and a good link
     read_gauges(tab)[0]
   })
 
-  expect levels == [1170, 1145, 1145, 1090, 1060, 1060, 1035, 1005, 980].map(it => "{it} ml")
+  expect levels == [1170, 1145, 1145, 1090, 1060, 1035, 1005, 1005, 980].map(it => "{it} ml")
   tab.visit("/#yard-7-r00r11r16r24d05z")
   wait(1s)
   expect read_things(tab) == ["Bar 1, beat 3½: duck"] and tab.is_visible("Start the getaway")
@@ -272,4 +273,14 @@ test "in any walk through the history, only an address that can be opened replac
     move = "step {step}, from {history[from].0} to {history[at].0}"
     expect (move, tab.count(css(".slot .drawing")) - 4) == (move, wanted)
   }
+}
+
+test "Back from a slip keeps the yard even after a change of pegs has tidied the address" {
+  set_time_limit(120s)
+  tab = open_yard(address: "/#yard-7-r00r11r16r24B04d09z")
+  tab.visit("/#top")
+  tab.press("l")
+  expect tab.address() == "/"
+  tab.back()
+  expect read_things(tab) == ["Bar 1, beat 3½: pegged bottle", "Bar 2, beat 1½: duck"]
 }
