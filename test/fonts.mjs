@@ -11,6 +11,16 @@ setPriority(19);
 async function measure() {
   const find = (selector) => document.querySelector(selector);
   while (!find(".start")) await new Promise(setTimeout);
+
+  // The canvases take no room, and are slow to paint at each size.
+  for (const canvas of document.querySelectorAll("canvas")) canvas.style.display = "none";
+
+  // Nothing is pegged, so this brings up a notice.
+  while (!find(".toast")) {
+    find("main").dispatchEvent(new KeyboardEvent("keydown", { key: "l", code: "KeyL", bubbles: true }));
+    await new Promise(setTimeout);
+  }
+  for (const animation of document.getAnimations()) animation.finish();
   const boxOf = (selector) => find(selector).getBoundingClientRect();
   const { clientWidth, clientHeight, scrollWidth } = document.documentElement;
   const isOutOfSight = (selector) => {
@@ -19,8 +29,17 @@ async function measure() {
   };
   const styleOf = (selector, name) => parseFloat(getComputedStyle(find(selector))[name]);
   const controls = [".play", ".sweep", ".peg-switch", ".more", ".tray", ".tray :last-child"];
+  const overlap = (one, other) => {
+    const [a, b] = [boxOf(one), boxOf(other)];
+    return a.left < b.right && b.left < a.right && a.top < b.bottom && b.top < a.bottom;
+  };
+  const apart = [...controls.slice(0, -1), ".volume", ".hint", ".start", "header"];
+  const spills = (element) => element.scrollWidth > element.clientWidth + 1;
   return {
     lostControls: controls.filter(isOutOfSight),
+    overlapping: apart.filter((one) => apart.some((other) => other !== one && overlap(one, other))),
+    underNotice: controls.filter((selector) => overlap(selector, ".toast")),
+    spilling: [...controls, ".controls", ".gauges"].filter((selector) => spills(find(selector))),
     lostExtras: [".strip", ".volume input"].filter(isOutOfSight),
     scrollsSideways: scrollWidth > clientWidth,
     hintLines: Math.round(boxOf(".hint").height / styleOf(".hint span", "lineHeight")),
@@ -35,7 +54,8 @@ await withPage(process.env.SITE, () => {}, async (inPage, _, __, devTools) => {
     await devTools("Emulation.setDeviceMetricsOverride", { width, height, deviceScaleFactor: 1, mobile: false });
     const page = await inPage(measure);
     const report = `With a font of ${font} at ${width} by ${height}: ${JSON.stringify(page)}`;
-    assert(page.lostControls.length === 0 && !page.scrollsSideways, report);
+    const faults = [...page.lostControls, ...page.overlapping, ...page.underNotice, ...page.spilling];
+    assert(faults.length === 0 && !page.scrollsSideways, report);
     return { ...page, report };
   };
 
@@ -49,4 +69,21 @@ await withPage(process.env.SITE, () => {}, async (inPage, _, __, devTools) => {
 
   const roomy = await layOut(24, 1920, 950);
   assert.deepEqual([roomy.captionSize, roomy.hintSize], [24.96, 19.2], roomy.report);
+
+  // These lie on both sides of each size at which the layout changes, with one font or another.
+  const widths = [568, 667, 800, 801, 961, 1080, 1201, 1241, 1280, 1441, 1551, 1600, 1861, 1920];
+  const heights = [320, 375, 480, 481, 560, 650, 721, 1000];
+  const windows = widths.flatMap((width) => heights.map((height) => [width, height]));
+  let seed = 1;
+  const between = (low, high) => low + ((seed = (seed * 48271) % 2147483647) % (high - low + 1));
+  for (let i = 0; i < 60; i++) windows.push([between(568, 2000), between(320, 1000)]);
+  for (const [width, height] of windows) {
+    let smaller = await layOut(16, width, height);
+    for (const font of [between(17, 19), between(20, 23), 24]) {
+      const page = await layOut(font, width, height);
+      assert(page.hintSize >= smaller.hintSize && page.captionSize >= smaller.captionSize, page.report);
+      if (width >= 1000 && height >= 560) assert(page.hintSize > 12.8, page.report);
+      smaller = page;
+    }
+  }
 });
