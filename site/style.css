@@ -11,6 +11,14 @@
   --radius: 12px;
 }
 
+/* Nearly everything is sized in rems. They grow with the browser's font, but only as far as leaves
+   the window as many of them across and down as its layout needs. */
+:root {
+  --rems-across: 50;
+  --rems-down: 26;
+  font-size: min(1rem, max(16px, min(100vw / var(--rems-across), 100svh / var(--rems-down))));
+}
+
 body { background: var(--paper) }
 
 main {
@@ -163,7 +171,7 @@ h1, .caption { -webkit-text-stroke: 4px #fbf3dfcc; paint-order: stroke }
 }
 
 /* Only a wide yard has corners that the crab never reaches. */
-@media (min-width: 1280px) and (min-aspect-ratio: 8 / 5) {
+@media (min-width: max(1280px, 80em)) and (min-aspect-ratio: 8 / 5) {
   .toasts, .uncopied { --toasts-inset: 1rem 1rem auto auto }
 
   .gauges {
@@ -178,12 +186,13 @@ h1, .caption { -webkit-text-stroke: 4px #fbf3dfcc; paint-order: stroke }
   }
 }
 
-@media (max-width: 1240px) {
+/* That's 1240 pixels with the usual font, and the next is 960. */
+@media (max-width: calc(360px + 55em)) {
   .tray button { gap: 0; min-width: 2.75rem; padding-inline: 0.3rem; font-size: 0 }
 }
 
 /* A label goes under its icon, to leave room for the hint. */
-@media (max-width: 960px) {
+@media (max-width: calc(160px + 50em)) {
   .play, .sweep, .peg-switch {
     flex-direction: column;
     justify-content: center;
@@ -196,6 +205,7 @@ h1, .caption { -webkit-text-stroke: 4px #fbf3dfcc; paint-order: stroke }
 }
 
 @media (max-width: 800px) {
+  :root { --rems-across: 35.5; --rems-down: 34 }
   .controls { display: grid; grid-template-columns: repeat(3, minmax(0, 1fr)) minmax(0, 1.2fr) auto; gap: 0.4rem }
   .hint { grid-area: 1 / 1 / 2 / -1; max-width: none; margin: 0; text-align: center }
   .tray { grid-area: 2 / 1 / 3 / -2 }
@@ -210,24 +220,28 @@ h1, .caption { -webkit-text-stroke: 4px #fbf3dfcc; paint-order: stroke }
 
 /* Here the title leaves Start no room beside it, so it goes below the path. */
 @media (max-width: 567px) {
+  :root { --rems-across: 20 }
   .start { bottom: 0.5rem; left: 50%; height: 2.5rem }
 }
 
 /* A phone on its side needs all of its height for the yard. */
 @media (max-height: 480px) {
+  :root { --rems-down: 20 }
   main { grid-template-rows: calc(100dvh - 6rem) auto auto }
   .dock { padding-top: 0.3rem }
 }
 
 /* There a notice lies over the gauges, since the controls are at the foot of the window. */
-@media (max-height: 480px) and (min-width: 568px) and (max-width: 1279px) {
+@media (max-height: 480px) and (min-width: 568px) and (width < max(1280px, 80em)) {
   .toasts, .uncopied { --toasts-inset: auto 0.5rem 3.5rem auto }
 }
 
-/* A small one has to fit the controls in one row, so the hint goes below them. */
+/* A small one has to fit the controls in one row, so the hint goes below them, where it has room to
+   follow the browser's font. */
 @media (max-height: 480px) and (min-width: 568px) and (max-width: 800px) {
   .dock { padding-inline: 0.5rem }
   .controls { grid-template-columns: 1fr minmax(14.5rem, 5fr) 1fr 1fr 2.75rem minmax(5rem, 2fr); gap: 0.5rem 0.3rem }
-  .hint { grid-area: 2 / 1 / 3 / -1 }
+  .hint { grid-area: 2 / 1 / 3 / -1; font-size: medium }
+  .hint span { font-size: 0.8em }
   .tray, .peg-switch, .volume { grid-area: auto }
 }
