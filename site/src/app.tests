@@ -456,3 +456,16 @@ test "from 568 by 320 up, and on an upright phone, Start covers neither the titl
     expect_start_in_the_clear(tab, width, height)
   }
 }
+
+test "on a small upright phone, Start covers neither the title nor any thing, and a tap starts" {
+  set_time_limit(120s)
+  tab = open_yard(address: "/#yard-7-r00r11r16r24C29C30C31C00C01z")
+  for (width, height) in [(320, 550), (320, 568), (375, 553), (375, 667), (567, 550)] {
+    expect_start_in_the_clear(tab, width, height)
+    start = tab.bounding_box(css(".start"))
+    expect start.x >= 0.0 and start.y + start.height <= F64(height)
+  }
+
+  tab.tap("Start the getaway")
+  expect tab.is_visible("Pause")
+}
