@@ -158,12 +158,13 @@ These gaps are shared by all of the rules:
 - A pause can't call back sound that's on its way out of the speaker, so the picture runs on for that long, and 40 ms more. When play resumes, it's silent for as long as the speaker takes.
 - The getaway waits while its tab is hidden, or the browser has lost its picture, since nobody could see the causes. When the graphics return, the whole picture does, with the dry stains too.
 - The gauges are in the yard's corner only if the window is wide enough that they hide nothing.
-- From 568 by 320 up, Pause, Sweep, Peg, the menu and the tray are in sight without scrolling, and no notice covers them. That's tested in 66 sizes of window, and in 172 with the browser's font from 16 to 24 pixels. On a small phone that's on its side, the hint and the strip need a scroll, and a notice lies over the gauges. In a narrower window, Start is below the path.
+- From 568 by 320 up, Pause, Sweep, Peg, the menu and the tray are in sight without scrolling, and no notice covers them. That's tested in 66 sizes of window, and in 172 with the browser's font from 16 to 24 pixels. On a small phone that's on its side, the hint and the strip need a scroll, and a notice lies over the gauges.
+- In a window under 568 wide, from 320 by 550 up, Start is wholly in sight, and covers no thing, nor the crab, the pan or the caption. It's below the path if the yard is tall enough, and otherwise lies over the gauges until the getaway starts. That's tested in 205 sizes of window and font.
 - The page's text and controls grow with the browser's font, as far as the window has room. So a font of 24 counts in full at 1280 by 720, as about 20 at 1024 by 600, and as 16 at 568 by 320, apart from the hint. A larger font also takes the labels off the tray sooner, and the gauges out of the corner.
 - The backdrop is slow to paint, so it's stretched while the window is resized. Painting it afterward is one short freeze.
 
 ## The code
 
-In site/src, `rules/` is the getaway itself, with no sound or pixels. Start at `getaway.stet`, and then `show.stet`. `promises.stet` proves what the ticks add up to over a lap, and `link.stet` has the form of a link. `music/` turns events into samples, and `picture/` turns them into drawings. The files beside those folders are the page's state and views. test/listen.mjs listens to the built page in real time, test/timing.mjs times its sound against its picture, test/window.mjs hides and resizes it, test/graphics.mjs restarts the graphics under it, test/words.mjs reads its words, test/sharing.mjs uses it in a browser that won't copy or save, test/clicks.mjs clicks on things that overlap, test/fonts.mjs enlarges its font, test/strip.mjs measures how much of a thing its peg hides, and test/title.mjs looks for anything that covers the crab.
+In site/src, `rules/` is the getaway itself, with no sound or pixels. Start at `getaway.stet`, and then `show.stet`. `promises.stet` proves what the ticks add up to over a lap, and `link.stet` has the form of a link. `music/` turns events into samples, and `picture/` turns them into drawings. The files beside those folders are the page's state and views. test/listen.mjs listens to the built page in real time, test/timing.mjs times its sound against its picture, test/window.mjs hides and resizes it, test/graphics.mjs restarts the graphics under it, test/words.mjs reads its words, test/sharing.mjs uses it in a browser that won't copy or save, test/clicks.mjs clicks on things that overlap, test/fonts.mjs enlarges its font, test/start.mjs looks under Start, test/strip.mjs measures how much of a thing its peg hides, and test/title.mjs looks for anything that covers the crab.
 
 The page uses Stet's look, icons, menus, shortcuts, toasts and tooltips. It leaves extra/sortable, since the strip's slots are fixed places in time, and not a list to put in order. It leaves the dialog for a link that couldn't be copied, since that would cover the getaway.

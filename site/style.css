@@ -221,7 +221,13 @@ h1, .caption { -webkit-text-stroke: 4px #fbf3dfcc; paint-order: stroke }
 /* Here the title leaves Start no room beside it, so it goes below the path. */
 @media (max-width: 567px) {
   :root { --rems-across: 20 }
+  .stage { container-type: size; overflow: visible }
   .start { bottom: 0.5rem; left: 50%; height: 2.5rem }
+
+  /* Only a tall yard has room there. Below any other it covers the gauges, which haven't moved yet. */
+  @container (min-aspect-ratio: 4 / 5) {
+    .start { inset: 100% 0.5rem auto; translate: none; border-radius: var(--radius) }
+  }
 }
 
 /* A phone on its side needs all of its height for the yard. */
