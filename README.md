@@ -10,6 +10,8 @@ A coconut crab drags a stolen saucepan round a yard, and each lap is four bars o
 - **Earlier** and **Later**, or **E** and **L**, shift everything that's pegged by one spot.
 - **Share** copies a link to the yard, and **Pull pegs** frees everything. All four are in the **⋯** menu.
 
+**Shifting a link's pegged things, or pulling its pegs, replaces your own remembered groove,** as any change to its pegs does. Nothing warns you, and it can't be undone, so Share your groove first and keep that link.
+
 It's written in Stet, whose pages are experimental. It has only been tried in Chromium. Its sound needs https or localhost, and elsewhere the page says that the sound couldn't start, and goes on in silence.
 
     stet run --watch       # serves the page
@@ -24,6 +26,17 @@ It's written in Stet, whose pages are experimental. It has only been tried in Ch
 3. **The pitch is stepped.** Being in tune matters more than an even rise, so most knocks raise it by 5 to 10 cents, and about one in three steps to the next note.
 4. **Sweep clears everything that's loose during a pause,** once the picture is at rest.
 5. **A link needs no checksum,** and nine words in ten needn't last in every story.
+6. **Shifts stay as they are,** even though one can take over a second with a very slow speaker.
+7. **These limits stay too.** REVIEWS.md has an example of each.
+   - A shift during play can double or skip a note, and one in a pause clears away a thing that was taken back too late.
+   - With a slow speaker, Play can lose a beat.
+   - In a pause, a thing that was pegged too late is loose in the strip and in Share, but is remembered as pegged where its kick would land.
+   - A click on the crab or the pan acts on any thing that it hides.
+   - A slot's tooltip can lie over the tray, or the tray's over a slot, and take a click.
+   - If the browser won't save, the page doesn't say so, and a change of pegs still takes the link out of the address.
+   - A damaged link's notice can come and go unseen in a background tab.
+   - Once "Nothing is pegged." is closed, it doesn't show again until four seconds after it first did.
+   - In a high-contrast theme, the caption and "The Great" can't be read.
 
 ## Pegs, links and coming back
 
@@ -153,7 +166,6 @@ These gaps are shared by all of the rules:
 - A short peg stands above its thing wherever the strip's slots are under 30 pixels wide, which includes a large phone on its side.
 - A link is the yard as it's seen, without anything that was taken back and is only waiting to be heard, and with any shift of its pegged things that's still to show. Its first tick has the luck of the sharer's next.
 - A link that's pasted in during play first lets the picture come to rest, as a pause does. Back and Forward open their address's yard in the same way. Back from an address that can't be opened never does, even if another link has been opened since, so the address may then be of a different yard.
-- If the browser won't save, the page doesn't say so.
 - Only the newest notice shows.
 - A pause can't call back sound that's on its way out of the speaker, so the picture runs on for that long, and 40 ms more. When play resumes, it's silent for as long as the speaker takes.
 - The getaway waits while its tab is hidden, or the browser has lost its picture, since nobody could see the causes. When the graphics return, the whole picture does, with the dry stains too.
