@@ -40,7 +40,7 @@ async function measure() {
     overlapping: apart.filter((one) => apart.some((other) => other !== one && overlap(one, other))),
     underNotice: controls.filter((selector) => overlap(selector, ".toast")),
     spilling: [...controls, ".controls", ".gauges"].filter((selector) => spills(find(selector))),
-    lostExtras: [".strip", ".volume input"].filter(isOutOfSight),
+    lostExtras: [".strip", ".volume :last-child"].filter(isOutOfSight),
     scrollsSideways: scrollWidth > clientWidth,
     hintLines: Math.round(boxOf(".hint").height / styleOf(".hint span", "lineHeight")),
     hintSize: styleOf(".hint span", "fontSize"),
@@ -48,7 +48,7 @@ async function measure() {
   };
 }
 
-await withPage(process.env.SITE, () => {}, async (inPage, _, __, devTools) => {
+async function checkLayouts(inPage, _, __, devTools) {
   const layOut = async (font, width, height) => {
     await devTools("Page.setFontSizes", { fontSizes: { standard: font } });
     await devTools("Emulation.setDeviceMetricsOverride", { width, height, deviceScaleFactor: 1, mobile: false });
@@ -86,4 +86,9 @@ await withPage(process.env.SITE, () => {}, async (inPage, _, __, devTools) => {
       smaller = page;
     }
   }
-});
+}
+
+await withPage(process.env.SITE, () => {}, checkLayouts);
+
+// Without sound, a message takes the volume's place.
+await withPage(process.env.SITE, () => delete window.AudioContext, checkLayouts);
