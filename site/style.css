@@ -86,6 +86,7 @@ h1, .caption { -webkit-text-stroke: 4px #fbf3dfcc; paint-order: stroke }
 .play { min-width: 6.2rem }
 .volume { display: flex; align-items: center; gap: 0.4rem; flex: none; width: 6.5rem }
 .volume input { min-width: 0 }
+.volume small { font-size: 0.8rem; line-height: 1.1 }
 .hint { display: grid; align-items: center; max-width: 19rem; margin: 0 0 0 auto; font-size: 0.8rem; font-style: italic; line-height: 1.1; text-align: right }
 .hint span { grid-area: 1 / 1 }
 .unsaid { visibility: hidden }
