@@ -2,13 +2,9 @@
 // "A click on a thing that I can see acts on that thing, and on no other." This clicks in and around
 // pairs of things in the built page, and takes the right answer from what the page has drawn.
 import assert from "node:assert/strict";
-import { setPriority } from "node:os";
 import { withPage } from "./support/chromium.mjs";
 import { installFrames } from "./support/frames.mjs";
 import { installSprites } from "./support/sprites.mjs";
-
-// The scripts that run beside this one keep real time.
-setPriority(19);
 
 let seed = 1;
 const below = (limit) => (seed = (seed * 48271) % 2147483647) % limit;
@@ -90,9 +86,8 @@ function thingsAfter(things, clicked) {
   return (clicked ? left : [...left, "duck"]).sort();
 }
 
-const prepare = `() => { (${installFrames})(); (${installSprites})() }`;
 for (const [width, height] of [[1280, 800], [390, 844]]) {
-  const check = async (inPage) => {
+  const check = async ({ inPage }) => {
     await inPage(() => startGetaway());
 
     // Nothing here looks at the screen, and painting it would take most of the time.
@@ -114,5 +109,5 @@ for (const [width, height] of [[1280, 800], [390, 844]]) {
     assert(counts.on >= 100 && counts.near >= 70 && counts.clear >= 70, `${report}, there are too few`);
     assert.equal(faults.length, 0, `${report}, ${faults.length} went wrong. ${faults[0]}`);
   };
-  await withPage(process.env.SITE, prepare, check, { width, height });
+  await withPage({ prepare: [installFrames, installSprites], screen: { width, height } }, check);
 }

@@ -1,11 +1,7 @@
 #!/usr/bin/env node
 // Lays the built page out with the browser's font set larger, which a page test can't do.
 import assert from "node:assert/strict";
-import { setPriority } from "node:os";
 import { withPage } from "./support/chromium.mjs";
-
-// The scripts that run beside this one keep real time.
-setPriority(19);
 
 // This runs in the page.
 async function measure() {
@@ -48,10 +44,9 @@ async function measure() {
   };
 }
 
-async function checkLayouts(inPage, _, __, devTools) {
+async function checkLayouts({ inPage, setScreen }) {
   const layOut = async (font, width, height) => {
-    await devTools("Page.setFontSizes", { fontSizes: { standard: font } });
-    await devTools("Emulation.setDeviceMetricsOverride", { width, height, deviceScaleFactor: 1, mobile: false });
+    await setScreen({ width, height, font });
     const page = await inPage(measure);
     const report = `With a font of ${font} at ${width} by ${height}: ${JSON.stringify(page)}`;
     const faults = [...page.lostControls, ...page.overlapping, ...page.underNotice, ...page.spilling];
@@ -88,7 +83,7 @@ async function checkLayouts(inPage, _, __, devTools) {
   }
 }
 
-await withPage(process.env.SITE, () => {}, checkLayouts);
+await withPage({}, checkLayouts);
 
 // Without sound, a message takes the volume's place.
-await withPage(process.env.SITE, () => delete window.AudioContext, checkLayouts);
+await withPage({ prepare: [() => delete window.AudioContext] }, checkLayouts);

@@ -2,13 +2,9 @@
 // Restarts Chromium's graphics under the built page. What follows should look just as it does in a
 // getaway whose graphics were left alone.
 import assert from "node:assert/strict";
-import { setPriority } from "node:os";
 import { isDeepStrictEqual } from "node:util";
 import { withPage } from "./support/chromium.mjs";
 import { installFrames } from "./support/frames.mjs";
-
-// The scripts that run beside this one keep real time.
-setPriority(19);
 
 const bottles = "#yard-7-r00r11r16r24B04B12B20B28z";
 
@@ -52,7 +48,7 @@ function watchForLoss(meanwhile) {
 const press = (selector) => find(selector).click();
 
 // Plays the bottles, and returns what the page shows after the interruption and from then on.
-async function watch(inPage, screenshot, { before }, interrupt) {
+async function watch({ inPage, screenshot }, { before }, interrupt) {
   await inPage(startAfresh);
   await before(inPage);
 
@@ -107,9 +103,10 @@ const stories = {
 
 for (const [when, story] of Object.entries(stories)) {
   const { meanwhile = () => {}, restarts = 1, screen = { width: 667, height: 375 } } = story;
-  const check = async (inPage, _, screenshot, devTools) => {
-    const wanted = await watch(inPage, screenshot, story, () => inPage(meanwhile));
-    const seen = await watch(inPage, screenshot, story, async () => {
+  const check = async (page) => {
+    const { inPage, devTools } = page;
+    const wanted = await watch(page, story, () => inPage(meanwhile));
+    const seen = await watch(page, story, async () => {
       for (let i = 0; i < restarts; i++) {
         await inPage(`() => (${watchForLoss})(${meanwhile})`);
         await devTools("Browser.crashGpuProcess");
@@ -120,5 +117,5 @@ for (const [when, story] of Object.entries(stories)) {
     assert.deepEqual(differing, [], `After a restart ${when}, these pictures differ: ${differing}`);
     if (story.waterAfterLap) assert(seen[1].text.includes(`Water${story.waterAfterLap}`), when);
   };
-  await withPage(process.env.SITE, installFrames, check, screen, bottles);
+  await withPage({ prepare: [installFrames], screen, link: bottles }, check);
 }

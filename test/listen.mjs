@@ -40,7 +40,7 @@ function setVolume(percent) {
   slider.dispatchEvent(new Event("input", { bubbles: true }));
 }
 
-await withPage(process.env.SITE, installEars, async (inPage) => {
+await withPage({ prepare: [installEars], isRealTime: true }, async ({ inPage }) => {
   assert(await inPage(() => becomesTrue(() => document.querySelector(".start"))), "it loads");
   assert.equal(await inPage(() => peak()), 0, "it's silent until it's started");
   await inPage(press, ".start");

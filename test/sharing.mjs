@@ -1,12 +1,8 @@
 #!/usr/bin/env node
 // Shares and pegs in a browser that will neither copy nor save, which a page test can't set up.
 import assert from "node:assert/strict";
-import { setPriority } from "node:os";
 import { withPage } from "./support/chromium.mjs";
 import { installFrames } from "./support/frames.mjs";
-
-// The scripts that run beside this one keep real time.
-setPriority(19);
 
 const bottles = "#yard-7-r00r11r16r24B04B12B20B28z";
 
@@ -50,8 +46,8 @@ async function waterAfter(frames) {
 }
 
 for (const [width, height, hasClipboard] of [[568, 320, true], [320, 640, false]]) {
-  const prepare = `() => { (${installFrames})(); (${refuseEverything})(${hasClipboard}) }`;
-  const check = async (inPage) => {
+  const prepare = [installFrames, [refuseEverything, hasClipboard]];
+  const check = async ({ inPage }) => {
     await inPage(() => startGetaway());
     const selected = await inPage(() => location.href);
     assert.deepEqual(await inPage(share), { selected, isInWindow: true, covered: [], notices: 0 });
@@ -74,5 +70,5 @@ for (const [width, height, hasClipboard] of [[568, 320, true], [320, 640, false]
     const after = await inPage(() => [document.querySelectorAll(".slot .peg").length, location.hash]);
     assert.deepEqual(after, [3, ""], "a bottle can be freed, though that isn't saved");
   };
-  await withPage(process.env.SITE, prepare, check, { width, height }, bottles);
+  await withPage({ prepare, screen: { width, height }, link: bottles }, check);
 }

@@ -2,11 +2,7 @@
 // Looks under Start, in narrow windows of many shapes and with several fonts, for anything that's
 // drawn on the action's canvas: the crab, the pan, a thing or a peg.
 import assert from "node:assert/strict";
-import { setPriority } from "node:os";
 import { withPage } from "./support/chromium.mjs";
-
-// The scripts that run beside this one keep real time.
-setPriority(19);
 
 // This runs in the page.
 async function lookUnderStart() {
@@ -50,13 +46,12 @@ for (const [letter, first] of [["B", 9], ["C", 25]]) {
     windows.push([between(320, 567), between(550, 1100), i % 2 ? 16 : between(17, 24)]);
   }
 
-  const check = async (inPage, _, __, devTools) => {
+  const check = async ({ inPage, setScreen }) => {
     for (const [width, height, font] of windows) {
-      await devTools("Page.setFontSizes", { fontSizes: { standard: font } });
-      await devTools("Emulation.setDeviceMetricsOverride", { width, height, deviceScaleFactor: 1, mobile: false });
+      await setScreen({ width, height, font });
       const seen = await inPage(lookUnderStart);
       assert.deepEqual(seen, wanted, `With a font of ${font} at ${width} by ${height}: ${JSON.stringify(seen)}`);
     }
   };
-  await withPage(process.env.SITE, () => {}, check, { width: 320, height: 550 }, link);
+  await withPage({ screen: { width: 320, height: 550 }, link }, check);
 }

@@ -2,12 +2,8 @@
 // A page test can't read the strip's pixels. This compares pictures of it with and without its
 // things and its pegs, to see how much of a thing its peg hides.
 import assert from "node:assert/strict";
-import { setPriority } from "node:os";
 import { withPage } from "./support/chromium.mjs";
 import { installFrames } from "./support/frames.mjs";
-
-// The scripts that run beside this one keep real time.
-setPriority(19);
 
 const fiveKinds = "#yard-7-r00r11r16r24D01B02C03S04H05z";
 
@@ -38,7 +34,7 @@ async function measure(pngs) {
   });
 }
 
-async function checkStrip(inPage, _, screenshot) {
+async function checkStrip({ inPage, screenshot }) {
   const pngs = [];
   for (const parts of ["none", ".drawing", "svg"]) {
     await inPage(showOnly, parts);
@@ -55,5 +51,5 @@ async function checkStrip(inPage, _, screenshot) {
 
 // At 526 wide, the slots are just wide enough for a peg to stand beside its thing.
 for (const [width, height] of [[320, 568], [390, 844], [526, 900], [844, 390]]) {
-  await withPage(process.env.SITE, installFrames, checkStrip, { width, height }, fiveKinds);
+  await withPage({ prepare: [installFrames], screen: { width, height }, link: fiveKinds }, checkStrip);
 }

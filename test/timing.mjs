@@ -18,7 +18,7 @@ function freeze(milliseconds) {
   while (performance.now() < end);
 }
 
-await withEachSpeaker(async (speaker, inPage) => {
+await withEachSpeaker(async (speaker, { inPage }) => {
   assertInStep(await watchAndPause(inPage, beats), `With ${speaker}, from the start`);
 
   await inPage(press, ".play");

@@ -2,12 +2,8 @@
 // "Nothing hides a sound's cause." A page test reads a canvas's own pixels, whatever lies over it.
 // This compares them with what the screen shows, in a yard so small that the crab crosses the title.
 import assert from "node:assert/strict";
-import { setPriority } from "node:os";
 import { withPage } from "./support/chromium.mjs";
 import { installFrames } from "./support/frames.mjs";
-
-// The scripts that run beside this one keep real time.
-setPriority(19);
 
 // This runs in the page. Of the action's opaque pixels, it counts those that the screen doesn't
 // show, and those that are where the title and the caption are.
@@ -31,7 +27,7 @@ async function compareWith(png) {
   return { covered, onTitle: countOn("h1"), onCaption: countOn(".caption") };
 }
 
-async function watchFirstLap(inPage, _, screenshot) {
+async function watchFirstLap({ inPage, screenshot }) {
   await inPage(() => startGetaway());
   const frames = [];
   while (await inPage(() => find(".gauges div:nth-child(4) dd").textContent === "1")) {
@@ -44,4 +40,4 @@ async function watchFirstLap(inPage, _, screenshot) {
   assert(frames.some(({ onCaption }) => onCaption > 0), "Nothing crossed the caption");
 }
 
-await withPage(process.env.SITE, installFrames, watchFirstLap, { width: 568, height: 320 });
+await withPage({ prepare: [installFrames], screen: { width: 568, height: 320 } }, watchFirstLap);

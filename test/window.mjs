@@ -49,7 +49,7 @@ async function resizeAndPause(milliseconds) {
   document.querySelector(".play").click();
 }
 
-await withEachSpeaker(async (speaker, inPage, setWindow, devTools) => {
+await withEachSpeaker(async (speaker, { inPage, setWindow, devTools }) => {
   await inPage(waitForPlannedBeat);
   await setWindow({ windowState: "minimized" });
   await sleep(1000);

@@ -1,16 +1,11 @@
 #!/usr/bin/env node
 // Reads the comic words of whole stories in the built page, as the browser's own font sets them.
 import assert from "node:assert/strict";
-import { setPriority } from "node:os";
 import { withPage } from "./support/chromium.mjs";
 import { installFrames } from "./support/frames.mjs";
 import { installReader } from "./support/reader.mjs";
 
-// The scripts that run beside this one keep real time.
-setPriority(19);
-
 const millisecondsPerFrame = 40;
-const prepare = `() => { (${installFrames})(); (${installReader})() }`;
 
 // Two convex outlines overlap unless a side of one has all of the other beyond it.
 function overlap(one, other) {
@@ -71,7 +66,7 @@ for (const [width, height, tosses, link] of [
   [800, 1080, 12],
   [1920, 1200, 12],
 ]) {
-  const check = async (inPage) => {
+  const check = async ({ inPage }) => {
     const story = await inPage((...values) => readStory(...values), tosses, millisecondsPerFrame);
     const when = `At ${width} by ${height} with ${tosses} tosses, in ${story.frames.length} frames`;
     assert.deepEqual([story.things, story.panels.length], tosses ? [20, 2] : [9, 1], when);
@@ -79,5 +74,5 @@ for (const [width, height, tosses, link] of [
     const faults = countFaults(story);
     assert(!Object.values(faults).some(Boolean), `${when}: ${JSON.stringify(faults)}`);
   };
-  await withPage(process.env.SITE, prepare, check, { width, height }, link);
+  await withPage({ prepare: [installFrames, installReader], screen: { width, height }, link }, check);
 }

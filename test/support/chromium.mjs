@@ -3,7 +3,7 @@ import { spawn } from "node:child_process";
 import { once } from "node:events";
 import { mkdtemp, readFile, rm } from "node:fs/promises";
 import { createServer } from "node:http";
-import { tmpdir } from "node:os";
+import { setPriority, tmpdir } from "node:os";
 import { dirname, extname, join } from "node:path";
 
 const contentTypes = { ".html": "text/html", ".js": "text/javascript", ".svg": "image/svg+xml" };
@@ -38,12 +38,49 @@ function connect(browser) {
     });
 }
 
-// `prepare` runs in the page before it loads. `steps` is given a function that runs code there, as
-// if a person had just pressed something, one that changes the window's size or state, one that
-// returns a PNG of it in base64, and one that makes any DevTools call. A `screen` gives the page that
-// width and height, which may be less than any window's. A `fragment` goes on the end of its address.
-export async function withPage(folder, prepare, steps, screen, fragment = "") {
-  const server = await serve(folder);
+// The source of a call to make in the page. The function can't use anything from around it.
+const callOf = (code, ...values) => `(${code})(...${JSON.stringify(values)})`;
+
+// What a script can do with its page.
+function controlsOf(call, sessionId, windowId) {
+  const devTools = (method, params) => call(method, params, sessionId);
+  return {
+    devTools,
+
+    // Runs a function in the page, as if a person had just pressed something.
+    async inPage(code, ...values) {
+      const expression = callOf(code, ...values);
+      const options = { expression, awaitPromise: true, returnByValue: true, userGesture: true };
+      const { result, exceptionDetails } = await devTools("Runtime.evaluate", options);
+      if (exceptionDetails) throw new Error(result.description);
+      return result.value;
+    },
+
+    // `font` is the size that's chosen in the browser's settings.
+    async setScreen({ width, height, font }) {
+      if (font) await devTools("Page.setFontSizes", { fontSizes: { standard: font } });
+      const metrics = { width, height, deviceScaleFactor: 1, mobile: false };
+      await devTools("Emulation.setDeviceMetricsOverride", metrics);
+    },
+
+    // Changes the real window's size or state.
+    setWindow: (bounds) => call("Browser.setWindowBounds", { windowId, bounds }),
+
+    // Returns a PNG in base64.
+    screenshot: async () => (await devTools("Page.captureScreenshot")).data,
+  };
+}
+
+// Opens the site that SITE names, and runs `steps` on it. These are the options:
+// - `prepare` lists what to run in the page before it loads. Each is a function, or a list of one
+//   and its arguments.
+// - `screen` gives the page a width and a height, which may be less than any window's.
+// - `link` goes on the end of the page's address.
+// - `isRealTime` is for a script that goes by the clock. Scripts run side by side, so any other
+//   gives way to it.
+export async function withPage({ prepare = [], screen, link = "", isRealTime = false }, steps) {
+  if (!isRealTime) setPriority(19);
+  const server = await serve(process.env.SITE);
   const profile = await mkdtemp(join(tmpdir(), "saucepan-"));
   const browser = spawn(
     process.env.CHROME_PATH ?? process.env.CHROME ?? "chromium",
@@ -61,25 +98,14 @@ export async function withPage(folder, prepare, steps, screen, fragment = "") {
   try {
     const { targetId } = await call("Target.createTarget", { url: "about:blank" });
     const { sessionId } = await call("Target.attachToTarget", { targetId, flatten: true });
-    await call("Page.enable", {}, sessionId);
-    if (screen) {
-      const metrics = { ...screen, deviceScaleFactor: 1, mobile: false };
-      await call("Emulation.setDeviceMetricsOverride", metrics, sessionId);
-    }
-    await call("Page.addScriptToEvaluateOnNewDocument", { source: `(${prepare})()` }, sessionId);
-    const url = `http://127.0.0.1:${server.address().port}/${fragment}`;
-    await call("Page.navigate", { url }, sessionId);
     const { windowId } = await call("Browser.getWindowForTarget", { targetId });
-    const setWindow = (bounds) => call("Browser.setWindowBounds", { windowId, bounds });
-    const inPage = async (code, ...values) => {
-      const expression = `(${code})(...${JSON.stringify(values)})`;
-      const options = { expression, awaitPromise: true, returnByValue: true, userGesture: true };
-      const { result, exceptionDetails } = await call("Runtime.evaluate", options, sessionId);
-      if (exceptionDetails) throw new Error(result.description);
-      return result.value;
-    };
-    const screenshot = async () => (await call("Page.captureScreenshot", {}, sessionId)).data;
-    await steps(inPage, setWindow, screenshot, (method, params) => call(method, params, sessionId));
+    const page = controlsOf(call, sessionId, windowId);
+    await page.devTools("Page.enable");
+    if (screen) await page.setScreen(screen);
+    const source = prepare.map((step) => callOf(...[step].flat())).join(";");
+    await page.devTools("Page.addScriptToEvaluateOnNewDocument", { source });
+    await page.devTools("Page.navigate", { url: `http://127.0.0.1:${server.address().port}/${link}` });
+    await steps(page);
   } finally {
     call("Browser.close");
     await once(browser, "exit");

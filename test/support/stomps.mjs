@@ -58,13 +58,13 @@ export async function watchAndPause(inPage, count) {
 // browser's own.
 export async function withEachSpeaker(check) {
   for (const [speaker, extraDelay] of [["a wired speaker", 0], ["a wireless speaker", 0.22]]) {
-    const prepare = `() => (${installSenses})(${extraDelay})`;
-    await withPage(process.env.SITE, prepare, async (inPage, setWindow, _, devTools) => {
+    await withPage({ prepare: [[installSenses, extraDelay]], isRealTime: true }, async (page) => {
+      const { inPage } = page;
       await inPage(waitUntilReady);
       await inPage(press, ".sweep");
       await sleep(1000);
       await inPage(press, ".start");
-      await check(speaker, inPage, setWindow, devTools);
+      await check(speaker, page);
     });
   }
 }
