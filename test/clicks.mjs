@@ -4,10 +4,10 @@
 import assert from "node:assert/strict";
 import { withPage } from "./support/chromium.mjs";
 import { installFrames } from "./support/frames.mjs";
+import { randomFrom } from "./support/helpers.mjs";
 import { installSprites } from "./support/sprites.mjs";
 
-let seed = 1;
-const below = (limit) => (seed = (seed * 48271) % 2147483647) % limit;
+const { below, state } = randomFrom(1);
 
 // Each two kinds, each loose or pegged, with the second on the first's spot or on either side of it.
 function* pairs() {
@@ -33,19 +33,14 @@ function* pairs() {
 }
 
 // The next three functions run in the page.
-async function open(link) {
-  const hasMoved = new Promise((resolve) => addEventListener("popstate", resolve, { once: true }));
-  location.assign(link);
-  await hasMoved;
-  do await nextFrame(200); while (!find(".start"));
-}
+const open = (link) => openYard(link);
 
 // Finds a pixel on each thing, a near miss and one that's clear of both. Each is the hardest that it
 // sees of its sort, short of being too close to call.
 function findTargets(things, luck) {
   const kinds = things.map(({ kind }) => kind);
   const { middles, scale, beyondReach, shows } = readSprites(things);
-  const random = () => (luck = (luck * 48271) % 2147483647) / 2147483647;
+  const { fraction } = randomFrom(luck);
   const far = Math.ceil(30 * scale);
   const targets = {};
   const offer = (where, margin, target) => {
@@ -53,7 +48,7 @@ function findTargets(things, luck) {
   };
   for (let tries = 0; tries < 80 / scale ** 2; tries++) {
     const middle = middles[tries % middles.length];
-    const [x, y] = [middle.x, middle.y].map((at) => Math.round(at + (110 * random() - 55) * scale));
+    const [x, y] = [middle.x, middle.y].map((at) => Math.round(at + (110 * fraction() - 55) * scale));
     const distances = { [kinds[0]]: far, [kinds[1]]: far, nothing: far };
     for (let dx = -far; dx < far; dx++) for (let dy = -far; dy < far; dy++) {
       const distance = Math.sqrt((dx + 0.5) ** 2 + (dy + 0.5) ** 2);
@@ -95,7 +90,7 @@ for (const [width, height] of [[1280, 800], [390, 844]]) {
     const faults = [], counts = { on: 0, near: 0, clear: 0 };
     for (const { things, link } of pairs()) {
       await inPage(open, link);
-      const targets = await inPage(findTargets, things, seed);
+      const targets = await inPage(findTargets, things, state());
       for (const [where, target] of Object.entries(targets)) {
         counts[where.split(" ")[0]]++;
         const left = await inPage(clickAndReadStrip, target);

@@ -2,10 +2,10 @@
 // Lays the built page out with the browser's font set larger, which a page test can't do.
 import assert from "node:assert/strict";
 import { withPage } from "./support/chromium.mjs";
+import { randomFrom } from "./support/helpers.mjs";
 
 // This runs in the page.
 async function measure() {
-  const find = (selector) => document.querySelector(selector);
   while (!find(".start")) await new Promise(setTimeout);
 
   // The canvases take no room, and are slow to paint at each size.
@@ -17,7 +17,6 @@ async function measure() {
     await new Promise(setTimeout);
   }
   for (const animation of document.getAnimations()) animation.finish();
-  const boxOf = (selector) => find(selector).getBoundingClientRect();
   const { clientWidth, clientHeight, scrollWidth } = document.documentElement;
   const isOutOfSight = (selector) => {
     const { left, top, right, bottom } = boxOf(selector);
@@ -25,10 +24,7 @@ async function measure() {
   };
   const styleOf = (selector, name) => parseFloat(getComputedStyle(find(selector))[name]);
   const controls = [".play", ".sweep", ".peg-switch", ".more", ".tray", ".tray :last-child"];
-  const overlap = (one, other) => {
-    const [a, b] = [boxOf(one), boxOf(other)];
-    return a.left < b.right && b.left < a.right && a.top < b.bottom && b.top < a.bottom;
-  };
+  const overlap = (one, other) => boxesOverlap(boxOf(one), boxOf(other));
   const apart = [...controls.slice(0, -1), ".volume", ".hint", ".start", "header"];
   const spills = (element) => element.scrollWidth > element.clientWidth + 1;
   return {
@@ -69,8 +65,7 @@ async function checkLayouts({ inPage, setScreen }) {
   const widths = [568, 667, 800, 801, 961, 1080, 1201, 1241, 1280, 1441, 1551, 1600, 1861, 1920];
   const heights = [320, 375, 480, 481, 560, 650, 721, 1000];
   const windows = widths.flatMap((width) => heights.map((height) => [width, height]));
-  let seed = 1;
-  const between = (low, high) => low + ((seed = (seed * 48271) % 2147483647) % (high - low + 1));
+  const { between } = randomFrom(1);
   for (let i = 0; i < 60; i++) windows.push([between(568, 2000), between(320, 1000)]);
   for (const [width, height] of windows) {
     let smaller = await layOut(16, width, height);

@@ -5,10 +5,11 @@ import assert from "node:assert/strict";
 import { isDeepStrictEqual } from "node:util";
 import { withPage } from "./support/chromium.mjs";
 import { installFrames } from "./support/frames.mjs";
+import { press } from "./support/helpers.mjs";
 
 const bottles = "#yard-7-r00r11r16r24B04B12B20B28z";
 
-// The next six functions run in the page.
+// The next five functions run in the page.
 async function play(frames, milliseconds = 200) {
   for (let i = 0; i < frames; i++) await nextFrame(milliseconds);
   return find("main").textContent;
@@ -16,10 +17,7 @@ async function play(frames, milliseconds = 200) {
 
 async function startAfresh() {
   while (!find(".play")) await new Promise(setTimeout);
-  const hasMoved = new Promise((resolve) => addEventListener("popstate", resolve));
-  location.assign(location.href);
-  await hasMoved;
-  do await nextFrame(200); while (!find(".start"));
+  await openYard(location.href);
 
   // The rest of the page fades by the real clock, and the browser doesn't always paint it alike.
   find("main").style.visibility = "hidden";
@@ -44,8 +42,6 @@ function watchForLoss(meanwhile) {
     for (let i = 0; i < 3 && find("#action").getContext("2d").isContextLost(); i++) await nextFrame(200);
   });
 }
-
-const press = (selector) => find(selector).click();
 
 // Plays the bottles, and returns what the page shows after the interruption and from then on.
 async function watch({ inPage, screenshot }, { before }, interrupt) {
@@ -93,8 +89,8 @@ const stories = {
     },
   },
   "and another at once": { before: playSixSeconds, restarts: 2 },
-  "during which Start is pressed": { before: () => {}, meanwhile: () => find(".start").click() },
-  "during which Pause is pressed": { before: playSixSeconds, meanwhile: () => find(".play").click() },
+  "during which Start is pressed": { before: () => {}, meanwhile: () => press(".start") },
+  "during which Pause is pressed": { before: playSixSeconds, meanwhile: () => press(".play") },
   "during which the window is resized": {
     before: playSixSeconds,
     meanwhile: () => void (find("main").style.marginRight = "200px"),

@@ -3,6 +3,7 @@
 // to the speaker.
 import assert from "node:assert/strict";
 import { withPage } from "./support/chromium.mjs";
+import { press } from "./support/helpers.mjs";
 
 function installEars() {
   let analyser;
@@ -32,16 +33,15 @@ function installEars() {
 
 const becomesLoud = () => becomesTrue(() => peak() > 0.2);
 const becomesSilent = () => becomesTrue(() => peak() < 0.001);
-const press = (selector) => document.querySelector(selector).click();
 
 function setVolume(percent) {
-  const slider = document.querySelector("[aria-label=Volume]");
+  const slider = find("[aria-label=Volume]");
   slider.value = percent;
   slider.dispatchEvent(new Event("input", { bubbles: true }));
 }
 
 await withPage({ prepare: [installEars], isRealTime: true }, async ({ inPage }) => {
-  assert(await inPage(() => becomesTrue(() => document.querySelector(".start"))), "it loads");
+  assert(await inPage(() => becomesTrue(() => find(".start"))), "it loads");
   assert.equal(await inPage(() => peak()), 0, "it's silent until it's started");
   await inPage(press, ".start");
   assert(await inPage(becomesLoud), "it plays once it's started");

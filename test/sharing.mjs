@@ -3,6 +3,7 @@
 import assert from "node:assert/strict";
 import { withPage } from "./support/chromium.mjs";
 import { installFrames } from "./support/frames.mjs";
+import { paste, press } from "./support/helpers.mjs";
 
 const bottles = "#yard-7-r00r11r16r24B04B12B20B28z";
 
@@ -27,11 +28,8 @@ async function share() {
   (await found("#more")).click();
   (await found("[role=menuitem]")).click();
   const { value, selectionStart, selectionEnd } = await found(".uncopied input:focus");
-  const box = find(".uncopied").getBoundingClientRect();
-  const isCovered = (selector) => {
-    const { left, top, right, bottom } = find(selector).getBoundingClientRect();
-    return left < box.right && box.left < right && top < box.bottom && box.top < bottom;
-  };
+  const box = boxOf(".uncopied");
+  const isCovered = (selector) => boxesOverlap(box, boxOf(selector));
   return {
     selected: value.slice(selectionStart, selectionEnd),
     isInWindow: box.left >= 0 && box.right <= innerWidth && box.bottom <= innerHeight,
@@ -53,19 +51,15 @@ for (const [width, height, hasClipboard] of [[568, 320, true], [320, 640, false]
     assert.deepEqual(await inPage(share), { selected, isInWindow: true, covered: [], notices: 0 });
     assert.equal(await inPage(waterAfter, 10), "1145 ml", "the getaway carries on");
 
-    await inPage(() => find(".uncopied button").click());
+    await inPage(press, ".uncopied button");
     assert(await inPage(() => found("#more:focus").then(Boolean)), "the focus goes back");
     assert(await inPage(() => !find(".uncopied")), "the link is put away");
 
     // This is a paste of the link that's already in the address, which loads nothing.
-    await inPage(async () => {
-      const hasMoved = new Promise((resolve) => addEventListener("popstate", resolve));
-      location.assign(location.href);
-      await hasMoved;
-    });
+    await inPage(paste, selected);
     assert.equal(await inPage(waterAfter, 2), "1200 ml", "the same link starts afresh");
 
-    await inPage(() => find("[aria-label$='pegged bottle']").click());
+    await inPage(press, "[aria-label$='pegged bottle']");
     await inPage(waterAfter, 1);
     const after = await inPage(() => [document.querySelectorAll(".slot .peg").length, location.hash]);
     assert.deepEqual(after, [3, ""], "a bottle can be freed, though that isn't saved");

@@ -3,10 +3,10 @@
 // drawn on the action's canvas: the crab, the pan, a thing or a peg.
 import assert from "node:assert/strict";
 import { withPage } from "./support/chromium.mjs";
+import { randomFrom } from "./support/helpers.mjs";
 
 // This runs in the page.
 async function lookUnderStart() {
-  const find = (selector) => document.querySelector(selector);
   const fits = (canvas) => canvas.width === canvas.clientWidth && canvas.height === canvas.clientHeight;
   while (!(find(".slot .peg") && fits(find("#action")))) await new Promise(requestAnimationFrame);
 
@@ -14,13 +14,10 @@ async function lookUnderStart() {
   find("#backdrop").style.display = "none";
 
   // Its shadow and its focus ring reach 4 pixels beyond it.
-  const start = find(".start").getBoundingClientRect();
+  const start = boxOf(".start");
   const [left, top, right, bottom] = [start.left - 4, start.top - 4, start.right + 4, start.bottom + 4];
   const { data } = find("#action").getContext("2d").getImageData(left, top, right - left, bottom - top);
-  const isCovered = (selector) => {
-    const box = find(selector).getBoundingClientRect();
-    return box.left < right && left < box.right && box.top < bottom && top < box.bottom;
-  };
+  const isCovered = (selector) => boxesOverlap({ left, top, right, bottom }, boxOf(selector));
   const { clientWidth, clientHeight, scrollWidth } = document.documentElement;
   const isOnTop = (y) => find(".start").contains(document.elementFromPoint(clientWidth / 2, y));
   return {
@@ -34,8 +31,7 @@ async function lookUnderStart() {
 
 const wanted = { drawnPixels: 0, covered: [], isInSight: true, isOnTop: true, scrollsSideways: false };
 
-let seed = 1;
-const between = (low, high) => low + ((seed = (seed * 48271) % 2147483647) % (high - low + 1));
+const { between } = randomFrom(1);
 
 // The bottles are on the far half of the path, and the coconuts on the near half.
 for (const [letter, first] of [["B", 9], ["C", 25]]) {

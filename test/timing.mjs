@@ -2,7 +2,8 @@
 // "Every sound has a visible cause at that instant." This times the built page's stomps, as they
 // reach the speaker, against their marks on the canvas.
 import { setTimeout as sleep } from "node:timers/promises";
-import { assertInStep, beats, press, takeNotes, watchAndPause, withEachSpeaker } from "./support/stomps.mjs";
+import { press } from "./support/helpers.mjs";
+import { assertInStep, beats, takeNotes, watchAndPause, withEachSpeaker } from "./support/stomps.mjs";
 
 // These two run in the page.
 async function pasteAfterBeats(count, link) {

@@ -19,7 +19,7 @@ async function compareWith(png) {
   const drawn = pixelsOf(find("#action"));
   const opaque = [...drawn.keys()].filter((at) => drawn[at] >>> 24 === 255);
   const countOn = (selector) => {
-    const { left, top, right, bottom } = find(selector).getBoundingClientRect();
+    const { left, top, right, bottom } = boxOf(selector);
     const isOn = (x, y) => left <= x && x < right && top <= y && y < bottom;
     return opaque.filter((at) => isOn(at % width, Math.floor(at / width))).length;
   };

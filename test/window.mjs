@@ -3,11 +3,11 @@
 // while it's resized.
 import assert from "node:assert/strict";
 import { setTimeout as sleep } from "node:timers/promises";
+import { press } from "./support/helpers.mjs";
 import {
   assertInStep,
   beats,
   mostAdrift,
-  press,
   takeNotes,
   watchAndPause,
   withEachSpeaker,
@@ -41,12 +41,12 @@ async function waitForPicture() {
 
 // This runs in the page, and changes its width on every frame, as dragging the window's edge does.
 async function resizeAndPause(milliseconds) {
-  const { style } = document.querySelector("main");
+  const { style } = find("main");
   for (let frame = 1, end = performance.now() + milliseconds; performance.now() < end; frame++) {
     style.marginRight = `${frame % 100}px`;
     await new Promise(requestAnimationFrame);
   }
-  document.querySelector(".play").click();
+  press(".play");
 }
 
 await withEachSpeaker(async (speaker, { inPage, setWindow, devTools }) => {

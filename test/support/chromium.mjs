@@ -5,6 +5,7 @@ import { mkdtemp, readFile, rm } from "node:fs/promises";
 import { createServer } from "node:http";
 import { setPriority, tmpdir } from "node:os";
 import { dirname, extname, join } from "node:path";
+import * as helpers from "./helpers.mjs";
 
 const contentTypes = { ".html": "text/html", ".js": "text/javascript", ".svg": "image/svg+xml" };
 
@@ -38,7 +39,7 @@ function connect(browser) {
     });
 }
 
-// The source of a call to make in the page. The function can't use anything from around it.
+// The source of a call to make in the page, where the function has only helpers.mjs around it.
 const callOf = (code, ...values) => `(${code})(...${JSON.stringify(values)})`;
 
 // What a script can do with its page.
@@ -102,7 +103,8 @@ export async function withPage({ prepare = [], screen, link = "", isRealTime = f
     const page = controlsOf(call, sessionId, windowId);
     await page.devTools("Page.enable");
     if (screen) await page.setScreen(screen);
-    const source = prepare.map((step) => callOf(...[step].flat())).join(";");
+    const definitions = Object.entries(helpers).map(([name, code]) => `window.${name} = ${code}`);
+    const source = [...definitions, ...prepare.map((step) => callOf(...[step].flat()))].join(";");
     await page.devTools("Page.addScriptToEvaluateOnNewDocument", { source });
     await page.devTools("Page.navigate", { url: `http://127.0.0.1:${server.address().port}/${link}` });
     await steps(page);

@@ -7,7 +7,6 @@ export function installFrames() {
   const channel = new MessageChannel();
   let waiting = [], now = 0;
   window.requestAnimationFrame = (callback) => waiting.push(callback);
-  window.find = (selector) => document.querySelector(selector);
 
   window.nextFrame = async (milliseconds) => {
     now += milliseconds;
@@ -18,11 +17,17 @@ export function installFrames() {
     });
   };
 
+  // Pastes a link, and lets the picture come to rest until that yard is waiting for Start.
+  window.openYard = async (link) => {
+    await paste(link);
+    do await nextFrame(200); while (!find(".start"));
+  };
+
   window.startGetaway = async () => {
     while (!find(".start") || find("#action").width !== find("#action").clientWidth) {
       await new Promise(realFrame);
       await nextFrame(0);
     }
-    find(".start").click();
+    press(".start");
   };
 }

@@ -65,7 +65,7 @@ export function installReader() {
     // A notice takes a moment to slide into place.
     await nextFrame(0);
     await Promise.all(document.getAnimations().map((animation) => animation.finished));
-    const yard = find("#action").getBoundingClientRect();
+    const yard = boxOf("#action");
     const onYard = new DOMMatrix().translate(-yard.x, -yard.y);
     const panels = [...document.querySelectorAll(".gauges, .toast")].map((panel) => {
       const { left, top, right, bottom } = panel.getBoundingClientRect();

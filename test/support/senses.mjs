@@ -4,15 +4,7 @@ export function installSenses(extraDelay) {
   const senses = (window.senses = { seen: [], heard: [], isListening: false });
 
   // A stomp's mark is a thin ring of ink, and in a swept yard no other such ring starts as wide.
-  const pen = CanvasRenderingContext2D.prototype;
   let frame = { rings: new Set() }, lastFrame = frame, ring;
-  const spy = (name, look) => {
-    const original = pen[name];
-    pen[name] = function (...values) {
-      if (this.canvas.id === "action") look(this, ...values);
-      return original.apply(this, values);
-    };
-  };
   spy("clearRect", () => {
     lastFrame = frame;
     frame = { at: performance.now(), rings: new Set() };

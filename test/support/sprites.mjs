@@ -5,15 +5,7 @@ export function installSprites() {
     "#ffd23f": "duck", "#4cb58a": "bottle", "#8a5636": "coconut", "#e6ebf5": "spoon",
     "#ffc6bd": "shell", "#e6218c": "peg",
   };
-  const pen = CanvasRenderingContext2D.prototype;
   let sprites = [];
-  const spy = (name, look) => {
-    const original = pen[name];
-    pen[name] = function (...values) {
-      if (this.canvas.id === "action") look(this, ...values);
-      return original.apply(this, values);
-    };
-  };
   spy("clearRect", () => (sprites = []));
   spy("save", () => sprites.push({ layers: [] }));
   spy("fill", (context, path) => {

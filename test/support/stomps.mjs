@@ -2,6 +2,7 @@
 import assert from "node:assert/strict";
 import { setTimeout as sleep } from "node:timers/promises";
 import { withPage } from "./chromium.mjs";
+import { press } from "./helpers.mjs";
 import { installSenses } from "./senses.mjs";
 
 // These are in milliseconds. The synthesizer lets its clock drift by 60, and a stomp's bass takes
@@ -11,21 +12,19 @@ const usuallyAdrift = 50;
 
 export const beats = 5;
 
-// The next three functions run in the page.
+// The next two functions run in the page.
 async function waitUntilReady() {
-  while (!(senses.isListening && document.querySelector(".start"))) {
+  while (!(senses.isListening && find(".start"))) {
     await new Promise(requestAnimationFrame);
   }
 }
-
-export const press = (selector) => document.querySelector(selector).click();
 
 // It pauses about 160 ms before a beat, when the synthesizer has already been told of that beat.
 async function pauseAfterBeats(count) {
   const { seen } = senses;
   while (seen.length < count) await new Promise(requestAnimationFrame);
   while (performance.now() < seen[count - 1].by + 400) await new Promise(requestAnimationFrame);
-  document.querySelector(".play").click();
+  press(".play");
 }
 
 // A stomp happens between two frames. This is how much later it was heard, or earlier if negative.
