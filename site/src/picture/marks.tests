@@ -1,4 +1,5 @@
 import test_tabs { BoundingBox, css, open_tab, wait }
+import ../rules/playing { whole_story }
 import ./watching { Viewer, looks_like }
 
 // Whether the page's canvas has each of an event's marks. Another mark may cover some of the rays.
@@ -22,13 +23,6 @@ test "a knock is marked from the instant it sounds, where the thing lay" {
   worded = showing(story).filter(mark => mark.word is not none)
   expect worded.map(mark => mark.word) == ["bong", "clink"]
   expect (worded[1].place - space.on_path(3.0)).length() < 0.001
-}
-
-fn whole_story(seed: Int, ducks: Int = 0) -> List<Cue> {
-  var story = Show(seed)
-  for _ in 0..ducks { _ = story.drop(:duck, 9) }
-  story.advance(0.0, 90.0)
-  story.cues
 }
 
 test "through a whole story, no sound's cause is off the edge of any screen" {

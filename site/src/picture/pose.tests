@@ -1,15 +1,9 @@
-import ../rules/show { Show }
-
-fn whole_story() -> List<Cue> {
-  var story = Show(1)
-  story.advance(0.0, 90.0)
-  story.cues[1..]
-}
+import ../rules/playing { whole_story }
 
 fn is_down(place: Place) -> Bool { place.z.is_near(0.0, 0.001) }
 
 test "each part strikes the ground at the instant that it's heard, and not before" {
-  cues = whole_story()
+  cues = whole_story(1)
   for i in 1..cues.size {
     (before, now) = (Pose { cue: cues[i - 1], progress: 0.8 }, Pose { cue: cues[i], progress: 0.0 })
     events = cues[i].events
@@ -29,7 +23,7 @@ test "each part strikes the ground at the instant that it's heard, and not befor
 }
 
 test "the pan or the tail is touching whatever is knocked" {
-  for cue in whole_story() {
+  for cue in whole_story(1) {
     pose = Pose { cue, progress: 0.0 }
     for event in cue.events {
       :knock(thing) = event else continue
@@ -47,7 +41,7 @@ test "the pan or the tail is touching whatever is knocked" {
 }
 
 test "the pan never jumps between ticks, even as it flips" {
-  cues = whole_story()
+  cues = whole_story(1)
   for i in 1..cues.size {
     before = Pose { cue: cues[i - 1], progress: 1.0 }.pan()
     after = Pose { cue: cues[i], progress: 0.0 }.pan()
@@ -56,7 +50,7 @@ test "the pan never jumps between ticks, even as it flips" {
 }
 
 test "a planted foot doesn't slide" {
-  cues = whole_story()
+  cues = whole_story(1)
   landed = Pose { cue: cues[1], progress: 0.0 }.foot(0)
   expect (Pose { cue: cues[3], progress: 0.9 }.foot(0) - landed).length() < 0.001
 }

@@ -1,34 +1,31 @@
-// Plays some ticks, and returns each event with its tick.
-fn play(edit getaway: Getaway, ticks: Int) -> List<(Int, Event)> {
-  var log = List<(Int, Event)>()
-  for _ in 0..ticks {
+import ./playing { ticks_where }
+import ./show { Cue }
+
+// Plays some ticks. A getaway knows nothing of seconds, so these cues have no times.
+fn play(edit getaway: Getaway, ticks: Int) -> List<Cue> {
+  List.filled_by(ticks, _ => {
     tick = getaway.tick
-    for event in getaway.advance(0) { log.push((tick, event)) }
-  }
-
-  log
-}
-
-fn ticks_where(log: [(Int, Event)], is_wanted: fn(Event) -> Bool) -> List<Int> {
-  log.filter(entry => is_wanted(entry.1)).map(entry => entry.0)
+    events = getaway.advance(0)
+    Cue { tick, time: 0.0, next_time: 0.0, events, getaway, last_knock_time: 0.0 }
+  })
 }
 
 test "the first lap knocks each thing once, and spills what they add up to" {
   var getaway = Getaway()
-  log = play(edit getaway, 60)
-  expect ticks_where(log, event => event is :knock(_)) == [0, 6, 12, 22, 28, 32, 38, 48, 54]
-  expect ticks_where(log, event => event is :splash(_)) == [3, 9, 15, 25, 31, 35, 41, 51, 57]
-  expect ticks_where(log, event => event is :landing(_)) == [12, 18, 34, 44]
-  expect ticks_where(log, event => event is :squelch(_) | :rebound).is_empty()
+  cues = play(edit getaway, 60)
+  expect ticks_where(cues, event => event is :knock(_)) == [0, 6, 12, 22, 28, 32, 38, 48, 54]
+  expect ticks_where(cues, event => event is :splash(_)) == [3, 9, 15, 25, 31, 35, 41, 51, 57]
+  expect ticks_where(cues, event => event is :landing(_)) == [12, 18, 34, 44]
+  expect ticks_where(cues, event => event is :squelch(_) | :rebound).is_empty()
   expect getaway.water == 1200 - (4 * 30 + 3 * 15 + 20 + 35)
 }
 
 test "the second lap squelches where the first spilled, and meets the kicked things early" {
   var getaway = Getaway()
   _ = play(edit getaway, 60)
-  log = play(edit getaway, 64).map(((tick, event)) => (tick - 64, event))
-  expect ticks_where(log, event => event is :squelch(_)) == [-2, 4, 10, 20, 26, 30, 36, 46, 52]
-  expect ticks_where(log, event => event is :knock(_)) == [0, 2, 8, 22, 24, 32, 34, 48, 50]
+  cues = play(edit getaway, 64).map(cue => Cue { ..cue, tick: cue.tick - 64 })
+  expect ticks_where(cues, event => event is :squelch(_)) == [-2, 4, 10, 20, 26, 30, 36, 46, 52]
+  expect ticks_where(cues, event => event is :knock(_)) == [0, 2, 8, 22, 24, 32, 34, 48, 50]
 }
 
 test "a lighter pan rattles more after a knock" {
@@ -39,10 +36,10 @@ test "a lighter pan rattles more after a knock" {
 
 test "the empty pan lands on the crab on a first beat, and only rain takes it off" {
   var getaway = Getaway { water: 30 }
-  log = play(edit getaway, 114)
-  expect ticks_where(log, event => event == :toss) == [8, 104]
-  expect ticks_where(log, event => event == :crash) == [16, 112]
-  expect ticks_where(log, event => event == :drizzle).first() == 80
+  cues = play(edit getaway, 114)
+  expect ticks_where(cues, event => event == :toss) == [8, 104]
+  expect ticks_where(cues, event => event == :crash) == [16, 112]
+  expect ticks_where(cues, event => event == :drizzle).first() == 80
   expect getaway.phase == :refilling and getaway.water == 12
 }
 

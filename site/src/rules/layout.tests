@@ -1,25 +1,5 @@
-import ./event { Event }
-import ./pausing { Session }
+import ./playing { Session, bottles, pegged, played, roots_and, ticks_where }
 import ./show { Cue, Show }
-
-pub fn roots_and(placings: [Placing]) -> Layout { roots + placings }
-
-pub fn pegged(kind: Kind, spot: Spot) -> Placing { Placing { kind, spot, is_pegged: true } }
-
-pub fn bottles() -> Layout {
-  roots_and([4, 12, 20, 28].map(spot => pegged(:bottle, spot)))
-}
-
-// The cues from tick 0 to the last.
-pub fn played(take show: Show, last: Int, delay: F64 = 0.0) -> List<Cue> {
-  var session = Session { show, delay }
-  session.play_until(last)
-  session.heard
-}
-
-pub fn ticks_where(cues: [Cue], is_wanted: fn(Event) -> Bool) -> List<Int> {
-  cues.filter(cue => cue.events.any(event => is_wanted(event))).map(cue => cue.tick)
-}
 
 test "four pegged bottles play the same groove on every lap, and outlast a whole story" (
   seed: Int,

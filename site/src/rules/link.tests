@@ -1,4 +1,4 @@
-import ./layout { bottles, pegged, played, roots_and }
+import ./playing { bottles, pegged, played, roots_and }
 import ./show { Show }
 
 pub const bottles_link = "yard-7-r00r11r16r24B04B12B20B28z"

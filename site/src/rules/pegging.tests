@@ -2,57 +2,35 @@
 import ./clutter { LooseKind, Thing }
 import ./event { Event }
 import ./lap
-import ./pausing { Session, opening }
+import ./playing { Session, first_shell, with_opening }
 import ./plot
 import ./show { Show }
-
-// In the opening yard, this is the shell on spot 3. It's knocked on tick 6.
-const shell = 1
-
-fn seen(session: Session, id: Int) -> Thing {
-  session.show.things().first_where(thing => thing.id == id) else panic("it's out of sight")
-}
-
-fn knocks_of(session: Session, id: Int) -> List<Int> {
-  ticks_where(session, event => event is :knock(thing) and thing.id == id)
-}
-
-fn landings_of(session: Session, id: Int) -> List<Int> {
-  ticks_where(session, event => event is :landing(thing) and thing.id == id)
-}
-
-fn ticks_where(session: Session, is_wanted: fn(Event) -> Bool) -> List<Int> {
-  session.heard.filter(cue => cue.events.any(event => is_wanted(event))).map(cue => cue.tick)
-}
-
-fn play_until_just_before_tick_6(edit session: Session) {
-  session.play_until(5)
-  session.wait(session.show.current().next_time - 0.1 - session.show.now)
-}
 
 test "a shell that's pegged at rest in tick 5 is knocked on ticks 6 and 70, and never lands" (
   seed: Int,
 ) {
-  var session = opening(seed)
+  var session = with_opening(seed)
   session.rest_in(5)
-  session.show.set_peg(shell, true)
-  expect seen(session, shell) == Thing { id: shell, kind: :shell, spot: 3, is_pegged: true }
+  session.show.set_peg(first_shell, true)
+  expect session.seen(first_shell)
+    == Thing { id: first_shell, kind: :shell, spot: 3, is_pegged: true }
   session.play_until(70)
-  expect knocks_of(session, shell) == [6, 70] and landings_of(session, shell) == []
+  expect session.knocks_of(first_shell) == [6, 70] and session.landings_of(first_shell) == []
   expect session.heard[12].events.all(event => event is not :landing(_))
 }
 
 test "a shell that's pegged too late is kicked, and is pegged only where it lands" (seed: Int) {
-  var session = opening(seed, delay: 0.3)
-  play_until_just_before_tick_6(edit session)
-  session.show.set_peg(shell, true)
-  expect seen(session, shell) == Thing { id: shell, kind: :shell, spot: 3 }
+  var session = with_opening(seed, delay: 0.3)
+  session.play_until_just_before(6)
+  session.show.set_peg(first_shell, true)
+  expect session.seen(first_shell) == Thing { id: first_shell, kind: :shell, spot: 3 }
   session.play_until(12)
-  landed = seen(session, shell)
+  landed = session.seen(first_shell)
   expect landed.is_pegged and landed.spot != 3
   session.play_until(200)
-  expect seen(session, shell) == landed and landings_of(session, shell) == [12]
-  expect knocks_of(session, shell).count(tick => tick > 12 and lap.spot_at(tick) == landed.spot)
+  expect session.seen(first_shell) == landed and session.landings_of(first_shell) == [12]
+  expect session.knocks_of(first_shell)
+      .count(tick => tick > 12 and lap.spot_at(tick) == landed.spot)
     >= 2
 }
 
@@ -60,31 +38,37 @@ test "a shell that's freed too late stays for that knock, unless the picture is 
   seed: Int,
 ) {
   is_at_rest = each(true, false)
-  var session = opening(seed)
-  session.show.set_peg(shell, true)
-  if is_at_rest { session.rest_in(5) } else { play_until_just_before_tick_6(edit session) }
-  if each(true, false) { session.show.pull_pegs() } else { session.show.set_peg(shell, false) }
-  expect not seen(session, shell).is_pegged
+  var session = with_opening(seed)
+  session.show.set_peg(first_shell, true)
+  if is_at_rest { session.rest_in(5) } else { session.play_until_just_before(6) }
+  if each(true, false) {
+    session.show.pull_pegs()
+  } else {
+    session.show.set_peg(first_shell, false)
+  }
+
+  expect not session.seen(first_shell).is_pegged
   session.play_until(76)
-  expect knocks_of(session, shell)[0] == 6
-  expect landings_of(session, shell)[0] == if is_at_rest { 12 } else { 76 }
+  expect session.knocks_of(first_shell)[0] == 6
+  expect session.landings_of(first_shell)[0] == if is_at_rest { 12 } else { 76 }
 }
 
 test "a shell that's pegged while the picture runs on is pegged in place, if it rests in time" {
   (delay, spot_is_kept) = each((0.0, true), (0.3, false))
-  var session = opening(1, delay: delay)
-  play_until_just_before_tick_6(edit session)
+  var session = with_opening(1, delay: delay)
+  session.play_until_just_before(6)
   session.show.pause(delay)
-  session.show.set_peg(shell, true)
-  session.come_to_rest()
-  expect seen(session, shell).is_pegged and (seen(session, shell).spot == 3) == spot_is_kept
+  session.show.set_peg(first_shell, true)
+  session.rest()
+  expect session.seen(first_shell).is_pegged
+    and (session.seen(first_shell).spot == 3) == spot_is_kept
 }
 
 // The plain show plans nothing early, so nothing is too late for it.
 test "whenever a pause pegs or frees a thing, the getaway goes on as if nothing had been planned" {
   set_time_limit(120s)
   delay = each(0.0, 0.3, 0.9)
-  var story = opening(1, delay: delay), plain_story = Show(1)
+  var story = with_opening(1, delay: delay), plain_story = Show(1)
   for id in [2, 6] {
     story.show.set_peg(id, true)
     plain_story.set_peg(id, true)
@@ -93,14 +77,13 @@ test "whenever a pause pegs or frees a thing, the getaway goes on as if nothing 
   while story.show.now < 90.0 {
     story.wait(0.19)
     var session = Session { show: story.show, delay }
-    session.show.pause(delay)
-    session.come_to_rest()
+    session.rest()
     plain_story.advance(session.show.now - plain_story.now, 0.0)
     var plain = copy plain_story
-    chosen = seen(session, [1, 2, 4, 6, 8][session.show.current().tick.floor_mod(5)])
+    chosen = session.seen([1, 2, 4, 6, 8][session.show.current().tick.floor_mod(5)])
     session.show.set_peg(chosen.id, not chosen.is_pegged)
     plain.set_peg(chosen.id, not chosen.is_pegged)
-    expect seen(session, chosen.id) == Thing { ..chosen, is_pegged: not chosen.is_pegged }
+    expect session.seen(chosen.id) == Thing { ..chosen, is_pegged: not chosen.is_pegged }
     expect session.show.things() == plain.things()
     session.show.advance(0.0, 2.0)
     plain.advance(0.0, 2.0)
@@ -144,7 +127,7 @@ pub fn watch_frame(edit session: Session, held: [Thing]) {
     if session.show.is_at_rest() { continue }
     for event in cue.events {
       heard = event.thing() else continue
-      sight = seen(session, heard.id)
+      sight = session.seen(heard.id)
       was_kicked = event is :knock(_) and heard.is_loose()
       expect if was_kicked {
         sight.flight?.from == heard.spot
@@ -162,7 +145,7 @@ test "whatever is done and whenever, what's seen pegged stays and sounds, and wh
   seed: Int,
 ) {
   set_time_limit(120s)
-  var session = opening(seed, delay: F64(delay) / 400.0), is_paused = false
+  var session = with_opening(seed, delay: F64(delay) / 400.0), is_paused = false
   session.play_until(start / 4)
   for move in moves + [:resume, :wait(15), :wait(15)] {
     var held = session.show.things().filter(thing => thing.is_pegged)

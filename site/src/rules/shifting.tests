@@ -1,27 +1,14 @@
 // Shifting what's pegged: before Start, during play and in a pause.
 import ./clutter { Shift, Thing }
 import ./lap
-import ./layout { Layout, Placing, bottles, pegged, played, roots_and, ticks_where }
-import ./pausing { Session, opening }
+import ./layout { Placing }
 import ./pegging { choose, watch_frame }
+import ./playing {
+  Session, bottles, knocks_in, pegged, pegged_spots, played, roots_and, shift_by, ticks_where,
+  with_bottles, with_opening,
+}
 import ./show { Cue, Show }
 import ./plot
-
-fn shift_by(edit show: Show, spots: Int) {
-  for _ in 0..spots.abs() {
-    expect show.shift(if spots < 0 { :earlier } else { :later })
-  }
-}
-
-fn pegged_spots(show: Show) -> List<Int> {
-  show.things().filter(thing => thing.is_pegged).map(thing => thing.spot)
-}
-
-fn knocks_in(cues: [Cue]) -> List<Int> { ticks_where(cues, event => event is :knock(_)) }
-
-fn playing_bottles(delay: F64 = 0.0) -> Session {
-  Session { show: Show(7, placings: bottles()), delay }
-}
 
 test "before Start a shift shows at once, and the first lap is knocked on the new spots" {
   var show = Show(7, placings: bottles())
@@ -58,7 +45,7 @@ test "a pegged duck and spoon leave a loose shell, and go on top of a coconut" {
 }
 
 test "a shift in tick 12 shows within a second, moves the knocks and leaves the stains" {
-  var session = playing_bottles(delay: each(0.0, 0.3, 0.6))
+  var session = with_bottles(delay: each(0.0, 0.3, 0.6))
   session.play_until(12)
   shift_by(edit session.show, 1)
   expect session.show.layout() == roots_and([5, 13, 21, 29].map(spot => pegged(:bottle, spot)))
@@ -72,7 +59,7 @@ test "a shift in tick 12 shows within a second, moves the knocks and leaves the 
 }
 
 test "a shift at rest in tick 14 shows at once, and a root and a bottle then spill as one" {
-  var session = playing_bottles()
+  var session = with_bottles()
   session.rest_in(14)
   shift_by(edit session.show, -1)
   expect pegged_spots(session.show) == [3, 11, 19, 27] and session.show.is_at_rest()
@@ -84,7 +71,7 @@ test "a shift at rest in tick 14 shows at once, and a root and a bottle then spi
 }
 
 test "a bottle whose knock is too late to cancel is seen pegged on its old spot for it" {
-  var session = playing_bottles()
+  var session = with_bottles()
   session.play_until(7)
   shift_by(edit session.show, -1)
   session.play_until(8)
@@ -94,7 +81,7 @@ test "a bottle whose knock is too late to cancel is seen pegged on its old spot 
 }
 
 test "a shift that a pause overtakes shows once the picture is at rest" {
-  var session = playing_bottles()
+  var session = with_bottles()
   session.play_until(7)
   shift_by(edit session.show, 1)
   session.rest_in(7)
@@ -104,7 +91,7 @@ test "a shift that a pause overtakes shows once the picture is at rest" {
 }
 
 test "a pegged duck that's still falling is shifted with the rest, and lands on its tick" {
-  var session = playing_bottles()
+  var session = with_bottles()
   session.play_until(12)
   lands_at = session.show.drop_tick() + 2
   expect session.show.drop(:duck, 31, is_pegged: true)
@@ -117,7 +104,7 @@ test "a pegged duck that's still falling is shifted with the rest, and lands on 
 }
 
 test "a shell that's pegged too late is shifted where it lands, or where it lay after a pause" {
-  var unshifted = opening(1)
+  var unshifted = with_opening(1)
   unshifted.play_until(5)
   unshifted.show.set_peg(1, true)
   var session = copy unshifted
@@ -132,7 +119,7 @@ test "a shell that's pegged too late is shifted where it lands, or where it lay 
 }
 
 test "a shift moves what was pegged at the press, whatever is pegged or freed before it shows" {
-  var session = opening(1)
+  var session = with_opening(1)
   session.show.set_peg(6, true)
   session.play_until(14)
   shift_by(edit session.show, 1)
@@ -143,7 +130,7 @@ test "a shift moves what was pegged at the press, whatever is pegged or freed be
 }
 
 test "with nothing pegged a shift changes nothing, even for a thing that was swept too late" {
-  var session = opening(1)
+  var session = with_opening(1)
   session.play_until(5)
   session.show.sweep()
   session.rest_in(5)
@@ -156,7 +143,7 @@ test "with nothing pegged a shift changes nothing, even for a thing that was swe
 test "whenever a pause takes in a shift, the getaway goes on as if nothing had been planned" {
   set_time_limit(120s)
   (delay, is_pressed_at_rest) = (each(0.0, 0.3, 0.9), each(true, false))
-  var story = opening(1, delay: delay), plain_story = Show(1)
+  var story = with_opening(1, delay: delay), plain_story = Show(1)
   for id in [2, 6, 8] {
     story.show.set_peg(id, true)
     plain_story.set_peg(id, true)
@@ -167,8 +154,7 @@ test "whenever a pause takes in a shift, the getaway goes on as if nothing had b
     spots = [1, -1, 3, -2, 5][story.show.current().tick.floor_mod(5)]
     var session = Session { show: story.show, delay }
     if not is_pressed_at_rest { shift_by(edit session.show, spots) }
-    session.show.pause(delay)
-    session.come_to_rest()
+    session.rest()
     if is_pressed_at_rest { shift_by(edit session.show, spots) }
 
     plain_story.advance(session.show.now - plain_story.now, 0.0)
@@ -246,7 +232,7 @@ test "whatever is done and whenever, the groove shifts as one, and what sounds i
   delay: u8,
 ) {
   set_time_limit(120s)
-  var session = playing_bottles(delay: F64(delay) / 400.0), presses = List<(F64, Int)>()
+  var session = with_bottles(delay: F64(delay) / 400.0), presses = List<(F64, Int)>()
   session.play_until(start / 4 - 1)
   for move in moves + [:wait(15), :wait(15)] {
     meddle(edit session, move)
