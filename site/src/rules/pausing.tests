@@ -2,7 +2,7 @@
 import ./clutter { LooseKind, Thing }
 import ./show { Cue, Show }
 import ./lap
-import ./playing { Session, knocks_in, with_opening }
+import ./playing { Session, knocks_in, pegged_spots, shift_by, with_opening }
 
 // Each knock after a tick, and the water that it left.
 fn Session.knocks_after(self, tick: Int) -> List<(Int, Int)> {
@@ -64,30 +64,6 @@ test "a story with a pause in every tick has the same events as one with none" (
   expect straight.heard.any(cue => cue.getaway.phase == :refilling)
   expect straight.heard[720].getaway.phase == :hauling
   expect halting.heard == straight.heard
-}
-
-// The plain show plans nothing early, so it has nothing to take back.
-test "whenever a pause removes things, the getaway goes on as if nothing had been planned" {
-  set_time_limit(120s)
-  (delay, is_sweep) = (each(0.0, 0.3, 0.9), each(true, false))
-  var story = with_opening(1, delay: delay), plain_story = Show(1)
-  while story.show.now < 90.0 {
-    story.wait(0.19)
-    var session = Session { show: story.show, delay }
-    session.rest()
-    plain_story.advance(session.show.now - plain_story.now, 0.0)
-    var plain = copy plain_story
-    chosen = session.movable_things()[session.show.current().tick.floor_mod(5)].id
-    if is_sweep { session.show.sweep() } else { session.show.pick_up(chosen) }
-    if is_sweep { plain.sweep() } else { plain.pick_up(chosen) }
-
-    left = plain.current().getaway.clutter.things
-      .filter(thing => thing.is_root() or (not is_sweep and thing.id != chosen))
-    expect session.show.things() == left and session.show.current() == plain.current()
-    session.show.advance(0.0, 2.0)
-    plain.advance(0.0, 2.0)
-    expect session.show.cues_after(plain.now)[..8] == plain.cues_after(plain.now)[..8]
-  }
 }
 
 type Move = wait(u8) | play_or_pause | rest | drop_ahead(LooseKind) | pick_up(u8) | sweep
@@ -179,4 +155,72 @@ test "a thing that was taken too late during play waits through a pause, unless 
   if is_taken_again { session.show.pick_up(1) }
   session.play_until(12)
   expect session.water() == if is_taken_again { 1170 } else { 1155 }
+}
+
+// Tries a change all through a story, with three speakers, and with these things pegged. `change`
+// is given a session that's playing, which it has to pause. It makes the same change to a plain
+// show that's already where the picture will rest. That plans nothing early, so nothing is too late
+// for it.
+fn expect_as_if_unplanned(pegged_ids: [Int], change: fn(edit Session, edit Show)) {
+  delay = each(0.0, 0.3, 0.9)
+  var story = with_opening(1, delay: delay), plain_story = Show(1)
+  for id in pegged_ids {
+    story.show.set_peg(id, true)
+    plain_story.set_peg(id, true)
+  }
+
+  while story.show.now < 90.0 {
+    story.wait(0.19)
+    plain_story.advance(story.show.now + delay + 0.04 - plain_story.now, 0.0)
+    var session = Session { show: story.show, delay }, plain = copy plain_story
+    change(edit session, edit plain)
+    expect session.show.is_at_rest() and session.show.current() == plain.current()
+    session.show.advance(0.0, 2.0)
+    plain.advance(0.0, 2.0)
+    expect session.show.cues_after(plain.now)[..8] == plain.cues_after(plain.now)[..8]
+  }
+}
+
+test "whenever a pause removes things, the getaway goes on as if nothing had been planned" {
+  set_time_limit(120s)
+  is_sweep = each(true, false)
+  expect_as_if_unplanned([], (edit session, edit plain) => {
+    session.rest()
+    chosen = session.movable_things()[session.show.current().tick.floor_mod(5)].id
+    if is_sweep { session.show.sweep() } else { session.show.pick_up(chosen) }
+    if is_sweep { plain.sweep() } else { plain.pick_up(chosen) }
+
+    left = plain.current().getaway.clutter.things
+      .filter(thing => thing.is_root() or (not is_sweep and thing.id != chosen))
+    expect session.show.things() == left
+  })
+}
+
+test "whenever a pause pegs or frees a thing, the getaway goes on as if nothing had been planned" {
+  set_time_limit(120s)
+  expect_as_if_unplanned([2, 6], (edit session, edit plain) => {
+    session.rest()
+    chosen = session.seen([1, 2, 4, 6, 8][session.show.current().tick.floor_mod(5)])
+    session.show.set_peg(chosen.id, not chosen.is_pegged)
+    plain.set_peg(chosen.id, not chosen.is_pegged)
+    expect session.seen(chosen.id) == Thing { ..chosen, is_pegged: not chosen.is_pegged }
+    expect session.show.things() == plain.things()
+  })
+}
+
+test "whenever a pause takes in a shift, the getaway goes on as if nothing had been planned" {
+  set_time_limit(120s)
+  is_pressed_at_rest = each(true, false)
+  expect_as_if_unplanned([2, 6, 8], (edit session, edit plain) => {
+    spots = [1, -1, 3, -2, 5][session.show.current().tick.floor_mod(5)]
+    if not is_pressed_at_rest { shift_by(edit session.show, spots) }
+    session.rest()
+    if is_pressed_at_rest { shift_by(edit session.show, spots) }
+
+    before = plain.things()
+    shift_by(edit plain, spots)
+    expect session.show.things().filter(thing => not thing.is_pegged)
+      == before.filter(thing => not thing.is_pegged)
+    expect pegged_spots(session.show) == [6, 19, 27].map(spot => (spot + spots) % 32)
+  })
 }

@@ -64,33 +64,6 @@ test "a shell that's pegged while the picture runs on is pegged in place, if it 
     and (session.seen(first_shell).spot == 3) == spot_is_kept
 }
 
-// The plain show plans nothing early, so nothing is too late for it.
-test "whenever a pause pegs or frees a thing, the getaway goes on as if nothing had been planned" {
-  set_time_limit(120s)
-  delay = each(0.0, 0.3, 0.9)
-  var story = with_opening(1, delay: delay), plain_story = Show(1)
-  for id in [2, 6] {
-    story.show.set_peg(id, true)
-    plain_story.set_peg(id, true)
-  }
-
-  while story.show.now < 90.0 {
-    story.wait(0.19)
-    var session = Session { show: story.show, delay }
-    session.rest()
-    plain_story.advance(session.show.now - plain_story.now, 0.0)
-    var plain = copy plain_story
-    chosen = session.seen([1, 2, 4, 6, 8][session.show.current().tick.floor_mod(5)])
-    session.show.set_peg(chosen.id, not chosen.is_pegged)
-    plain.set_peg(chosen.id, not chosen.is_pegged)
-    expect session.seen(chosen.id) == Thing { ..chosen, is_pegged: not chosen.is_pegged }
-    expect session.show.things() == plain.things()
-    session.show.advance(0.0, 2.0)
-    plain.advance(0.0, 2.0)
-    expect session.show.cues_after(plain.now)[..8] == plain.cues_after(plain.now)[..8]
-  }
-}
-
 // A choice is counted from the pan, so that moves are often made just too late.
 type Move =
   | wait(frames: u8)

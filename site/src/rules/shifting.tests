@@ -139,38 +139,6 @@ test "with nothing pegged a shift changes nothing, even for a thing that was swe
   expect session.show == before
 }
 
-// The plain show plans nothing early, so it has nothing to take back.
-test "whenever a pause takes in a shift, the getaway goes on as if nothing had been planned" {
-  set_time_limit(120s)
-  (delay, is_pressed_at_rest) = (each(0.0, 0.3, 0.9), each(true, false))
-  var story = with_opening(1, delay: delay), plain_story = Show(1)
-  for id in [2, 6, 8] {
-    story.show.set_peg(id, true)
-    plain_story.set_peg(id, true)
-  }
-
-  while story.show.now < 90.0 {
-    story.wait(0.19)
-    spots = [1, -1, 3, -2, 5][story.show.current().tick.floor_mod(5)]
-    var session = Session { show: story.show, delay }
-    if not is_pressed_at_rest { shift_by(edit session.show, spots) }
-    session.rest()
-    if is_pressed_at_rest { shift_by(edit session.show, spots) }
-
-    plain_story.advance(session.show.now - plain_story.now, 0.0)
-    var plain = copy plain_story
-    before = plain.things()
-    shift_by(edit plain, spots)
-    expect session.show.things().filter(thing => not thing.is_pegged)
-      == before.filter(thing => not thing.is_pegged)
-    expect pegged_spots(session.show) == [6, 19, 27].map(spot => (spot + spots) % 32)
-    expect session.show.current() == plain.current()
-    session.show.advance(0.0, 2.0)
-    plain.advance(0.0, 2.0)
-    expect session.show.cues_after(plain.now)[..8] == plain.cues_after(plain.now)[..8]
-  }
-}
-
 type Move =
   | wait(frames: u8)
   | play_or_pause
