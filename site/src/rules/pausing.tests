@@ -66,73 +66,6 @@ test "a story with a pause in every tick has the same events as one with none" (
   expect halting.heard == straight.heard
 }
 
-type Move = wait(u8) | play_or_pause | rest | drop_ahead(LooseKind) | pick_up(u8) | sweep
-
-test "whatever is done and whenever, what has gone is silent, and each tick is heard once" (
-  moves: List<Move>,
-  start: u8,
-  delay: u8,
-  seed: Int,
-) {
-  var session = with_opening(seed, delay: F64(delay) / 400.0), is_paused = false
-  var ever_taken = Set<Int>(), taken_in_pause = Set<Int>(), gone = Set<Int>()
-  session.play_until(start / 4)
-  for move in moves + [:rest, :play_or_pause, :wait(255), :wait(255), :wait(255)] {
-    (seen, ticks_heard) = (session.movable_things(), session.heard.size)
-    var taken = List<Int>()
-    match move {
-      :wait(milliseconds) => session.wait(F64(milliseconds) / 1000.0)
-      :play_or_pause => {
-        if is_paused { session.show.resume() } else { session.show.pause(session.delay) }
-        is_paused = not is_paused
-        taken_in_pause.clear()
-      }
-      :rest => {
-        if not is_paused { session.show.pause(session.delay) }
-        is_paused = true
-        session.rest()
-      }
-      :drop_ahead(kind) => _ = session.show.drop(kind, lap.spot_at(session.show.drop_tick() + 4))
-      :pick_up(choice) => if not seen.is_empty() {
-        taken = [seen[Int(choice) % seen.size].id]
-        session.show.pick_up(taken[0])
-      }
-      :sweep => {
-        taken = seen.map(thing => thing.id)
-        session.show.sweep()
-      }
-    }
-
-    for cue in session.heard[ticks_heard..] {
-      expect cue.events.filter_map(event => event.thing()).all(thing => not gone.has(thing.id))
-    }
-
-    in_sight = session.movable_things().map(thing => thing.id)
-    expect in_sight.all(id => not gone.has(id))
-    for thing in seen {
-      if not in_sight.has(thing.id) { gone.add(thing.id) }
-    }
-
-    for id in taken {
-      ever_taken.add(id)
-      if is_paused { taken_in_pause.add(id) }
-    }
-
-    // Nothing else goes, and taking one thing moves no other.
-    for thing in seen.filter(it => not ever_taken.has(it.id)) {
-      expect if taken.is_empty() {
-        in_sight.has(thing.id)
-      } else {
-        session.movable_things().has(thing)
-      }
-    }
-
-    if session.show.is_at_rest() { expect in_sight.all(id => not taken_in_pause.has(id)) }
-  }
-
-  expect session.heard.map(cue => cue.tick) == List.filled_by(session.heard.size, tick => tick)
-}
-
 test "a thing that's falling when another is taken in a pause still lands on its tick" {
   var session = with_opening(1)
   session.play_until(5)

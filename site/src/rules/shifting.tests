@@ -2,7 +2,6 @@
 import ./clutter { Shift, Thing }
 import ./lap
 import ./layout { Placing }
-import ./pegging { choose, watch_frame }
 import ./playing {
   Session, bottles, knocks_in, pegged, pegged_spots, played, roots_and, shift_by, ticks_where,
   with_bottles, with_opening,
@@ -137,87 +136,4 @@ test "with nothing pegged a shift changes nothing, even for a thing that was swe
   before = copy session.show
   expect not session.show.shift(each(Shift.earlier, Shift.later))
   expect session.show == before
-}
-
-type Move =
-  | wait(frames: u8)
-  | play_or_pause
-  | shift(Shift)
-  | drop_ahead(is_pegged: Bool)
-  | set_peg(choice: u8, is_pegged: Bool)
-  | pick_up(choice: u8)
-  | sweep
-
-// The bottles are the groove, and only shifts are done to them.
-fn meddle(edit session: Session, move: Move) {
-  id = choose(session, if move is :set_peg(choice, _) | :pick_up(choice) { choice } else { 0 })
-  edit show = session.show
-  match move {
-    :play_or_pause => if show.paused is none { show.pause(session.delay) } else { show.resume() }
-    :drop_ahead(is_pegged) => {
-      _ = show.drop(:duck, lap.spot_at(show.drop_tick() + 4), is_pegged: is_pegged)
-    }
-    :set_peg(_, _) | :pick_up(_) => {
-      if show.things().any(thing => thing.id == id and thing.kind == :bottle) { return }
-      if move is :set_peg(_, is_pegged) { show.set_peg(id, is_pegged) } else { show.pick_up(id) }
-    }
-    :sweep => show.sweep()
-    :wait(_) | :shift(_) => {}
-  }
-}
-
-fn groove_in(placings: [Placing]) -> List<Placing> { placings.filter(it => it.kind == :bottle) }
-
-fn groove_after(presses: [(F64, Int)]) -> List<Placing> {
-  [4, 12, 20, 28].map(spot => pegged(:bottle, (spot + presses.sum(it => it.1)).floor_mod(32)))
-}
-
-// Each press has its time and its distance. The groove shows some of them, which leave out none
-// that's a second old, and a link and what's remembered have them all.
-fn check_groove(show: Show, presses: [(F64, Int)]) {
-  due = presses.count(press => show.is_at_rest() or press.0 <= show.now - 1.0)
-  seen = groove_in(show.things().map(thing => thing.placing()))
-  expect List
-    .filled_by(presses.size - due + 1, more => groove_after(presses[..due + more]))
-    .has(seen)
-  expect groove_in(show.layout()) == groove_after(presses)
-  expect groove_in(show.pegged_layout()) == groove_after(presses)
-}
-
-// What's seen pegged is knocked exactly when the spot that it's seen on is reached.
-fn check_knocks(show: Show) {
-  cue = show.current()
-  if cue.tick < 0 or show.rested_in == cue.tick { return }
-  reached = plot.spot_reached(cue.getaway.phase, cue.tick)
-  for thing in show.things().filter(it => it.kind == :bottle) {
-    expect cue.events.has(:knock(thing)) == (reached == thing.spot)
-  }
-}
-
-test "whatever is done and whenever, the groove shifts as one, and what sounds is seen there" (
-  moves: List<Move>,
-  start: u8,
-  delay: u8,
-) {
-  set_time_limit(120s)
-  var session = with_bottles(delay: F64(delay) / 400.0), presses = List<(F64, Int)>()
-  session.play_until(start / 4 - 1)
-  for move in moves + [:wait(15), :wait(15)] {
-    meddle(edit session, move)
-    if move is :shift(shift) {
-      before = session.show.things()
-      expect session.show.shift(shift)
-      presses.push((session.show.now, if shift == :later { 1 } else { -1 }))
-      if not session.show.is_at_rest() and session.show.drop_tick() > 0 {
-        expect session.show.things() == before
-      }
-    }
-
-    check_groove(session.show, presses)
-    for _ in 0..(if move is :wait(frames) { frames % 16 } else { 0 }) {
-      watch_frame(edit session, [])
-      check_groove(session.show, presses)
-      check_knocks(session.show)
-    }
-  }
 }

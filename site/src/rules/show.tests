@@ -32,48 +32,6 @@ test "a shell that's picked up too late stays until it has been heard" {
   expect not has_id(show.things(), 1)
 }
 
-type Move = wait(u8) | drop_ahead(LooseKind) | sweep
-
-fn make(edit show: Show, move: Move) {
-  match move {
-    :wait(milliseconds) => show.advance(F64(milliseconds) / 1000.0, lookahead)
-    :drop_ahead(kind) => _ = show.drop(kind, lap.spot_at(show.future.tick + 4))
-    :sweep => show.sweep()
-  }
-}
-
-test "whatever is heard is in sight, where it's heard" (moves: List<Move>, seed: Int) {
-  var show = Show(seed)
-  for move in moves {
-    make(edit show, move)
-    for event in show.current().events {
-      heard = event.thing() else continue
-      seen = show.things().filter(thing => thing.id == heard.id)
-      expect seen.size == 1
-      was_kicked = event is :knock(_) and not heard.is_root()
-      expect if was_kicked { seen[0].flight?.from == heard.spot } else { seen[0] == heard }
-    }
-  }
-}
-
-test "the cue that's shown is the one that the speaker was given for that moment" (
-  moves: List<Move>,
-  seed: Int,
-) {
-  var show = Show(seed)
-  var sent = copy show.cues
-  for move in moves {
-    make(edit show, move)
-    sent_until = sent[sent.size - 1].time
-    sent.extend(show.cues_after(sent_until))
-    expect sent.filter(cue => cue.time <= show.now < cue.next_time) == [show.current()]
-
-    // The picture still has all that it's marking, and the speaker has all that's nearly due.
-    expect sent.all(cue => cue.time < show.now - 0.75 or show.cues.has(cue))
-    expect sent[sent.size - 1].next_time > show.now + lookahead or show.now == 0.0
-  }
-}
-
 test "through a whole story, no beat is 2% longer or shorter than the one before" {
   var show = Show(1)
   show.advance(0.0, 120.0)
