@@ -1,35 +1,11 @@
 import test_tabs { BoundingBox, BrowserTab, TestColor, becomes_true, css, open_tab, role, wait }
+import ./page {
+  bare_yard, click_at, color_of, is_root_at, is_water, open_yard, pixel_of, point_at, read_gauges,
+  read_strip, slot_at, start_getaway,
+}
 import ./picture/space { Camera, Place, Point, on_path, up }
-import ./picture/watching { is_root_at }
 
 with test_tabs
-
-// Five frames a second is the fewest at which the getaway keeps time.
-pub fn open_yard(address: Str = "/", browser: Str = "tab") -> BrowserTab {
-  tab = open_tab(address, browser: browser)
-  tab.set_frame_rate(5)
-  wait(200ms)
-  tab
-}
-
-pub fn start_getaway() -> BrowserTab {
-  tab = open_yard()
-  tab.click("Start the getaway")
-  tab
-}
-
-pub fn pixel_of(tab: BrowserTab, place: Place) -> Point {
-  box = tab.bounding_box(css("#action"))
-  camera = Camera(box.width, box.height)
-  camera.center + camera.project(place) * camera.scale
-}
-
-pub fn color_of(tab: BrowserTab, place: Place, canvas: Str = "#action") -> TestColor {
-  pixel = pixel_of(tab, place)
-  tab.color_at(css(canvas), pixel.x, pixel.y)
-}
-
-fn is_water(color: TestColor) -> Bool { color.a == 255 and color.b > color.g > color.r }
 
 test "the yard is painted again to fit the window" {
   tab = open_yard()
@@ -141,17 +117,6 @@ test "the first bong is marked on the frame in which it sounds, and not before" 
 
 const duck_yellow = TestColor { r: 0xff, g: 0xd2, b: 0x3f, a: 255 }
 
-fn point_at(tab: BrowserTab, place: Place) {
-  pixel = pixel_of(tab, place)
-  tab.point_at(css("#action"), pixel.x, pixel.y)
-}
-
-pub fn click_at(tab: BrowserTab, place: Place) {
-  point_at(tab, place)
-  tab.pointer_down()
-  tab.pointer_up()
-}
-
 test "a click near the path drops a duck on it, and a click on the duck takes it back" {
   tab = open_yard()
   click_at(tab, on_path(21.2, outward: 90.0))
@@ -186,23 +151,6 @@ test "a full yard says so once, and sweeping makes room" {
   tab.press("2")
   expect tab.count(css(".toast")) == 0
 }
-
-pub fn slot_at(spot: Int) -> Text {
-  css(".bar:nth-child({spot / 8 + 1}) .slot:nth-child({spot % 8 + 1})")
-}
-
-// What the strip says of each spot that has something on it.
-pub fn read_strip(tab: BrowserTab) -> List<Text> {
-  labels = List.filled_by(32, spot => tab.name_of(slot_at(spot)))
-  labels.filter(label => not label.ends_with("clear"))
-}
-
-pub const bare_yard: List<Text> = [
-  "Bar 1, beat 1: root",
-  "Bar 2, beat 2½: root",
-  "Bar 3, beat 1: root",
-  "Bar 4, beat 1: root",
-]
 
 test "the strip shows the first lap, and sweeping leaves only the roots" {
   tab = open_yard()
@@ -279,8 +227,6 @@ test "a key that's held down acts only once" {
   tab.key_up("p")
   expect tab.is_visible("Pause")
 }
-
-pub fn read_gauges(tab: BrowserTab) -> List<Text> { tab.texts(css(".gauges dd")) }
 
 // The picture comes to rest in tick 5, when the first shell's knock has already been planned.
 pub fn pause_before_first_shell() -> BrowserTab {

@@ -1,18 +1,14 @@
 import random
 import test_tabs { BrowserTab, css, role, wait }
-import ./app {
-  bare_yard, color_of, controls_out_of_sight, open_yard, read_gauges, read_strip, slot_at,
+import ./page {
+  color_of, only_spoon, open_yard, peg_the_spoon, pick_from_menu, read_gauges, read_strip,
+  read_things, slot_at,
 }
-import ./pegs { pick_from_menu }
 import ./picture/space { on_path }
 import ./rules/link { bottles_link }
+import ./app { controls_out_of_sight }
 
 with test_tabs
-
-// What the strip says, apart from the roots that have nothing on them.
-pub fn read_things(tab: BrowserTab) -> List<Text> {
-  read_strip(tab).filter(label => not bare_yard.has(label))
-}
 
 const four_bottles: List<Text> = List.filled_by(4, bar => "Bar {bar + 1}, beat 3: pegged bottle")
 
@@ -48,15 +44,6 @@ test "a damaged link gets a notice and the usual yard, and another kind of fragm
   tab = open_yard(address: "/#{fragment}")
   expect tab.count(css(".toast"), showing: "link is damaged") == notices
   expect tab.count(css(".slot .drawing")) == 9
-}
-
-pub const only_spoon: List<Text> = ["Bar 2, beat 4: pegged spoon"]
-
-pub fn peg_the_spoon() -> BrowserTab {
-  tab = open_yard()
-  tab.press("g")
-  tab.click(slot_at(14))
-  tab
 }
 
 test "what's pegged comes back, and a link takes its place only once its pegs are changed" {

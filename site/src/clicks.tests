@@ -1,17 +1,9 @@
 // Which thing a click on the yard acts on, where things overlap.
-import test_tabs { BrowserTab, css, wait }
-import ./app { open_yard, pixel_of }
-import ./arrival { read_things }
-import ./picture/space { on_path, up }
-import ./picture/watching { looks_like }
+import test_tabs { css, wait }
+import ./page { click_pixel, looks_like, open_yard, pixel_of, read_things }
+import ./picture/space { Point, on_path, up }
 
 with test_tabs
-
-fn click_pixel(tab: BrowserTab, x: F64, y: F64) {
-  tab.point_at(css("#action"), x, y)
-  tab.pointer_down()
-  tab.pointer_up()
-}
 
 test "with a coconut in front of a duck, a click takes back the one whose drawing or peg it's on" {
   set_time_limit(120s)
@@ -27,7 +19,7 @@ test "with a coconut in front of a duck, a click takes back the one whose drawin
 
   tab = open_yard(address: "/#yard-7-r00r11r16r24C26D25z")
   tab.press("g")
-  click_pixel(tab, x, y)
+  click_pixel(tab, Point { x, y })
   expect read_things(tab) == [left]
   tab.reload()
   expect read_things(tab) == [left]
@@ -38,7 +30,7 @@ test "in a pile, a click acts on the thing that's in front there, and not on the
   (x, y, left) = each((514.0, 232.0, "pegged duck"), (520.0, 256.0, "coconut, duck"))
   tab = open_yard(address: "/#yard-7-r00r11r16r24c14D13z")
   tab.press("l")
-  click_pixel(tab, x, y)
+  click_pixel(tab, Point { x, y })
   expect read_things(tab) == ["Bar 2, beat 4: {left}"]
 }
 

@@ -1,18 +1,13 @@
 // The Peg switch, and what it does to clicks, drops and sweeps.
-import test_tabs { BrowserTab, TestColor, css, role, wait }
-import ./app {
-  bare_yard, click_at, open_yard, pause_before_first_shell, pixel_of, read_gauges, read_strip,
+import test_tabs { TestColor, css, role, wait }
+import ./page {
+  bare_yard, click_at, looks_like, open_yard, pick_from_menu, pixel_of, read_gauges, read_strip,
   slot_at,
 }
-import ./picture/space { Camera, Point, on_path, up }
-import ./picture/watching { looks_like }
+import ./picture/space { Point, on_path, up }
+import ./app { pause_before_first_shell }
 
 with test_tabs
-
-pub fn pick_from_menu(tab: BrowserTab, item: Str) {
-  tab.click("More")
-  tab.click(role(:menuitem, item))
-}
 
 test "Peg starts off, and is switched by G, Space or a tap, which the hint follows" {
   tab = open_yard()
@@ -133,9 +128,8 @@ test "on a phone, a peg is plain to see in the yard and the strip, and a tap on 
   (width, height) = each((360, 640), (568, 320))
   tab.resize(width, height)
   wait(400ms)
-  spoon = pixel_of(tab, on_path(14.0, outward: 13.0) + up * 20.0)
-  yard = tab.bounding_box(css("#action"))
-  head = spoon + Point { x: 22.0, y: -33.0 } * Camera(yard.width, yard.height).scale
+  spoon = on_path(14.0, outward: 13.0) + up * 20.0
+  head = pixel_of(tab, spoon, offset: Point { x: 22.0, y: -33.0 })
   across = List.filled_by(6, i => head.x + F64(i) - 2.5)
   expect across.all(x => tab.color_at(css("#action"), x, head.y) != peg_pink)
   expect tab.count(css(".slot .peg")) == 0

@@ -1,19 +1,10 @@
-import test_tabs { BrowserTab, css, wait }
-import ./app { open_yard, read_gauges, read_strip, slot_at, start_getaway }
-import ./arrival { read_things }
-import ./pegs { pick_from_menu }
+import test_tabs { wait }
+import ./page {
+  open_yard, read_gauges, read_strip, read_things, share_from, slot_at, start_getaway,
+}
 import ./rules/link { bottles_link, pile_link }
 
 with test_tabs
-
-// What a copied link has after the page's own address.
-pub fn share_from(tab: BrowserTab) -> Text {
-  pick_from_menu(tab, "Share")
-  expect tab.has_text(css(".toast"), "has been copied")
-  copied = tab.copied() else panic("nothing was copied")
-  expect copied.starts_with("https://page.test/")
-  "#{copied.cut('#').1 else panic("it has no yard")}"
-}
 
 test "a pile of 16 falling things is shared, and opens in another browser just as it was" {
   set_time_limit(120s)

@@ -1,22 +1,12 @@
 // Earlier and Later, by key and from the menu.
 import test_tabs { BrowserTab, css, role, wait }
-import ./app { color_of, open_yard, read_gauges, read_strip, slot_at }
-import ./arrival { only_spoon, peg_the_spoon, read_things }
-import ./pegs { pick_from_menu }
+import ./page {
+  bottle_spots, color_of, looks_like, only_spoon, open_bottles, open_yard, peg_the_spoon,
+  pick_from_menu, read_gauges, read_strip, read_things, share_from, slot_at,
+}
 import ./picture/space { on_path, up }
-import ./picture/watching { looks_like }
-import ./rules/link { bottles_link }
-import ./sharing { share_from }
 
 with test_tabs
-
-fn open_bottles() -> BrowserTab { open_yard(address: "/#{bottles_link}") }
-
-fn bottle_spots(tab: BrowserTab) -> List<Int> {
-  List
-    .filled_by(32, spot => spot)
-    .filter(spot => tab.name_of(slot_at(spot)).contains("pegged bottle"))
-}
 
 // The link's last bottle lies a little outside the path, and this is its shoulder.
 fn is_last_bottle_drawn_on(tab: BrowserTab, spot: Int) -> Bool {

@@ -1,6 +1,7 @@
 import test_tabs { BoundingBox, css, open_tab, wait }
+import ../page { color_of, looks_like }
 import ../rules/playing { whole_story }
-import ./watching { Viewer, looks_like }
+import ./watching { Viewer }
 
 // Whether the page's canvas has each of an event's marks. Another mark may cover some of the rays.
 pub fn is_on_canvas(viewer: Viewer, event: Event, cue: Cue) -> Bool {
@@ -8,7 +9,7 @@ pub fn is_on_canvas(viewer: Viewer, event: Event, cue: Cue) -> Bool {
     reach = Mark { ..mark, age: viewer.show.now - cue.time }.reach()
     [90.0, 60.0, 120.0, 30.0, 150.0].any(degrees => {
       ray = on_picture(-pi * degrees / 180.0, 0.9 * reach)
-      looks_like(viewer.color_of(mark.place, offset: ray), mark.color)
+      looks_like(color_of(viewer.tab, mark.place, offset: ray), mark.color)
     })
   })
 }

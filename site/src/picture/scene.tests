@@ -1,9 +1,10 @@
 import test_tabs
+import ../page { color_of, is_root_at, looks_like, pixel_of }
 import ../rules/clutter { Thing }
 import ../rules/event { Event }
 import ../rules/plot { Phase }
 import ./space { up }
-import ./watching { Viewer, is_root_at, looks_like }
+import ./watching { Viewer }
 
 with test_tabs
 
@@ -18,7 +19,7 @@ fn is_cause_drawn(viewer: Viewer, event: Event) -> Bool {
     :knock(_) | :rebound | :toss | :crash | :raindrop => is_solid(viewer, pose.pan().origin)
     :landing(thing) => is_solid(viewer, props.perch_of(thing, pose.playhead()).place + up * 15.0)
     :splash(stain) | :squelch(stain) => ["#action", "#stains"].any(
-      canvas => viewer.color_of(blooms.place_of(stain), canvas: canvas).a > 50
+      canvas => color_of(viewer.tab, blooms.place_of(stain), canvas: canvas).a > 50
     )
     :drizzle => rain.streaks_seen(viewer) >= 8
   }
@@ -27,7 +28,7 @@ fn is_cause_drawn(viewer: Viewer, event: Event) -> Bool {
 // A root is part of the ground. Anything else is already flying from its kick.
 fn is_obstacle_drawn(viewer: Viewer, struck: Thing) -> Bool {
   if struck.kind == :root {
-    return is_root_at(viewer.tab, viewer.pixel_of(space.on_path(F64(struck.spot)) + up * 13.0))
+    return is_root_at(viewer.tab, pixel_of(viewer.tab, space.on_path(F64(struck.spot)) + up * 13.0))
   }
 
   kicked = viewer.show.things().first_where(thing => thing.id == struck.id) else return false
@@ -37,7 +38,7 @@ fn is_obstacle_drawn(viewer: Viewer, struck: Thing) -> Bool {
   )
 }
 
-fn is_solid(viewer: Viewer, place: Place) -> Bool { viewer.color_of(place).a == 255 }
+fn is_solid(viewer: Viewer, place: Place) -> Bool { color_of(viewer.tab, place).a == 255 }
 
 // A big drop falls at 1500 units a second, and has to reach the pan's rim as it's heard. One that's
 // aimed at a flying pan may not have come into view yet.
@@ -63,7 +64,7 @@ fn check_frame(viewer: Viewer, edit seen: Set<(Phase, Text)>) {
 
   if not phase.is_raining and seen.add((phase, "dry sky")) { expect rain.streaks_seen(viewer) <= 1 }
   if big_drop_in_flight(viewer.show) is some(drop) and seen.add((phase, "big drop")) {
-    expect looks_like(viewer.color_of(drop), brush.water_blue)
+    expect looks_like(color_of(viewer.tab, drop), brush.water_blue)
   }
 }
 
@@ -95,7 +96,7 @@ test "a knock's water is seen to leap out of the pan" {
   row = List.filled_by(16, i => space.on_path(-1.0 + F64(i - 8) / 12.0) + up * 125.0)
   for _ in 0..4 {
     viewer.next_frame()
-    drops_seen.push(row.any(place => looks_like(viewer.color_of(place), brush.water_blue)))
+    drops_seen.push(row.any(place => looks_like(color_of(viewer.tab, place), brush.water_blue)))
   }
 
   expect drops_seen == [false, true, false, false]
