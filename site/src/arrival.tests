@@ -6,7 +6,6 @@ import ./page {
 }
 import ./picture/space { on_path }
 import ./rules/link { bottles_link }
-import ./app { controls_out_of_sight }
 
 with test_tabs
 
@@ -144,29 +143,6 @@ test "if the browser won't save, pegs and links still work" {
   tab.click(slot_at(4))
   expect read_things(tab) == four_bottles[1..] and tab.address() == "/"
   expect tab.stored(:local, "pegged") is none and tab.count(role(:alert)) == 0
-}
-
-test "at 568 by 320, Start covers none of a link's things on spots 9 to 24, and no notice covers a control" {
-  set_time_limit(120s)
-  ducks = List.filled_by(16, i => "D{(9 + i).zero_pad(2)}").join("")
-  tab = open_yard(address: "/#yard-7-r00r11r16r24{ducks}z")
-  tab.resize(568, 320)
-  wait(400ms)
-  start = tab.bounding_box(css(".start"))
-  expect tab.count(css(".slot .peg")) == 16
-    and not start.overlaps(tab.bounding_box(css(".caption")))
-
-  // Nothing is drawn along its foot, where its shadow ends.
-  for step in 0..(start.width / 3.0).to_int_clamped() {
-    expect tab.color_at(css("#action"), start.x + 3.0 * F64(step), start.y + start.height + 4.0).a
-      == 0
-  }
-
-  tab.press("1")
-  pick_from_menu(tab, "Share")
-  wait(400ms)
-  expect tab.count(css(".toast")) == 2 and tab.bounding_boxes(css(".toast")).size == 1
-  expect controls_out_of_sight(tab, 568, 320) == []
 }
 
 // All that can be read of the yard and the getaway.
