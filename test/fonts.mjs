@@ -36,6 +36,9 @@ async function measure() {
     scrollsSideways: scrollWidth > clientWidth,
     hintLines: Math.round(boxOf(".hint").height / styleOf(".hint span", "lineHeight")),
     hintSize: styleOf(".hint span", "fontSize"),
+    yardHeight: Math.round(boxOf(".stage").height),
+    gaugesAre: overlap(".gauges", ".stage") ? "in the corner" : "below",
+    hasTrayLabels: styleOf(".tray button", "fontSize") > 0,
     captionSize: styleOf(".caption", "fontSize"),
   };
 }
@@ -78,6 +81,23 @@ async function checkLayouts({ inPage, setScreen }) {
   }
 }
 
+async function checkYards({ inPage, setScreen }) {
+  for (const [font, width, height, ...wanted] of [
+    [16, 1280, 800, 688, "in the corner", true],
+    [16, 1279, 800, 649, "below", true],
+    [16, 1280, 801, 650, "below", true],
+    [16, 390, 844, 566, "below", false],
+    [16, 568, 320, 224, "below", false],
+    [24, 1366, 650, 427, "below", false],
+    [24, 1920, 950, 784, "in the corner", true],
+  ]) {
+    await setScreen({ width, height, font });
+    const { yardHeight, gaugesAre, hasTrayLabels } = await inPage(measure);
+    assert.deepEqual([font, width, height, yardHeight, gaugesAre, hasTrayLabels], [font, width, height, ...wanted]);
+  }
+}
+
+await withPage({}, checkYards);
 await withPage({}, checkLayouts);
 
 // Without sound, a message takes the volume's place.

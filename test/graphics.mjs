@@ -6,8 +6,7 @@ import { isDeepStrictEqual } from "node:util";
 import { withPage } from "./support/chromium.mjs";
 import { installFrames } from "./support/frames.mjs";
 import { press } from "./support/helpers.mjs";
-
-const bottles = "#yard-7-r00r11r16r24B04B12B20B28z";
+import { bottles } from "./support/links.mjs";
 
 // The next five functions run in the page.
 async function play(frames, milliseconds = 200) {

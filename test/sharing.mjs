@@ -4,8 +4,7 @@ import assert from "node:assert/strict";
 import { withPage } from "./support/chromium.mjs";
 import { installFrames } from "./support/frames.mjs";
 import { paste, press } from "./support/helpers.mjs";
-
-const bottles = "#yard-7-r00r11r16r24B04B12B20B28z";
+import { bottles } from "./support/links.mjs";
 
 // The next three functions run in the page.
 function refuseEverything(hasClipboard) {

@@ -247,3 +247,25 @@ test "Back from a slip keeps the yard even after a change of pegs has tidied the
   tab.back()
   expect read_things(tab) == ["Bar 1, beat 3½: pegged bottle", "Bar 2, beat 1½: duck"]
 }
+
+test "a toss into a link's full yard starts the getaway, and drops and remembers nothing" {
+  set_time_limit(120s)
+  address = "/#yard-7-r00r11r16r24{"D01".repeat(16)}z"
+  tab = open_yard(address: address)
+  before = read_strip(tab)
+  tab.press("3")
+  expect tab.is_visible("Pause") and tab.texts(css(".tray [aria-pressed=true]")) == ["Coconut"]
+  expect tab.has_text(css(".toast"), "The yard is full. Take one back, or pull pegs.")
+  expect read_strip(tab) == before
+  expect tab.stored(:local, "pegged") is none and tab.address() == address
+}
+
+test "Pull pegs on a link that has none says nothing, and leaves the link and what's remembered" {
+  set_time_limit(120s)
+  tab = peg_the_spoon()
+  tab.visit("/#yard-7-r00r11r16r24d05z")
+  pick_from_menu(tab, "Pull pegs")
+  expect tab.count(css(".toast")) == 0 and tab.is_visible("Start the getaway")
+  expect tab.address() == "/#yard-7-r00r11r16r24d05z"
+  expect read_things(open_yard()) == only_spoon
+}

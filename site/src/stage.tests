@@ -1,7 +1,8 @@
 // What the canvases show.
 import test_tabs { TestColor, css, open_tab, wait }
 import ./page {
-  color_of, is_root_at, is_water, looks_like, open_yard, pixel_of, point_at, slot_at, start_getaway,
+  click_pixel, color_of, is_root_at, is_water, looks_like, open_yard, pixel_of, point_at,
+  read_gauges, slot_at, start_getaway,
 }
 import ./picture/space { Place, Point, on_path, up }
 
@@ -124,4 +125,28 @@ test "a pegged bottle is seen to shudder as it's knocked, and then lies as it di
   })
 
   expect is_green == [false, true, false]
+}
+
+test "a falling duck's peg is already where it will land, and a click on it takes the duck back" {
+  set_time_limit(120s)
+  is_taken_back = each(true, false)
+  tab = open_yard(address: "/#yard-7-r00r11r16r24z")
+  tab.click("Start the getaway")
+  wait(1s)
+  tab.click("Pause")
+  wait(1s)
+  tab.press("g")
+  tab.click(slot_at(26))
+  (head, landed) = (Point { x: 968.0, y: 428.0 }, on_path(26.0, outward: 13.0) + up * 18.0)
+  expect tab.color_at(css("#action"), head.x, head.y) == peg_pink
+  expect not looks_like(color_of(tab, landed), "#ffd23f")
+  if is_taken_back { click_pixel(tab, head) }
+  expect tab.name_of(slot_at(26)).ends_with(if is_taken_back { ": clear" } else { ": pegged duck" })
+
+  tab.click("Play")
+  wait(2s)
+  expect (tab.color_at(css("#action"), head.x, head.y) == peg_pink) != is_taken_back
+  expect looks_like(color_of(tab, landed), "#ffd23f") != is_taken_back
+  wait(5600ms)
+  expect read_gauges(tab)[0] == if is_taken_back { "1080 ml" } else { "1065 ml" }
 }

@@ -1,6 +1,8 @@
 // What the strip shows, and what its slots do.
 import test_tabs { css, role, wait }
-import ./page { bare_yard, click_at, open_yard, read_strip, slot_at, start_getaway }
+import ./page {
+  bare_yard, click_at, open_yard, read_gauges, read_strip, read_things, slot_at, start_getaway,
+}
 import ./picture/space { on_path }
 
 with test_tabs
@@ -59,4 +61,25 @@ test "a keyboard can make the same drops as a mouse, whatever is on the spot" {
   for spot in spots { by_keys.press_in(slot_at(spot), "shift+enter") }
   expect read_strip(by_keys) == read_strip(by_mouse)
   expect by_keys.count(css(".slot .drawing")) == 9 + spots.size
+}
+
+test "a duck under a root spills for it, and a click on their slot frees the duck either way up" {
+  set_time_limit(120s)
+  (things, pile, freed, levels) = each(
+    ("r00D11r11", "pegged duck, root", "duck, root", [1170, 1155, 1125, 1095]),
+    ("r00r11D11", "root, pegged duck", "root, duck", [1170, 1140, 1110, 1080]),
+  )
+
+  tab = open_yard(address: "/#yard-7-{things}r16r24z")
+  expect read_things(tab) == ["Bar 2, beat 2½: {pile}"]
+  tab.click("Start the getaway")
+
+  // The knocks come at about 0.3, 3.5, 4.9 and 7.1 seconds.
+  for level in levels {
+    wait(2s)
+    expect read_gauges(tab)[0] == "{level} ml"
+  }
+
+  tab.click(slot_at(11))
+  expect tab.name_of(slot_at(11)) == "Bar 2, beat 2½: {freed}"
 }

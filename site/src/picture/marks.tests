@@ -1,6 +1,6 @@
 import test_tabs { BoundingBox, css, open_tab, wait }
 import ../page { color_of, looks_like }
-import ../rules/playing { whole_story }
+import ../rules/playing { bottles, played, whole_story }
 import ./watching { Viewer }
 
 // Whether the page's canvas has each of an event's marks. Another mark may cover some of the rays.
@@ -97,4 +97,21 @@ test "through a whole story, each mark is on its cause, and outlasts the longest
       expect marks.all(mark => mark.reach() > 12.0 and Mark { ..mark, age: 0.2 }.weight() > 1.5)
     }
   }
+}
+
+test "the pan's word for a knock climbs as the bottles empty it, and is dunk once it's on the crab" {
+  var changes = List<(Int, Int, Text)>()
+  for cue in played(Show(7, placings: bottles()), 372) {
+    knock = cue.events.first_where(event => event is :knock(_)) else continue
+    word = marks_for(knock, Pose { cue, progress: 0.0 })[0].word else panic("it has no word")
+    if changes.last()?.2 != word { changes.push((cue.tick, cue.getaway.water, word)) }
+  }
+
+  expect changes == [
+    (0, 1170, "bong"),
+    (88, 870, "bang"),
+    (184, 540, "bing"),
+    (278, 235, "bink!"),
+    (372, 0, "dunk"),
+  ]
 }
