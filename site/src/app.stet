@@ -7,13 +7,13 @@ import ./controls { Controls }
 import ./gauges { Gauges }
 import ./hand
 import ./player
-import ./rules/clutter { LooseKind, Shift }
+import ./rules/clutter { MovableKind, Shift }
 import ./rules/narrator
 import ./sharing { UncopiedLink }
 import ./stage { Stage }
 import ./strip { Strip }
 
-type Shortcut = play_or_pause | switch_pegging | sweep | shift(Shift) | toss(LooseKind)
+type Shortcut = play_or_pause | switch_pegging | sweep | shift(Shift) | toss(MovableKind)
 
 const commands: List<Command<Shortcut>> = [
   Command { id: :play_or_pause, label: "Play or pause", keys: "p" },

@@ -2,17 +2,17 @@
 import ./notice
 import ./picture/aim { Aim }
 import ./player
-import ./rules/clutter { LooseKind, Shift, Thing }
+import ./rules/clutter { MovableKind, Shift, Thing }
 import ./rules/lap { Spot }
 import ./speaker
 
-pub const choices: List<LooseKind> = [:duck, :bottle, :coconut, :spoon, :shell]
+pub const choices: List<MovableKind> = [:duck, :bottle, :coconut, :spoon, :shell]
 
-pub var held: LooseKind = :duck
+pub var held: MovableKind = :duck
 
 pub var is_pegging = false
 
-pub fn hold(kind: LooseKind) { @held = kind }
+pub fn hold(kind: MovableKind) { @held = kind }
 
 pub fn switch_pegging() { @is_pegging = not @is_pegging }
 
@@ -42,7 +42,7 @@ pub fn shift(way: Shift) {
 }
 
 // Drops a thing just ahead of the crab.
-pub fn toss(kind: LooseKind) {
+pub fn toss(kind: MovableKind) {
   hold(kind)
   drop_on(aim.spot_ahead(player.show))
 }

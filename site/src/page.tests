@@ -106,8 +106,8 @@ pub fn looks_like(color: TestColor, hex: Str) -> Bool {
 // other.
 fn ground_color(tab: BrowserTab, pixel: Point) -> TestColor {
   var color = TestColor { a: 255 }
-  for layer in 1..tab.count(css(".stage canvas")) {
-    over = tab.color_at(css(".stage canvas:nth-of-type({layer})"), pixel.x, pixel.y)
+  for canvas in 1..tab.count(css(".stage canvas")) {
+    over = tab.color_at(css(".stage canvas:nth-of-type({canvas})"), pixel.x, pixel.y)
     color.r += (over.r - color.r) * over.a / 255
     color.g += (over.g - color.g) * over.a / 255
     color.b += (over.b - color.b) * over.a / 255

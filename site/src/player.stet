@@ -1,5 +1,5 @@
 // The page's state: the show, and whether it's running.
-import ./rules/clutter { LooseKind, Shift }
+import ./rules/clutter { MovableKind, Shift }
 import ./rules/lap { Spot }
 import ./rules/layout { Layout }
 import ./rules/show { Show }
@@ -56,7 +56,7 @@ pub fn open(seed: Int, placings: Layout) {
 }
 
 // Returns false if the yard is full.
-pub fn drop(kind: LooseKind, spot: Spot, is_pegged: Bool) -> Bool {
+pub fn drop(kind: MovableKind, spot: Spot, is_pegged: Bool) -> Bool {
   @show.drop(kind, spot, is_pegged: is_pegged)
 }
 

@@ -7,13 +7,13 @@ export function installSprites() {
   };
   let sprites = [];
   spy("clearRect", () => (sprites = []));
-  spy("save", () => sprites.push({ layers: [] }));
+  spy("save", () => sprites.push({ shapes: [] }));
   spy("fill", (context, path) => {
     if (!path) return;
     const sprite = sprites.at(-1);
     sprite.transform = context.getTransform();
     sprite.name ??= names[context.fillStyle];
-    sprite.layers.push({ path, isFilled: context.fillStyle.startsWith("#") });
+    sprite.shapes.push({ path, isFilled: context.fillStyle.startsWith("#") });
   });
 
   // Paints them again in the same order, without the crab and the pan. A pixel is red if it belongs
@@ -28,7 +28,7 @@ export function installSprites() {
       const owner = sprite.name === "peg" ? pegged.findLast((it) => apart(it, sprite) < 0.01) : sprite;
       copy.fillStyle = copy.strokeStyle = owner.name === kinds[0] ? "#f00" : "#0f0";
       copy.setTransform(new DOMMatrix().translate(-left, -top).multiply(sprite.transform));
-      for (const { path, isFilled } of sprite.layers) {
+      for (const { path, isFilled } of sprite.shapes) {
         if (isFilled) copy.fill(path);
         copy.stroke(path);
       }

@@ -114,7 +114,7 @@ fn shudder_of(thing: Thing, show: Show) -> F64 {
 // A thing's drawing or its peg, as one frame has it. Both the picture and a click go by these.
 pub data Sprite { thing: Thing, is_peg: Bool, perch: Perch }
 
-// These are in order from the back. Roots are left out, since they're part of the backdrop.
+// These are in order from the back. Roots are left out, since they have a canvas of their own.
 pub fn sprites(show: Show, camera: Camera) -> List<Sprite> {
   things = show.things().filter(thing => not thing.is_root())
   drawings = things.map(thing => {
@@ -129,7 +129,7 @@ pub fn sprites(show: Show, camera: Camera) -> List<Sprite> {
     Sprite { thing, is_peg: true, perch }
   })
 
-  (drawings + pegs).sorted_by(sprite => camera.layer_of(sprite.footing()))
+  (drawings + pegs).sorted_by(sprite => camera.drawing_order_of(sprite.footing()))
 }
 
 // The place that decides what it's in front of. A peg counts as nearer than all of its pile.

@@ -54,7 +54,7 @@ fn draw_figures(brush: Brush, show: Show, pose: Pose, sprites: [Sprite]) {
   var figures: List<(Place, Figure)> = [(pose.pan().origin, :pan)]
   for part in crab.parts(pose, brush.camera) { figures.push((part.center, :crab_part(part))) }
   for sprite in sprites { figures.push((sprite.footing(), :sprite(sprite))) }
-  figures.sort_by(((place, _)) => brush.camera.layer_of(place))
+  figures.sort_by(((place, _)) => brush.camera.drawing_order_of(place))
 
   tilt = slosh(pose.cue.getaway.water, show.now - pose.cue.last_knock_time)
   for (_, figure) in figures {

@@ -107,9 +107,9 @@ fn paint_bark(brush: Brush, knots: [Place]) {
 
 // The stump was the cook's table. The thief left the lid.
 fn paint_stump(brush: Brush) {
-  for layer in 0..=7 {
-    brush.trace_ring(up * (7.0 * F64(layer)), 58.0 + 16.0 * (-0.5 * F64(layer)).exp())
-    brush.fill(if layer == 7 { "#ecd09c" } else { bark })
+  for ring in 0..=7 {
+    brush.trace_ring(up * (7.0 * F64(ring)), 58.0 + 16.0 * (-0.5 * F64(ring)).exp())
+    brush.fill(if ring == 7 { "#ecd09c" } else { bark })
     brush.stroke(dark_bark, 1.5)
   }
 

@@ -59,8 +59,8 @@ pub fn Camera.project(self, place: Place) -> Point {
 // This is greater for a place that's nearer to the viewer.
 pub fn Camera.nearness(self, place: Place) -> F64 { place.y * @rise + place.z * @squash }
 
-// What's on a higher layer is drawn later.
-pub fn Camera.layer_of(self, place: Place) -> Int { @nearness(place).to_int_clamped() }
+// What has a greater one is drawn later.
+pub fn Camera.drawing_order_of(self, place: Place) -> Int { @nearness(place).to_int_clamped() }
 
 pub fn Camera.spot_nearest(self, point: Point) -> Spot {
   turns = ((point.y / @squash).atan2(point.x) - angle_of(0.0)) / tau

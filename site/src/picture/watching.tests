@@ -7,8 +7,8 @@ import ./pose { Pose }
 
 pub data Viewer { tab: BrowserTab, show: Show }
 
-// A test can't know the page's luck, which decides where a kick goes. So this yard has only the
-// roots and one falling duck, which is swept away once it has been kicked.
+// The page is opened with no link, so its luck isn't the twin's. Luck only decides where a kick
+// goes, so this yard has just the roots and one falling duck, which is swept away once it's kicked.
 pub fn Viewer.new() -> Viewer {
   var twin = Show(0)
   twin.sweep()

@@ -21,7 +21,7 @@ pub table Kind | label: Str | spill: Spill {
 }
 
 // Roots never move. Anything else can be dropped, kicked and picked up.
-pub type LooseKind = Kind where it != :root
+pub type MovableKind = Kind where it != :root
 
 // The last trip that a thing made through the air. One that was dropped has no `from`.
 pub data Flight { from: Spot?, lands_at: Int }
@@ -96,7 +96,7 @@ pub fn Clutter.new(placings: Layout = layout.opening) -> Clutter {
 // Lets a thing fall toward a spot. Returns none if the yard is full.
 pub fn Clutter.drop(
   edit self,
-  kind: LooseKind,
+  kind: MovableKind,
   spot: Spot,
   tick: Int,
   is_pegged: Bool = false,

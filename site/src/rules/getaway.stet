@@ -1,5 +1,5 @@
 // The whole getaway, a tick at a time. It knows nothing of seconds, speakers or pixels.
-import ./clutter { Clutter, LooseKind, Shift, Thing }
+import ./clutter { Clutter, MovableKind, Shift, Thing }
 import ./event { Event }
 import ./gait { Leg, Tempo }
 import ./lap { Spot, Tick }
@@ -39,7 +39,7 @@ pub fn Getaway.new(placings: Layout = layout.opening) -> Getaway {
   Getaway { clutter: Clutter(placings: placings) }
 }
 
-pub fn Getaway.drop(edit self, kind: LooseKind, spot: Spot, is_pegged: Bool = false) -> Thing? {
+pub fn Getaway.drop(edit self, kind: MovableKind, spot: Spot, is_pegged: Bool = false) -> Thing? {
   claim identical(self, Getaway { ..old self, clutter: @clutter })
 
   @clutter.drop(kind, spot, @tick, is_pegged: is_pegged)
@@ -201,7 +201,8 @@ pub fn Getaway.advance(edit self, luck: u16) -> List<Event> {
   water_before = @water
   turns = @follow_plot()
   collisions = @collide(luck)
-  aftermath = if collisions.any(event => event is :knock(_)) { List<Event>() } else { @settle() }
+  was_knocked = collisions.any(event => event is :knock(_))
+  aftermath = if was_knocked { List<Event>() } else { @bounce_and_refill() }
   events = walk(@tick, @phase) + turns + collisions + aftermath + @arrivals()
   @stains.retain(stain => not stain.has_faded(@tick))
   if @water < water_before { @stains.push(@stain_of(water_before - @water)) }
@@ -268,7 +269,7 @@ table rebounds_with(water: Water) -> Int {
 }
 
 // Between knocks, the pan bounces to rest and catches the rain.
-fn Getaway.settle(edit self) -> List<Event> {
+fn Getaway.bounce_and_refill(edit self) -> List<Event> {
   var events = List<Event>()
   if @rebounds > 0 {
     @rebounds -= 1

@@ -58,9 +58,9 @@ test "left alone, every lap is faster and higher than the last, until the pan fl
 type Meddling =
   | leave_alone
   | sweep
-  | drop_ahead(LooseKind)
-  | drop_at(LooseKind, Spot)
-  | peg_at(LooseKind, Spot)
+  | drop_ahead(MovableKind)
+  | drop_at(MovableKind, Spot)
+  | peg_at(MovableKind, Spot)
   | pull_pegs
   | shift(Shift)
 

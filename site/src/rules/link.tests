@@ -29,7 +29,7 @@ test "an old link still opens its pile, and plays the getaway that it always did
 }
 
 test "any yard comes back from its link, which is short, and is damaged if it's cut anywhere" (
-  things: List<(clutter.LooseKind, Spot, Bool)>,
+  things: List<(clutter.MovableKind, Spot, Bool)>,
   under: u8,
   luck: u32,
 ) {

@@ -1,6 +1,6 @@
 // What has to hold through any run of moves, whenever they're made. Each test skips the moves that
 // its rule isn't about, since a list of a narrower type is generated with far less variety.
-import ./clutter { LooseKind, Shift, Thing }
+import ./clutter { MovableKind, Shift, Thing }
 import ./lap
 import ./layout { Placing }
 import ./playing { Session, pegged, with_bottles, with_opening }
@@ -15,7 +15,7 @@ type Move =
   | play
   | pause
   | rest
-  | drop_ahead(kind: LooseKind, is_pegged: Bool)
+  | drop_ahead(kind: MovableKind, is_pegged: Bool)
   | peg(near: u8)
   | free(near: u8)
   | pick_up(near: u8)

@@ -42,8 +42,6 @@ pub fn pitch_at(water: Water) -> Int {
 }
 
 pub proof fn less_water_sounds_higher(less: Water, more: Water) {
-  claim if less < more { pitch_at(less) > pitch_at(more) }
-
   // Each milliliter that's lost raises it by at least 0.3 cents, and a cent is ten of its units.
   claim if less < more { pitch_at(less) - pitch_at(more) >= 3 * (more - less) }
 }

@@ -1,5 +1,5 @@
 // What may be done during a pause, and what it leaves alone.
-import ./clutter { LooseKind, Thing }
+import ./clutter { MovableKind, Thing }
 import ./show { Cue, Show }
 import ./lap
 import ./playing { Session, knocks_in, pegged_spots, shift_by, with_opening }

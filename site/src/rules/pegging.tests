@@ -1,5 +1,5 @@
 // Pegging and freeing, in time and too late.
-import ./clutter { LooseKind, Thing }
+import ./clutter { MovableKind, Thing }
 import ./event { Event }
 import ./lap
 import ./playing { Session, first_shell, with_opening }

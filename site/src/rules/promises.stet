@@ -1,6 +1,6 @@
 // What the claims on a single tick add up to over many. Each function here plays a stretch of any
 // getaway, with any meddling, and is proved to return true. The page never calls them.
-import ./clutter { LooseKind, Shift, Thing }
+import ./clutter { MovableKind, Shift, Thing }
 import ./event { Event }
 import ./getaway { Getaway }
 import ./lap { Spot }
@@ -12,7 +12,7 @@ import ./stains { Stain }
 // All that can be done to a getaway.
 pub type Move =
   | advance(luck: u16)
-  | drop(kind: LooseKind, spot: Spot, is_pegged: Bool)
+  | drop(kind: MovableKind, spot: Spot, is_pegged: Bool)
   | pick_up(id: Int)
   | sweep
   | set_peg(id: Int, is_pegged: Bool)
@@ -146,7 +146,7 @@ pub type Act =
   | wait(seconds: F64, lookahead: F64)
   | pause(speaker_delay: F64)
   | resume
-  | drop(kind: LooseKind, spot: Spot, is_pegged: Bool)
+  | drop(kind: MovableKind, spot: Spot, is_pegged: Bool)
   | pick_up(id: Int)
   | sweep
   | set_peg(id: Int, is_pegged: Bool)

@@ -2,7 +2,7 @@
 // are played a little early and wait here as cues. The music and the picture then take up each cue
 // at the same time.
 import random
-import ./clutter { LooseKind, Shift, Thing }
+import ./clutter { MovableKind, Shift, Thing }
 import ./event { Event }
 import ./gait
 import ./getaway { Getaway, has_knock }
@@ -146,12 +146,12 @@ pub fn Show.advance(edit self, seconds: F64, lookahead: F64) {
   if @paused is some(pause) { @now = min(@now, pause.rests_at) }
   while @newest().next_time <= @now + lookahead { @plan_cue() }
   while @cues.size > 1 and @cues[0].time < @now - seconds_remembered { _ = @cues.remove(0) }
-  @settle()
+  @take_in_changes()
 }
 
 // Once the picture is at rest, the speaker has nothing left to play. So the plan can take in
 // whatever has been picked up, pegged or freed in this pause, and any shift that's still to show.
-fn Show.settle(edit self) {
+fn Show.take_in_changes(edit self) {
   claim old @is_at_rest() or identical(self, old self)
   claim if old @is_at_rest() { @rested_in == old @current().tick }
   claim clutter.are_same_things(@future.clutter.things, old @future.clutter.things)
@@ -244,7 +244,7 @@ pub fn Show.drop_tick(self) -> Int { @future.tick }
 
 // A thing starts to fall at once, and lands on a tick that's still to be planned. Returns false if
 // the yard is full.
-pub fn Show.drop(edit self, kind: LooseKind, spot: Spot, is_pegged: Bool = false) -> Bool {
+pub fn Show.drop(edit self, kind: MovableKind, spot: Spot, is_pegged: Bool = false) -> Bool {
   claim changes_only_the_future(old self, self)
 
   @future.drop(kind, spot, is_pegged: is_pegged) is not none
@@ -345,7 +345,7 @@ spec fn Show.is_pegged(self, id: Int) -> Bool {
 
 fn Show.note_change(edit self) {
   if edit @paused is some(pause) { pause.has_changed = true }
-  @settle()
+  @take_in_changes()
 }
 
 // The things to be seen now. Dropping and picking up only change the future, but they show at
