@@ -1,7 +1,6 @@
 // What may be done during a pause, and what it leaves alone.
 import ./clutter { MovableKind, Thing }
 import ./show { Cue, Show }
-import ./lap
 import ./playing { Session, knocks_in, pegged_spots, shift_by, with_opening }
 
 // Each knock after a tick, and the water that it left.

@@ -1,6 +1,10 @@
 // The getaway, laid out in seconds. A speaker needs to be told of a sound before it's due, so ticks
 // are played a little early and wait here as cues. The music and the picture then take up each cue
 // at the same time.
+//
+// This file keeps time. Its parts pause the show, meddle with its yard, and say what's in sight.
+part pausing, meddling, sight
+
 import random
 import ./clutter { MovableKind, Shift, Thing }
 import ./event { Event }
@@ -15,9 +19,6 @@ pub const first_cue_time = 0.3
 // A cue is kept for as long as the picture may still be showing its events.
 pub const seconds_remembered = 1.0
 
-// The synthesizer may play on for this long before it learns of a pause.
-const seconds_to_stop = 0.04
-
 pub data Cue {
   tick: Int,
   time: F64,
@@ -27,10 +28,6 @@ pub data Cue {
   getaway: Getaway,
   last_knock_time: F64,
 }
-
-// A pause can't call back sound that's already on its way out of the speaker, so the picture runs
-// on until `rests_at`, to show its causes.
-pub type Pause { rests_at: F64, has_changed: Bool = false }
 
 pub type Show {
   pub readonly now: F64,
@@ -88,7 +85,7 @@ pub fn Show.new(seed: Int, placings: Layout = layout.opening) -> Show {
   claim result.rested_in is none
 
   // It has just those things and that luck, on lap 1, with a full pan and no stains.
-  claim result.future.clutter.things.map(thing => thing.placing()) == placings
+  claim result.future_things().map(thing => thing.placing()) == placings
   claim identical(result.future, Getaway(placings: placings)) and result.seed == u32.wrap(seed)
   claim result.cues.size == 1 and identical(result.cues[0].getaway, result.future)
 
@@ -115,6 +112,9 @@ fn Show.current_index(self) -> Int {
 // The cue that's furthest in the future.
 fn Show.newest(self) -> read Cue { @cues[@cues.size - 1] }
 
+// The things as all the planned cues will leave them, with whatever has been done to them since.
+fn Show.future_things(self) -> [Thing] { @future.clutter.things }
+
 pub fn Show.cues_after(self, time: F64) -> [Cue] {
   @cues[@cues.partition_point(cue => cue.time <= time)..]
 }
@@ -127,14 +127,6 @@ pub fn Show.progress(self) -> F64 {
 
 // The present moment in ticks, with a fraction.
 pub fn Show.playhead(self) -> F64 { F64(@current().tick) + @progress() }
-
-pub fn Show.pause(edit self, speaker_delay: F64) {
-  @paused = Pause { rests_at: @now + speaker_delay + seconds_to_stop }
-}
-
-pub fn Show.resume(edit self) { @paused = none }
-
-pub fn Show.is_at_rest(self) -> Bool { @paused is some(pause) and @now >= pause.rests_at }
 
 // Lets time pass, as far as a pause allows, and plans every cue that's due within `lookahead`
 // seconds after that.
@@ -149,56 +141,18 @@ pub fn Show.advance(edit self, seconds: F64, lookahead: F64) {
   @take_in_changes()
 }
 
-// Once the picture is at rest, the speaker has nothing left to play. So the plan can take in
-// whatever has been picked up, pegged or freed in this pause, and any shift that's still to show.
-fn Show.take_in_changes(edit self) {
-  claim old @is_at_rest() or identical(self, old self)
-  claim if old @is_at_rest() { @rested_in == old @current().tick }
-  claim clutter.are_same_things(@future.clutter.things, old @future.clutter.things)
-  claim if old @is_at_rest() and old @paused?.has_changed == true {
-    every id: Int {
-      if @is_about_to_sound(id) { has_id(@future.clutter.things, id) }
-    }
-  }
-
-  pause = @paused else return
-  if not @is_at_rest() { return }
-  @rested_in = @current().tick
-  if pause.has_changed or @has_shift_to_show() { @plan_again() }
-  @paused = Pause { rests_at: pause.rests_at }
-}
-
-fn Show.plan_again(edit self) {
-  // What has happened stays, the same ticks follow, and only what's still in the yard sounds in
-  // them.
-  spec past = old @current_index() + 1
-  claim @cues.size == old @cues.size and identical(@cues[..past], (old @cues)[..past])
-  claim every i in past..@cues.size { sounds_only(@cues[i], @future.clutter.things) }
-  claim clutter.are_same_things(@future.clutter.things, old @future.clutter.things)
-
-  index = @current_index()
-  planned = @cues.size - index - 1
-  @future.rewind(@cues[index].getaway, @things())
-  @cues.truncate(index + 1)
-  for at in 0..planned {
-    invariant @cues.size == past + at and identical(@cues[..past], (old @cues)[..past])
-
-    @plan_cue()
-  }
-}
-
 fn Show.plan_cue(edit self) {
   claim identical(self, Show { ..old self, cues: @cues, future: @future })
   claim identical(@cues, old @cues + [@newest()])
-  claim sounds_only(@newest(), @future.clutter.things)
-  claim clutter.are_same_things(@future.clutter.things, old @future.clutter.things)
+  claim sounds_only(@newest(), @future_things())
+  claim clutter.are_same_things(@future_things(), old @future_things())
 
   tick = @future.tick
   (time, earlier_knock_time) = (@newest().next_time, @newest().last_knock_time)
   events = @future.advance(luck_of(@seed_from(tick)))
   prove every thing: Thing {
     if events.has(:knock(thing)) or events.has(:landing(thing)) {
-      has_id(@future.clutter.things, thing.id)
+      has_id(@future_things(), thing.id)
     }
   }
 
@@ -220,232 +174,3 @@ fn luck_of(seed: u32) -> u16 {
 }
 
 pub fn Show.luck_to_come(self) -> u32 { @seed_from(@current().tick + 1) }
-
-// The yard as it's seen, but with the pegged things' new spots if a shift is still to show.
-pub fn Show.layout(self) -> Layout {
-  planned = @future.clutter.things
-  piled_as_in(planned, @kept_things())
-    .map(thing => if thing.is_pegged { thing.shifted_as_in(planned) } else { thing })
-    .map(thing => thing.placing())
-}
-
-// What's in sight, without anything that has been picked up and is only waiting to be heard.
-fn Show.kept_things(self) -> List<Thing> {
-  @things().filter(thing => has_id(@future.clutter.things, thing.id))
-}
-
-// The roots, and each pegged thing on the spot where it will stay.
-pub fn Show.pegged_layout(self) -> Layout {
-  @future.clutter.things.filter(thing => not thing.is_loose()).map(thing => thing.placing())
-}
-
-// The first tick that a drop can change. The slower the speaker, the further off that is.
-pub fn Show.drop_tick(self) -> Int { @future.tick }
-
-// A thing starts to fall at once, and lands on a tick that's still to be planned. Returns false if
-// the yard is full.
-pub fn Show.drop(edit self, kind: MovableKind, spot: Spot, is_pegged: Bool = false) -> Bool {
-  claim changes_only_the_future(old self, self)
-
-  @future.drop(kind, spot, is_pegged: is_pegged) is not none
-}
-
-// Nothing that's done to the yard changes a planned cue, or counts as the picture's having rested.
-spec fn changes_only_the_future(before: Show, after: Show) -> Bool {
-  identical(after, Show { ..before, future: after.future, paused: after.paused })
-    and identical(after.paused?.rests_at, before.paused?.rests_at)
-}
-
-pub fn Show.pick_up(edit self, id: Int) {
-  claim old @is_at_rest() or changes_only_the_future(old self, self)
-  claim if old @is_at_rest() {
-    every seen in @things() { seen.id != id or @is_root(id) }
-  }
-
-  @future.pick_up(id)
-  @note_change()
-}
-
-pub fn Show.sweep(edit self) {
-  claim old @is_at_rest() or changes_only_the_future(old self, self)
-  claim if old @is_at_rest() {
-    every seen in @things() { @is_root(seen.id) or @is_pegged(seen.id) }
-  }
-
-  claim every thing in old @future.clutter.things { not thing.is_pegged or @is_pegged(thing.id) }
-
-  @future.sweep()
-  @note_change()
-}
-
-// If a thing's kick is too late to cancel, it's pegged where it lands. If a knock is too late to
-// become a kick, the thing stays for it.
-pub fn Show.set_peg(edit self, id: Int, is_pegged: Bool) {
-  claim old @is_at_rest() or changes_only_the_future(old self, self)
-
-  @future.set_peg(id, is_pegged)
-  @note_change()
-}
-
-pub fn Show.pull_pegs(edit self) {
-  claim old @is_at_rest() or changes_only_the_future(old self, self)
-  claim every seen in @things() { not seen.is_pegged }
-
-  @future.pull_pegs()
-  @note_change()
-}
-
-// A shift is heard and seen from the first tick that's still to be planned, so that no planned
-// knock loses its cause. Returns false if nothing is pegged.
-pub fn Show.shift(edit self, shift: Shift) -> Bool {
-  claim old @is_at_rest() or changes_only_the_future(old self, self)
-  claim result == (old @future.clutter.things).any(thing => thing.is_pegged)
-  claim result or identical(self, old self)
-  claim if result and not old @is_at_rest() {
-    @future.clutter.things == clutter.after_shift(old @future.clutter.things, shift)
-  }
-
-  // At rest too, what's in the yard and what's pegged stay the same.
-  claim @future.clutter.things.size == old @future.clutter.things.size
-  claim every was in old @future.clutter.things {
-    @future.clutter.things.any(
-      thing => thing.id == was.id and thing.kind == was.kind and thing.is_pegged == was.is_pegged
-    )
-  }
-
-  if not @future.clutter.things.any(thing => thing.is_pegged) { return false }
-  @future.shift(shift)
-  @note_change()
-  true
-}
-
-// The yard whose shifts are showing. If the present tick has nothing left to be heard, as before
-// Start or after a rest, that's the next one's.
-fn Show.shifts_in_sight(self) -> [Thing] {
-  tick = @current().tick
-  index = @current_index() + if tick < 0 or @rested_in == tick { 1 } else { 0 }
-  if index < @cues.size { @cues[index].getaway.clutter.things } else { @future.clutter.things }
-}
-
-fn Show.has_shift_to_show(self) -> Bool {
-  kept = @kept_things()
-  kept != arranged_as_in(@future.clutter.things, kept)
-}
-
-// Whether a sweep would make any room.
-pub fn Show.has_loose_things(self) -> Bool { @future.clutter.things.any(thing => thing.is_loose()) }
-
-spec fn Show.is_root(self, id: Int) -> Bool {
-  @future.clutter.things.any(thing => thing.id == id and thing.kind == :root)
-}
-
-spec fn Show.is_pegged(self, id: Int) -> Bool {
-  @future.clutter.things.any(thing => thing.id == id and thing.is_pegged)
-}
-
-fn Show.note_change(edit self) {
-  if edit @paused is some(pause) { pause.has_changed = true }
-  @take_in_changes()
-}
-
-// The things to be seen now. Dropping and picking up only change the future, but they show at
-// once, unless that would take away a thing whose sound has been planned and is still to come.
-pub fn Show.things(self) -> List<Thing> {
-  // Whatever is being heard is in sight, and so is whatever is planned to be. A tick that the
-  // picture has rested in is past being heard.
-  claim every cue in @cues[@current_index()..] {
-    @rested_in == cue.tick or sounds_only(cue, result)
-  }
-
-  // So is all that's still in the yard, and nothing else.
-  claim every thing in @future.clutter.things { has_id(result, thing.id) }
-  claim every thing in result {
-    has_id(@future.clutter.things, thing.id) or @is_about_to_sound(thing.id)
-  }
-
-  // A thing that's seen to be pegged is still pegged after all that's planned, and only a shift
-  // moves it.
-  claim every thing in result {
-    not thing.is_pegged or @future.clutter.things.has(thing.shifted_as_in(@future.clutter.things))
-  }
-
-  planned = @future.clutter.things
-  cued = @cues[@current_index()..].flat_map(cue => cue.getaway.clutter.things)
-
-  // Each of those cues' things is seen, and one that sounds passes the filter.
-  prove every cue in @cues[@current_index()..] {
-    every thing in cue.getaway.clutter.things { cued.has(thing) }
-  }
-
-  prove every cue in @cues[@current_index()..] { sounds_only(cue, cue.getaway.clutter.things) }
-  prove every cue in @cues[@current_index()..] { sounds_only(cue, cued) }
-  spec all_cued = cued
-  seen = first_of_each(cued + planned)
-  prove every id: Int {
-    if has_id(all_cued, id) { has_id(seen, id) }
-  }
-
-  prove every cue in @cues[@current_index()..] {
-    every event in cue.events {
-      if event is :knock(thing) | :landing(thing) {
-        has_id(seen, thing.id) and (@rested_in == cue.tick or @is_about_to_sound(thing.id))
-      }
-    }
-  }
-
-  in_sight = seen.filter(thing => has_id(planned, thing.id) or @is_about_to_sound(thing.id))
-  prove every id: Int {
-    has_id(in_sight, id) == (has_id(seen, id) and (has_id(planned, id) or @is_about_to_sound(id)))
-  }
-
-  shown = arranged_as_in(@shifts_in_sight(), in_sight).map(thing => with_peg_from(planned, thing))
-  prove every id: Int { has_id(shown, id) == has_id(in_sight, id) }
-  shown
-}
-
-// Gives the things a yard's shifts, all at once, so that one that's just been dropped doesn't slide
-// ahead of the rest.
-fn arranged_as_in(yard: [Thing], things: [Thing]) -> List<Thing> {
-  claim every id: Int { has_id(result, id) == has_id(things, id) }
-
-  piled_as_in(yard, things).map(thing => thing.shifted_as_in(yard))
-}
-
-// Whatever the yard doesn't have goes on top, in the order that it was dropped.
-fn piled_as_in(yard: [Thing], things: [Thing]) -> List<Thing> {
-  things.sorted_by(thing => (yard.find_where(it => it.id == thing.id) else yard.size, thing.id))
-}
-
-// A peg comes and goes at once, but doesn't show on a thing that still has a kick to come.
-fn with_peg_from(planned: [Thing], thing: Thing) -> Thing {
-  Thing {
-    ..thing,
-    is_pegged: planned.has(Thing { ..thing, is_pegged: true }.shifted_as_in(planned)),
-  }
-}
-
-// Whether all that a cue knocks or lands is among these things.
-spec fn sounds_only(cue: Cue, things: [Thing]) -> Bool {
-  every event in cue.events {
-    if event is :knock(thing) | :landing(thing) { has_id(things, thing.id) }
-  }
-}
-
-fn first_of_each(things: [Thing]) -> List<Thing> {
-  claim every thing in things { has_id(result, thing.id) }
-
-  var firsts = List<Thing>()
-  for thing in things {
-    if not has_id(firsts, thing.id) { firsts.push(thing) }
-  }
-
-  firsts
-}
-
-fn has_id(things: [Thing], id: Int) -> Bool { things.any(thing => thing.id == id) }
-
-fn Show.is_about_to_sound(self, id: Int) -> Bool {
-  @cues[@current_index()..].any(cue => {
-    @rested_in != cue.tick and cue.events.any(event => event.thing()?.id == id)
-  })
-}
