@@ -55,10 +55,10 @@ pub fn Thing.slid(self, spots: Int) -> Thing {
   Thing { ..self, spot: spot_after(@spot, spots), shifted_by: spot_after(@shifted_by, spots) }
 }
 
-// Where this would be with just the shifts that it has had among `others`, or with none if it
-// hasn't been dropped there yet.
-pub fn Thing.shifted_as_in(self, others: [Thing]) -> Thing {
-  wanted = others.first_where(other => other.id == @id)?.shifted_by else 0
+// Where this would be with just the shifts that it has had in a yard, or with none if it hasn't
+// been dropped there yet.
+pub fn Thing.with_shifts_of(self, yard: [Thing]) -> Thing {
+  wanted = yard.first_where(thing => thing.id == @id)?.shifted_by else 0
   @slid(wanted - @shifted_by)
 }
 
@@ -200,7 +200,7 @@ pub fn Clutter.put_back(edit self, earlier: [Thing]) {
 
   for i in 0..@things.size {
     was = earlier.first_where(thing => thing.id == @things[i].id) else continue
-    @things[i] = Thing { ..@things[i], spot: was.shifted_as_in(@things).spot, flight: was.flight }
+    @things[i] = Thing { ..@things[i], spot: was.with_shifts_of(@things).spot, flight: was.flight }
   }
 }
 
