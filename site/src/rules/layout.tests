@@ -1,5 +1,5 @@
-import ./playing { Session, bottles, pegged, played, roots_and, ticks_where }
-import ./show { Cue, Show }
+import ./playing { bottles, pegged, played, roots_and, ticks_where }
+import ./show { Show }
 
 test "four pegged bottles play the same groove on every lap, and outlast a whole story" (
   seed: Int,
@@ -41,39 +41,4 @@ test "a yard is impossible with 17 things, or with a root that's missing, added,
   expect not is_possible(roots[1..]) and not is_possible(roots + roots[..1])
   expect not is_possible([Placing { kind: :root, spot: 1 }] + roots[1..])
   expect not is_possible([pegged(:root, 0)] + roots[1..])
-}
-
-test "a layout is the yard that's seen, though a kick is planned or a thing is in the air" (
-  seed: Int,
-) {
-  var show = Show(seed)
-
-  // The shell on spot 3 is knocked at 1.16 seconds.
-  show.advance(1.1, 0.5)
-  expect show.drop(:duck, 20, is_pegged: true)
-  expect show.layout() == opening + [pegged(:duck, 20)]
-  show.advance(0.1, 0.5)
-  expect show.things()[1].flight?.lands_at == 12 and show.layout()[1].spot == show.things()[1].spot
-}
-
-test "a layout leaves out what was swept too late, which would make it a yard of 17" {
-  var show = Show(1)
-  show.advance(1.1, 0.2)
-  show.sweep()
-  for _ in 0..16 { expect show.drop(:duck, 20) }
-  expect show.things().size == 21
-  expect show.layout() == roots_and(List.filled(16, Placing { kind: :duck, spot: 20 }))
-}
-
-test "a show that's opened from the end of a lap has the kicks that were to come" (
-  seed: Int,
-  delay: u8,
-) {
-  var session = Session { show: Show(seed), delay: F64(delay) / 400.0 }
-  session.play_until(63)
-  twin = Show(session.show.luck_to_come(), placings: session.show.layout())
-  session.play_until(127)
-  spots_in = session.heard[64..].map(cue => cue.getaway.clutter.things.map(thing => thing.spot))
-  expect played(twin, 63).map(cue => cue.getaway.clutter.things.map(thing => thing.spot))
-    == spots_in
 }

@@ -1,7 +1,7 @@
 // What may be done during a pause, and what it leaves alone.
-import ./clutter { MovableKind, Thing }
-import ./show { Cue, Show }
-import ./playing { Session, knocks_in, pegged_spots, shift_by, with_opening }
+import ./playing {
+  Session, first_shell, knocks_in, pegged_spots, shift_by, with_bottles, with_opening,
+}
 
 // Each knock after a tick, and the water that it left.
 fn Session.knocks_after(self, tick: Int) -> List<(Int, Int)> {
@@ -87,6 +87,65 @@ test "a thing that was taken too late during play waits through a pause, unless 
   if is_taken_again { session.show.pick_up(1) }
   session.play_until(12)
   expect session.water() == if is_taken_again { 1170 } else { 1155 }
+}
+
+test "a shell that's pegged at rest in tick 5 is knocked on ticks 6 and 70, and never lands" (
+  seed: Int,
+) {
+  var session = with_opening(seed)
+  session.rest_in(5)
+  session.show.set_peg(first_shell, true)
+  expect session.seen(first_shell)
+    == Thing { id: first_shell, kind: :shell, spot: 3, is_pegged: true }
+  session.play_until(70)
+  expect session.knocks_of(first_shell) == [6, 70] and session.landings_of(first_shell) == []
+  expect session.heard[12].events.all(event => event is not :landing(_))
+}
+
+test "a shell that's pegged while the picture runs on is pegged in place, if it rests in time" {
+  (delay, spot_is_kept) = each((0.0, true), (0.3, false))
+  var session = with_opening(1, delay: delay)
+  session.play_until_just_before(6)
+  session.show.pause(delay)
+  session.show.set_peg(first_shell, true)
+  session.rest()
+  expect session.seen(first_shell).is_pegged
+    and (session.seen(first_shell).spot == 3) == spot_is_kept
+}
+
+test "a shift at rest in tick 14 shows at once, and a root and a bottle then spill as one" {
+  var session = with_bottles()
+  session.rest_in(14)
+  shift_by(edit session.show, -1)
+  expect pegged_spots(session.show) == [3, 11, 19, 27] and session.show.is_at_rest()
+  session.play_until(63)
+  cues = session.heard
+  expect knocks_in(cues[14..]) == [22, 32, 38, 48, 54] and cues[63].getaway.water == 1005
+  expect cues[22].events.filter_map(event => event.thing()?.kind) == [:root, :bottle]
+  expect cues[21].getaway.water - cues[22].getaway.water == 30
+}
+
+test "a shift that a pause overtakes shows once the picture is at rest" {
+  var session = with_bottles()
+  session.play_until(7)
+  shift_by(edit session.show, 1)
+  session.rest_in(7)
+  expect pegged_spots(session.show) == [5, 13, 21, 29]
+  session.play_until(12)
+  expect knocks_in(session.heard) == [0, 10]
+}
+
+test "a paused picture runs on for as long as the speaker takes, and 40 ms more" {
+  var show = Show(1)
+  show.advance(1.0, lookahead)
+  show.pause(0.3)
+  show.advance(0.2, lookahead)
+  expect not show.is_at_rest()
+  for _ in 0..3 { show.advance(0.2, lookahead) }
+  expect show.is_at_rest() and show.now.is_near(1.34, 1e-9)
+  show.resume()
+  show.advance(0.2, lookahead)
+  expect not show.is_at_rest() and show.now.is_near(1.54, 1e-9)
 }
 
 // Tries a change all through a story, with three speakers, and with these things pegged. `change`

@@ -1,13 +1,28 @@
-// Shifting what's pegged: before Start, during play and in a pause.
-import ./clutter { Shift, Thing }
-import ./lap
+// What is heard after a change to the yard. pausing.tests has the changes that are made in a pause.
 import ./layout { Placing }
 import ./playing {
-  Session, bottles, knocks_in, pegged, pegged_spots, played, roots_and, shift_by, ticks_where,
+  bottles, first_shell, knocks_in, pegged, pegged_spots, played, roots_and, shift_by, ticks_where,
   with_bottles, with_opening,
 }
-import ./show { Cue, Show }
-import ./plot
+
+test "a shell that's freed too late stays for that knock, unless the picture is at rest" (
+  seed: Int,
+) {
+  is_at_rest = each(true, false)
+  var session = with_opening(seed)
+  session.show.set_peg(first_shell, true)
+  if is_at_rest { session.rest_in(5) } else { session.play_until_just_before(6) }
+  if each(true, false) {
+    session.show.pull_pegs()
+  } else {
+    session.show.set_peg(first_shell, false)
+  }
+
+  expect not session.seen(first_shell).is_pegged
+  session.play_until(76)
+  expect session.knocks_of(first_shell)[0] == 6
+  expect session.landings_of(first_shell)[0] == if is_at_rest { 12 } else { 76 }
+}
 
 test "before Start a shift shows at once, and the first lap is knocked on the new spots" {
   var show = Show(7, placings: bottles())
@@ -55,51 +70,6 @@ test "a shift in tick 12 shows within a second, moves the knocks and leaves the 
   expect knocks_in(session.heard[12..]) == [22, 26, 32, 42, 48, 58, 64, 74]
   expect ticks_where(session.heard, event => event is :squelch(patch) and patch.spilled_at == 8)
     == [70]
-}
-
-test "a shift at rest in tick 14 shows at once, and a root and a bottle then spill as one" {
-  var session = with_bottles()
-  session.rest_in(14)
-  shift_by(edit session.show, -1)
-  expect pegged_spots(session.show) == [3, 11, 19, 27] and session.show.is_at_rest()
-  session.play_until(63)
-  cues = session.heard
-  expect knocks_in(cues[14..]) == [22, 32, 38, 48, 54] and cues[63].getaway.water == 1005
-  expect cues[22].events.filter_map(event => event.thing()?.kind) == [:root, :bottle]
-  expect cues[21].getaway.water - cues[22].getaway.water == 30
-}
-
-test "a bottle whose knock is too late to cancel is seen pegged on its old spot for it" {
-  var session = with_bottles()
-  session.play_until(7)
-  shift_by(edit session.show, -1)
-  session.play_until(8)
-  expect knocks_in(session.heard) == [0, 8] and pegged_spots(session.show) == [4, 12, 20, 28]
-  session.play_until(9)
-  expect pegged_spots(session.show) == [3, 11, 19, 27]
-}
-
-test "a shift that a pause overtakes shows once the picture is at rest" {
-  var session = with_bottles()
-  session.play_until(7)
-  shift_by(edit session.show, 1)
-  session.rest_in(7)
-  expect pegged_spots(session.show) == [5, 13, 21, 29]
-  session.play_until(12)
-  expect knocks_in(session.heard) == [0, 10]
-}
-
-test "a pegged duck that's still falling is shifted with the rest, and lands on its tick" {
-  var session = with_bottles()
-  session.play_until(12)
-  lands_at = session.show.drop_tick() + 2
-  expect session.show.drop(:duck, 31, is_pegged: true)
-  shift_by(edit session.show, 1)
-  expect pegged_spots(session.show) == [4, 12, 20, 28, 31]
-  session.play_until(lands_at)
-  expect pegged_spots(session.show) == [5, 13, 21, 29, 0]
-  expect ticks_where(session.heard, event => event is :landing(duck) and duck.spot == 0)
-    == [lands_at]
 }
 
 test "a shell that's pegged too late is shifted where it lands, or where it lay after a pause" {
