@@ -2,7 +2,7 @@
 import icons { Icon }
 import widgets/menus { Menu, MenuItem }
 import ./hand
-import ./picture/props
+import ./picture/artwork
 import ./player
 import ./rules/clutter { Kind }
 import ./sharing
@@ -93,7 +93,7 @@ view Tray() {
 
 pub view Drawing(kind: Kind) {
   <svg class="drawing" viewBox="-30 -30 60 60" aria-hidden="true">
-    for i, layer in props.layers(kind) key i { <path d={layer.path} fill={layer.fill}/> }
+    for i, shape in artwork.of_kind(kind).shapes key i { <path d={shape.path} fill={shape.fill}/> }
   </svg>
 }
 

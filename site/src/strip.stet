@@ -1,8 +1,8 @@
 // The lap as a row of buttons, one for each spot, which works like a step sequencer.
 import ./controls { Drawing }
 import ./hand
+import ./picture/artwork
 import ./picture/blooms { pigments }
-import ./picture/props
 import ./player
 import ./rules/lap { spots_per_bar }
 import ./rules/phrase { Slot }
@@ -52,6 +52,6 @@ view SlotButton(slot: Slot) {
 
 view Peg() {
   <svg class="peg" viewBox="4 -51 36 80" aria-hidden="true">
-    for i, layer in props.peg_layers key i { <path d={layer.path} fill={layer.fill}/> }
+    for i, shape in artwork.peg.shapes key i { <path d={shape.path} fill={shape.fill}/> }
   </svg>
 }

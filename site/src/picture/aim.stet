@@ -3,9 +3,11 @@ import browser
 import ../rules/clutter { Kind, Thing }
 import ../rules/lap { Spot }
 import ../rules/show { Show }
-import ./brush { Brush, ink }
-import ./props { Perch, perch_of }
+import ./artwork { Artwork }
+import ./brush { Brush, ink, ink_width }
+import ./perch { Perch, perch_of }
 import ./space { Camera, Point, on_path }
+import ./sprites { Sprite }
 
 pub type Aim = drop(Spot) | touch(Thing)
 
@@ -13,17 +15,24 @@ pub type Aim = drop(Spot) | touch(Thing)
 // path.
 pub fn aim_at(pixel: Point, camera: Camera, show: Show) -> Aim {
   point = (pixel - camera.center) / camera.scale
-  candidates = props.sprites(show, camera).map(sprite => Candidate {
-    thing: sprite.thing,
-    gap: (100.0 * sprite.gap_to(point, camera)).to_int_clamped(0),
-    is_in_reach: sprite.is_in_reach(point, camera),
-  })
-
+  candidates = sprites.in_frame(show, camera).map(sprite => measure(sprite, point, camera))
   if choose(candidates) is some(thing) { :touch(thing) } else { :drop(camera.spot_nearest(point)) }
 }
 
 // How a click lies to a thing's drawing or its peg. The gap is in hundredths of the picture's unit.
 data Candidate { thing: Thing, gap: Int, is_in_reach: Bool } where gap >= 0
+
+// The gap is 0 for a point that the sprite covers, with its color or its ink.
+fn measure(sprite: Sprite, point: Point, camera: Camera) -> Candidate {
+  located = sprite.locate(point, camera)
+  Artwork { outlines, reach, .. } = sprite.artwork
+  distance = outlines.map(it => it.distance_to(located)).min() else panic("a drawing is empty")
+  Candidate {
+    thing: sprite.thing,
+    gap: (100.0 * max(distance - ink_width / 2.0, 0.0)).to_int_clamped(0),
+    is_in_reach: (located - reach.center).length() < reach.radius,
+  }
+}
 
 // The candidates are in order from the back.
 fn choose(candidates: [Candidate]) -> Thing? {
@@ -67,7 +76,7 @@ pub fn Aim.draw(self, brush: Brush, held: Kind, playhead: F64) {
   brush.pen.save()
   brush.pen.global_alpha = 0.55
   if self is :drop(_) {
-    props.draw(brush, props.layers(held), Perch { place, turn: 0.0 })
+    sprites.draw(brush, artwork.of_kind(held), Perch { place, turn: 0.0 })
   }
 
   brush.pen.set_line_dash([7, 8])

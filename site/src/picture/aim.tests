@@ -36,12 +36,12 @@ test "a click follows a spoon's handle as it spins through the air, and passes b
   while story.things()[4].flight is none { story.advance(0.01, 0.2) }
   story.advance(each(0.1, 0.2, 0.3, 0.5), 0.2)
   spoon = story.things()[4]
-  perch = perch_of(spoon, story.playhead())
-  middle = camera.project(perch.place + space.up * props.height_of_middle)
+  spun = perch_of(spoon, story.playhead())
+  middle = camera.project(spun.place + space.up * sprites.height_of_middle)
 
   // The handle's end is further out than a near miss reaches.
   is_touched = [-0.7, 0.7].map(angle => {
-    point = middle + space.on_picture(perch.turn + angle, 34.0)
+    point = middle + space.on_picture(spun.turn + angle, 34.0)
     aim_at(camera.center + point * camera.scale, camera, story) == :touch(spoon)
   })
 

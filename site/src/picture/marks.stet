@@ -8,8 +8,8 @@ import ../rules/pan { Note }
 import ../rules/show { Cue, Show }
 import ./blooms
 import ./brush { Brush, ink }
+import ./perch { perch_of }
 import ./pose { Pose, pan_depth }
-import ./props
 import ./space { Place, on_picture, up }
 
 const seconds_to_fade = 0.34
@@ -41,7 +41,7 @@ pub fn marks_for(event: Event, pose: Pose) -> List<Mark> {
     :knock(thing) => {
       getaway = pose.cue.getaway
       word = if getaway.phase.is_covered { "dunk" } else { clang_word(pan.note_at(getaway.water)) }
-      place = props.perch_of(thing, pose.playhead()).place
+      place = perch_of(thing, pose.playhead()).place
       [Mark { ..on_pan, word }, Mark { place, radius: 34.0, word: thing_word(thing.kind) }]
     }
     :rebound => [Mark { ..on_pan, radius: 82.0 }]
@@ -58,7 +58,7 @@ pub fn marks_for(event: Event, pose: Pose) -> List<Mark> {
     ]
     :landing(thing) => [
       Mark {
-        place: props.perch_of(thing, pose.playhead()).place,
+        place: perch_of(thing, pose.playhead()).place,
         radius: 40.0,
         word: thing_word(thing.kind),
       },

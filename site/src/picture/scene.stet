@@ -7,10 +7,10 @@ import ./brush { Brush }
 import ./crab
 import ./marks
 import ./pose { Pose }
-import ./props { Sprite }
 import ./rain
 import ./saucepan
 import ./space { Place }
+import ./sprites { Sprite }
 
 pub fn draw(brush: Brush, swatches: Swatches, show: Show) {
   // The pan is drawn with the water that's being heard, and the slosh that's bending its pitch.
@@ -25,35 +25,35 @@ pub fn draw(brush: Brush, swatches: Swatches, show: Show) {
 
   pose = Pose { cue: show.current(), progress: show.progress() }
   heard = marks.showing(show)
-  sprites = props.sprites(show, brush.camera)
+  in_frame = sprites.in_frame(show, brush.camera)
   brush.wipe()
   blooms.draw_fresh(brush, swatches, show)
   rain.draw_gloom(brush, pose)
-  draw_shadows(brush, pose, sprites)
+  draw_shadows(brush, pose, in_frame)
   for mark in heard { mark.draw_ripple(brush) }
-  draw_figures(brush, show, pose, sprites)
+  draw_figures(brush, show, pose, in_frame)
   for stain in pose.cue.getaway.stains { blooms.draw_spray(brush, stain, pose.playhead()) }
   rain.draw_drops(brush, show, pose)
   for mark in heard { mark.draw_rays(brush) }
 }
 
-fn draw_shadows(brush: Brush, pose: Pose, sprites: [Sprite]) {
+fn draw_shadows(brush: Brush, pose: Pose, in_frame: [Sprite]) {
   brush.cast_shadow(pose.body().origin, 88.0)
   brush.cast_shadow(pose.tail(), 44.0)
   brush.cast_shadow(pose.pan().origin, 78.0)
   brush.cast_shadow(pose.fist(), 26.0)
   for leg in 0..gait.leg_count { brush.cast_shadow(pose.foot(leg), 11.0) }
-  for sprite in sprites {
-    if not sprite.is_peg { brush.cast_shadow(sprite.perch.place, 25.0) }
+  for sprite in in_frame {
+    if sprite.has_shadow { brush.cast_shadow(sprite.perch.place, 25.0) }
   }
 }
 
 type Figure = crab_part(crab.Part) | pan | sprite(Sprite)
 
-fn draw_figures(brush: Brush, show: Show, pose: Pose, sprites: [Sprite]) {
+fn draw_figures(brush: Brush, show: Show, pose: Pose, in_frame: [Sprite]) {
   var figures: List<(Place, Figure)> = [(pose.pan().origin, :pan)]
   for part in crab.parts(pose, brush.camera) { figures.push((part.center, :crab_part(part))) }
-  for sprite in sprites { figures.push((sprite.footing(), :sprite(sprite))) }
+  for sprite in in_frame { figures.push((sprite.footing, :sprite(sprite))) }
   figures.sort_by(((place, _)) => brush.camera.drawing_order_of(place))
 
   tilt = slosh(pose.cue.getaway.water, show.now - pose.cue.last_knock_time)
@@ -61,7 +61,7 @@ fn draw_figures(brush: Brush, show: Show, pose: Pose, sprites: [Sprite]) {
     match figure {
       :crab_part(part) => part.draw(brush)
       :pan => saucepan.draw(brush, pose, tilt)
-      :sprite(sprite) => sprite.draw(brush)
+      :sprite(sprite) => sprites.draw(brush, sprite.artwork, sprite.perch)
     }
   }
 }

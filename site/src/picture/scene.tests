@@ -3,6 +3,7 @@ import ../page { color_of, is_root_at, looks_like, pixel_of }
 import ../rules/clutter { Thing }
 import ../rules/event { Event }
 import ../rules/plot { Phase }
+import ./perch { perch_of }
 import ./space { up }
 import ./watching { Viewer }
 
@@ -17,7 +18,7 @@ fn is_cause_drawn(viewer: Viewer, event: Event) -> Bool {
     :thump => is_solid(viewer, pose.tail() + up * 20.0)
     :scrape => is_solid(viewer, pose.grip())
     :knock(_) | :rebound | :toss | :crash | :raindrop => is_solid(viewer, pose.pan().origin)
-    :landing(thing) => is_solid(viewer, props.perch_of(thing, pose.playhead()).place + up * 15.0)
+    :landing(thing) => is_solid(viewer, perch_of(thing, pose.playhead()).place + up * 15.0)
     :splash(stain) | :squelch(stain) => ["#action", "#stains"].any(
       canvas => color_of(viewer.tab, blooms.place_of(stain), canvas: canvas).a > 50
     )
@@ -32,10 +33,7 @@ fn is_obstacle_drawn(viewer: Viewer, struck: Thing) -> Bool {
   }
 
   kicked = viewer.show.things().first_where(thing => thing.id == struck.id) else return false
-  is_solid(
-    viewer,
-    props.perch_of(kicked, viewer.show.playhead()).place + up * props.height_of_middle,
-  )
+  is_solid(viewer, perch_of(kicked, viewer.show.playhead()).place + up * sprites.height_of_middle)
 }
 
 fn is_solid(viewer: Viewer, place: Place) -> Bool { color_of(viewer.tab, place).a == 255 }
