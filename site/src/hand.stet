@@ -1,6 +1,7 @@
 // What the person is holding, where they're aiming it, and what they do with it.
 import ./notice
 import ./picture/aim { Aim }
+import ./picture/space { Point }
 import ./player
 import ./rules/clutter { MovableKind, Shift, Thing }
 import ./rules/lap { Spot }
@@ -11,6 +12,11 @@ pub const choices: List<MovableKind> = [:duck, :bottle, :coconut, :spoon, :shell
 pub var held: MovableKind = :duck
 
 pub var is_pegging = false
+
+// Where the mouse is, in pixels, while it's over the yard.
+pub var pointer: Point? = none
+
+pub fn point_at(pixel: Point?) { @pointer = pixel }
 
 pub fn hold(kind: MovableKind) { @held = kind }
 

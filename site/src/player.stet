@@ -1,4 +1,5 @@
 // The page's state: the show, and whether it's running.
+import ./canvases
 import ./rules/clutter { MovableKind, Shift }
 import ./rules/lap { Spot }
 import ./rules/layout { Layout }
@@ -19,8 +20,7 @@ var speaker_delay = 0.0
 // The getaway waits while its tab is hidden or its picture is lost, since nobody could see the
 // causes.
 var is_tab_visible = true
-pub var has_picture = true
-live is_visible = @is_tab_visible and @has_picture
+live is_visible = @is_tab_visible and canvases.are_whole
 pub live is_running = @status == :playing and @is_visible
 
 // These describe the moment that's being seen and heard.
@@ -33,8 +33,6 @@ pub live stains = @show.current().getaway.stains
 
 // A slow speaker, such as a wireless one, needs its cues earlier.
 pub fn allow_for_delay(seconds: F64) { @speaker_delay = seconds }
-
-pub fn set_has_picture(is_whole: Bool) { @has_picture = is_whole }
 
 pub fn play_or_pause() {
   @status = if @status == :playing { :paused } else { :playing }
