@@ -53,16 +53,26 @@ fn Room.is_inside(self, other: Room) -> Bool {
   other.left < @left and @right < other.right and other.top < @top and @bottom < other.bottom
 }
 
-// What style.css puts in the yard's corners: the title, and in a wide window the gauges and any
-// notice. A low yard has no room to spare for the title, so words go over it as the crab does.
+// style.css puts the gauges and any notice in the yard's corners from a window of 1280 pixels, if
+// it's low enough. A camera knows only the yard, which a scroll bar can make narrower than that, so
+// the corners are kept clear from this width, whether the panels are there or not.
+const least_width_with_corners = 1200.0
+
+// These are in pixels, and hold each panel with its margin, at a font of 16.
+const gauges_size = Point { x: 250.0, y: 120.0 }
+const notice_size = Point { x: 420.0, y: 100.0 }
+
+// What style.css puts in the yard's corners. The title and its caption grow with the window,
+// between limits, as their type does. A low yard has no room to spare for them, so words go over
+// them as the crab does.
 fn panels(camera: Camera) -> List<Room> {
   Camera { width, height, .. } = camera
   title = Point { x: 0.26, y: 0.12 } * width.clamp(1000.0, 1900.0)
   var rooms = List<Room>()
   if height > 3.0 * title.y { rooms.push(Room.of_pixels(camera, Point {}, title)) }
-  if width >= 1200.0 {
-    rooms.push(Room.of_pixels(camera, Point { y: height - 120.0 }, Point { x: 250.0, y: 120.0 }))
-    rooms.push(Room.of_pixels(camera, Point { x: width - 420.0 }, Point { x: 420.0, y: 100.0 }))
+  if width >= least_width_with_corners {
+    rooms.push(Room.of_pixels(camera, Point { y: height - gauges_size.y }, gauges_size))
+    rooms.push(Room.of_pixels(camera, Point { x: width - notice_size.x }, notice_size))
   }
 
   rooms
